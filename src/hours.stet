@@ -1,0 +1,51 @@
+// Times of day. Every day is the same, so there are no dates or time zones.
+
+pub const minutes_in_day = 1440
+
+pub type Minute = Int where 0 <= it < minutes_in_day
+pub type Length = Int where 1 <= it <= minutes_in_day
+
+// A stretch of the day, which may run past midnight.
+pub data Window { start: Minute, length: Length }
+
+pub const all_day = Window { start: 0, length: minutes_in_day }
+
+// Reads a time such as 09:30.
+pub fn parse_minute(text: Str) -> Minute? {
+  (hours, some(minutes)) = text.cut(':') else return none
+  if hours.size != 2 or minutes.size != 2 { return none }
+  hour = try hours.parse_digits(10)
+  minute = try minutes.parse_digits(10)
+  if hour >= 24 or minute >= 60 { return none }
+  Minute.of(hour * 60 + minute)
+}
+
+// Reads a window such as 11:00-14:00 or 22:00-02:00. One that ends when it starts is refused,
+// since it could mean never or always.
+pub fn parse_window(text: Str) -> Window? {
+  (from, some(to)) = text.cut('-') else return none
+  start = try parse_minute(from)
+  end: Int = if to == "24:00" { minutes_in_day } else { try parse_minute(to) }
+  length = if end < start { end + minutes_in_day - start } else { end - start }
+  Window { start, length: try Length.of(length) }
+}
+
+// The first minute after the window.
+pub fn Window.end(self) -> Minute { (@start + @length) % minutes_in_day }
+
+fn Window.minutes_until(self, minute: Minute) -> Minute {
+  if minute >= @start { minute - @start } else { minute + minutes_in_day - @start }
+}
+
+pub fn Window.covers(self, minute: Minute) -> Bool {
+  // A window includes its start and not its end, and carries on into the next day.
+  claim result == (@start <= minute < @start + @length or minute + 1440 < @start + @length)
+
+  @minutes_until(minute) < @length
+}
+
+fn clock_text(minute: Int) -> Text { "{(minute / 60).zero_pad(2)}:{(minute % 60).zero_pad(2)}" }
+
+pub fn Window.text(self) -> Text {
+  "{clock_text(@start)}-{clock_text(if @end() == 0 { minutes_in_day } else { @end() })}"
+}

@@ -1,0 +1,34 @@
+fn adjust(price: Price, change: Str) -> Money? {
+  adjustment = parse_adjustment(change) else panic("not an adjustment")
+  adjustment.applied_to(price)
+}
+
+test "a price is plain digits, in whole cents" {
+  expect parse_price("9") == 9.00
+  expect parse_price("9.5") == 9.50
+  expect parse_price("0") == 0.00
+  expect parse_price(each("", "-1", "+1", "9.505", "9,50", "1e2", ".5", "9.", "9".repeat(20)))
+    is none
+}
+
+test "an adjustment needs its sign, and can't take off more than everything" {
+  expect parse_adjustment("-0.50") == :amount(-0.50)
+  expect parse_adjustment("+7.5%") == :percent(7.5)
+  expect parse_adjustment(each("", "5", "5%", "+", "+%", "+-5", "+5%%", "-100.01%")) is none
+}
+
+test "a percentage is rounded to the cent" {
+  expect adjust(9.50, "-10%") == 8.55
+  expect adjust(0.05, "-10%") == 0.05
+  expect adjust(0.04, "+10%") == 0.04
+  expect adjust(9.50, "-100%") == 0.00
+}
+
+test "an amount is added exactly" {
+  expect adjust(9.50, "+0.25") == 9.75
+  expect adjust(0.20, "-0.25") == -0.05
+}
+
+test "a result that's too large to hold is none" {
+  expect adjust(92_233_720_368_547_758.07, each("+0.01", "+1%")) is none
+}
