@@ -1,0 +1,72 @@
+// A rule, and where and when it's in force.
+import ./franchise { Branch, Item, Node }
+import ./hours { Minute, Window, all_day }
+import ./money { Adjustment, Price }
+
+pub type Author = head_office | region(Text) | owner(Text)
+
+// Every part has to match, and one that's left out matches everything.
+pub data Selector {
+  node: Node? = none,
+  tags: List<Text> = [],
+  branch: Text? = none,
+  window: Window = all_day,
+}
+
+// The prices that head office permits, including both ends.
+pub data Lock { name: Text, low: Price = 0, high: Price? = none }
+
+pub type Effect = price(Price) | adjust(Adjustment) | offer(Bool) | lock(Lock)
+
+pub data Rule {
+  author: Author,
+  selector: Selector = Selector {},
+  effect: Effect,
+  // A default gives way to more local rules.
+  is_default: Bool = false,
+  // Its place among its author's rules.
+  order: Int = 0,
+  // Where and how it was written, for explanations.
+  line: Int = 0,
+  text: Text = "",
+}
+
+pub fn Author.governs(self, branch: Branch) -> Bool {
+  match self {
+    :head_office => true
+    :region(name) => name == branch.region
+    :owner(name) => name == branch.owner
+  }
+}
+
+pub fn Author.text(self) -> Text {
+  match self {
+    :head_office => "head office"
+    :region(name) => "region {name}"
+    :owner(name) => "owner {name}"
+  }
+}
+
+pub fn Rule.reaches(self, branch: Branch) -> Bool {
+  // Naming a branch gives no say over it.
+  claim if @author is :owner(name) and name != branch.owner { not result }
+  claim if @author is :region(name) and name != branch.region { not result }
+
+  @author.governs(branch) and (@selector.branch is none or @selector.branch == branch.name)
+}
+
+// A rule for a category is inherited by every item below it.
+pub fn Rule.selects(self, item: Item) -> Bool {
+  if @selector.node is some(node) and not item.lineage.has(node.id) { return false }
+  @selector.tags.all(tag => item.tags.has(tag))
+}
+
+pub fn Rule.is_in_force(self, branch: Branch, item: Item, minute: Minute) -> Bool {
+  @reaches(branch) and @selects(item) and @selector.window.covers(minute)
+}
+
+pub fn Lock.permits(self, price: Price) -> Bool {
+  claim result == not (price < @low or (@high is some(high) and price > high))
+
+  @low <= price and price <= (@high else price)
+}

@@ -1,0 +1,20 @@
+// Values that several modules' tests share.
+import ./franchise { Branch, Item, Node, NodeId }
+import ./hours { Window }
+
+pub const food = Node { id: NodeId(0), depth: 1 }
+pub const burgers = Node { id: NodeId(1), depth: 2 }
+pub const classic_node = Node { id: NodeId(2), depth: 3 }
+pub const drinks = Node { id: NodeId(3), depth: 1 }
+
+pub const classic = Item {
+  name: "classic",
+  title: "Classic burger",
+  headings: ["Food", "Burgers"],
+  lineage: [food.id, burgers.id, classic_node.id],
+  tags: ["hot", "beef"],
+}
+
+pub const camden = Branch { name: "camden", title: "Camden", region: "london", owner: "ana" }
+pub const lunch = Window { start: 11 * 60, length: 3 * 60 }
+pub const noon = 12 * 60
