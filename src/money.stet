@@ -2,7 +2,7 @@
 
 pub type Money = Decimal(2)
 pub type Price = Money where it >= 0
-type Hundredths = Decimal(2)
+pub type Hundredths = Decimal(2)
 pub type Percent = Hundredths where it >= -100
 
 pub type Adjustment = amount(Money) | percent(Percent)

@@ -1,0 +1,188 @@
+// Settles one price from rules that are already ranked.
+//
+// The strongest price that the locks permit wins. Each adjustment that outranks it is then applied,
+// from the weakest to the strongest, unless the result would break a lock.
+import ./money { Adjustment, Price }
+import ./rules { Lock, Rule }
+
+pub type Objection = outside(lock: Lock, price: Price) | below_zero | too_large
+
+pub type Verdict =
+  | won
+  | beaten
+  | applied(before: Price, after: Price)
+  | rejected(Objection)
+  | nothing_to_adjust
+
+// How a value was settled. There's a verdict for each rule, and the winner is a position in both.
+pub data Contest { rules: List<Rule>, verdicts: List<Verdict>, winner: Size? }
+
+pub data Pricing { price: Price?, contest: Contest }
+
+pub spec fn is_permitted(price: Price, locks: [Lock]) -> Bool {
+  every lock in locks {
+    lock.low <= price and if lock.high is some(high) { price <= high }
+  }
+}
+
+fn objection(price: Price, locks: [Lock]) -> Objection? {
+  claim (result is none) == is_permitted(price, locks)
+  claim if result is some(found) { names_broken_lock(found, price, locks) }
+
+  :outside(try locks.first_where(lock => not lock.permits(price)), price)
+}
+
+spec fn names_broken_lock(objection: Objection, price: Price, locks: [Lock]) -> Bool {
+  objection is :outside(lock, named)
+    and named == price
+    and locks.has(lock)
+    and not lock.permits(price)
+}
+
+fn judge_adjustment(adjustment: Adjustment, before: Price, locks: [Lock]) -> Verdict {
+  changed = adjustment.applied_to(before) else return :rejected(:too_large)
+  after = Price.of(changed) else return :rejected(:below_zero)
+  if objection(after, locks) is some(reason) { :rejected(reason) } else { :applied(before, after) }
+}
+
+// The price once each of these rules has had one turn to adjust it.
+pub spec fn adjusted(start: Price, rules: [Rule], locks: [Lock]) -> Price {
+  claim is_permitted(result, locks) or (result == start)
+
+  last = rules.last() else return start
+  before = adjusted(start, rules[..rules.size - 1], locks)
+  if last.effect is :adjust(adjustment)
+      and adjustment.applied_to(before) is some(changed)
+      and Price.of(changed) is some(after)
+      and is_permitted(after, locks) {
+    after
+  } else {
+    before
+  }
+}
+
+fn adjust(start: Price, rules: [Rule], locks: [Lock]) -> Price {
+  claim result == adjusted(start, rules, locks)
+
+  var price = start
+  for at, rule in rules {
+    invariant price == adjusted(start, rules[..at], locks)
+
+    if rule.effect is :adjust(adjustment)
+        and judge_adjustment(adjustment, price, locks) is :applied(_, after) {
+      price = after
+    }
+  }
+
+  price
+}
+
+// A local price has to be permitted as it was entered. Head office's own may start outside a lock,
+// as an all-day price may at lunch, so long as an adjustment brings it inside.
+fn can_win(rule: Rule, stronger: [Rule], locks: [Lock]) -> Bool {
+  :price(entered) = rule.effect else return false
+  if objection(entered, locks) is none { return true }
+  rule.author is :head_office and objection(adjust(entered, stronger, locks), locks) is none
+}
+
+fn find_winner(rules: [Rule], locks: [Lock]) -> Size? {
+  claim if result is some(at) {
+    at < rules.size and can_win(rules[at], rules[at + 1..], locks)
+  }
+
+  claim every at in (result else -1) + 1..rules.size {
+    not can_win(rules[at], rules[at + 1..], locks)
+  }
+
+  for at in reverse 0..rules.size {
+    if can_win(rules[at], rules[at + 1..], locks) { return at }
+  }
+
+  none
+}
+
+// The verdict on a rule that the winner outranks. A local price that breaks a lock is rejected even
+// here, so that its author hears of it before it matters.
+fn judge_weaker(rule: Rule, locks: [Lock]) -> Verdict {
+  if rule.author is not :head_office
+      and rule.effect is :price(entered)
+      and objection(entered, locks) is some(reason) {
+    :rejected(reason)
+  } else {
+    :beaten
+  }
+}
+
+// The verdict on a rule that the winner doesn't outrank, given the price so far.
+fn judge_stronger(rule: Rule, price: Price?, locks: [Lock]) -> Verdict {
+  match rule.effect {
+    :price(entered) => :rejected(objection(entered, locks) else panic("this price would have won"))
+    :adjust(adjustment) => if price is some(before) {
+      judge_adjustment(adjustment, before, locks)
+    } else {
+      :nothing_to_adjust
+    }
+    :offer(_) | :lock(_) => panic("only prices and adjustments compete for a price")
+  }
+}
+
+// What the author of a price can count on. If the locks permit it, it wins or a stronger one does.
+// If it's local and they don't, it's rejected in the name of a lock that it breaks.
+pub spec fn is_fair(verdict: Verdict, rule: Rule, at: Int, winner: Size?, locks: [Lock]) -> Bool {
+  :price(entered) = rule.effect else return verdict is not :won
+  if is_permitted(entered, locks) {
+    winner is some(winning)
+      and ((winning == at and verdict is :won) or (winning > at and verdict is :beaten))
+  } else {
+    rule.author is :head_office
+      or (winner != at
+        and verdict is :rejected(reason)
+        and names_broken_lock(reason, entered, locks))
+  }
+}
+
+// `rules` are prices and adjustments, from the weakest to the strongest.
+pub fn settle_price(take rules: List<Rule>, locks: [Lock]) -> Pricing {
+  claim result.contest.rules == old rules and result.contest.verdicts.size == (old rules).size
+
+  // No price that breaks a lock ever comes out.
+  claim if result.price is some(price) { is_permitted(price, locks) }
+
+  // The price is the winner's, after one turn for each adjustment that outranks it.
+  claim (result.price is none) == (result.contest.winner is none)
+  claim if result.contest.winner is some(at) {
+    at < (old rules).size
+      and (old rules)[at].effect is :price(entered)
+      and result.price == adjusted(entered, (old rules)[at + 1..], locks)
+  }
+
+  claim every at, rule in old rules {
+    is_fair(result.contest.verdicts[at], rule, at, result.contest.winner, locks)
+  }
+
+  winner = find_winner(rules, locks)
+  var price: Price? = none, verdicts = List<Verdict>()
+  for at, rule in rules {
+    invariant verdicts.size == at
+    invariant every done in 0..at { is_fair(verdicts[done], rules[done], done, winner, locks) }
+    invariant if winner is some(winning) and winning < at {
+      rules[winning].effect is :price(entered)
+        and price == adjusted(entered, rules[winning + 1..at], locks)
+    } else {
+      price is none
+    }
+
+    if winner == at and rule.effect is :price(entered) {
+      price = entered
+      verdicts.push(:won)
+    } else if winner is some(winning) and at < winning {
+      verdicts.push(judge_weaker(rule, locks))
+    } else {
+      verdict = judge_stronger(rule, price, locks)
+      if verdict is :applied(_, after) { price = after }
+      verdicts.push(verdict)
+    }
+  }
+
+  Pricing { price, contest: Contest { rules, verdicts, winner } }
+}

@@ -1,0 +1,65 @@
+import ./rules { Effect }
+
+const range = Lock { name: "range", low: 6, high: 9 }
+
+fn office(effect: Effect) -> Rule { Rule { author: :head_office, effect } }
+fn owner(effect: Effect) -> Rule { Rule { author: :owner("ana"), effect } }
+
+fn expect_settled(rules: [Rule], locks: [Lock], price: Price?, verdicts: [Verdict]) {
+  pricing = settle_price(rules, locks)
+  expect pricing.price == price
+  expect pricing.contest.verdicts == verdicts
+}
+
+test "the strongest price wins, and only stronger adjustments apply to it" {
+  rules = [
+    office(:price(8)),
+    owner(:adjust(:amount(1))),
+    owner(:price(10)),
+    owner(:adjust(:amount(2))),
+    office(:adjust(:percent(-50))),
+  ]
+  expect_settled(rules, [], 6, [:beaten, :beaten, :won, :applied(10, 12), :applied(12, 6)])
+}
+
+test "a local price outside a lock is rejected, and the next one wins" {
+  wide = Lock { name: "wide", high: 20 }
+  rules = [office(:price(8)), owner(:price(9.01))]
+  expect_settled(rules, [wide, range], 8, [:won, :rejected(:outside(range, 9.01))])
+}
+
+test "it's rejected even if it's outranked, or a discount would bring it inside" {
+  rejected: Verdict = :rejected(:outside(range, 10))
+  expect_settled([owner(:price(10)), office(:price(8))], [range], 8, [rejected, :won])
+  rules = [owner(:price(10)), office(:adjust(:percent(-20)))]
+  expect_settled(rules, [range], none, [rejected, :nothing_to_adjust])
+}
+
+test "head office's price may start outside a lock, but not end there" {
+  rules = [office(:price(10)), owner(:adjust(:percent(-20)))]
+  expect_settled(rules, [range], 8, [:won, :applied(10, 8)])
+  expect_settled([owner(:price(7)), office(:price(10))], [range], 7, [
+    :won,
+    :rejected(:outside(range, 10)),
+  ])
+}
+
+test "an adjustment that would break a lock is left out, and later ones still apply" {
+  rules = [office(:price(8)), owner(:adjust(:amount(2))), office(:adjust(:amount(-1)))]
+  expect_settled(rules, [range], 7, [:won, :rejected(:outside(range, 10)), :applied(8, 7)])
+}
+
+test "a price can't go below zero or overflow" {
+  rules = [
+    office(:price(1)),
+    owner(:adjust(:amount(-1.01))),
+    owner(:adjust(:amount(92_233_720_368_547_758))),
+  ]
+  expect_settled(rules, [], 1, [:won, :rejected(:below_zero), :rejected(:too_large)])
+}
+
+test "with no rules, or locks that contradict each other, there's no price" {
+  expect_settled([], [range], none, [])
+  floor = Lock { name: "floor", low: 10 }
+  expect_settled([office(:price(8))], [range, floor], none, [:rejected(:outside(floor, 8))])
+}
