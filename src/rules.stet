@@ -29,7 +29,14 @@ pub data Rule {
   // Where and how it was written, for explanations.
   line: Int = 0,
   text: Text = "",
+} where effect is not :lock(_) or author is :head_office
+
+pub fn Rule.lock(self) -> Lock? {
+  if @effect is :lock(lock) { lock } else { none }
 }
+
+pub fn Rule.is_about_price(self) -> Bool { @effect is :price(_) | :adjust(_) }
+pub fn Rule.is_about_offer(self) -> Bool { @effect is :offer(_) }
 
 pub fn Author.governs(self, branch: Branch) -> Bool {
   match self {
