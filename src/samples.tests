@@ -18,3 +18,15 @@ pub const classic = Item {
 pub const camden = Branch { name: "camden", title: "Camden", region: "london", owner: "ana" }
 pub const lunch = Window { start: 11 * 60, length: 3 * 60 }
 pub const noon = 12 * 60
+
+// Declares all of the above, and a little more.
+pub const franchise_text = """
+  period lunch 11:00-14:00
+  branch camden "Camden" region london owner ana
+  branch soho "Soho" region london owner bob
+  branch leeds "Leeds" region north owner ana
+  category food "Food" tag hot \{
+    category burgers "Burgers" \{ item classic "Classic burger" tag beef }
+  }
+  category drinks "Drinks" \{ item cola "Cola" tag cold }
+  """
