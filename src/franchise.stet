@@ -1,5 +1,5 @@
 // What a franchise is made of: its menu tree, its branches and its named times of day.
-import ./hours { Window }
+import ./hours { Window, parse_window }
 
 // Identifies a category or an item.
 pub type NodeId = distinct Int
@@ -29,3 +29,6 @@ pub data Franchise {
   branches: Map<Text, Branch> = Map(),
   periods: Map<Text, Window> = Map(),
 }
+
+// Reads the name of a period, or hours such as 11:00-14:00.
+pub fn Franchise.window(self, text: Str) -> Window? { @periods.get(text) else parse_window(text) }

@@ -7,7 +7,7 @@ pub data Mistake { line: Int, message: Text }
 data Token { text: Text, line: Int }
 
 // A file's tokens, and how many of them have been read.
-pub type Tokens { all: List<Token>, position: Size = 0 }
+pub type Tokens { all: List<Token>, pub readonly position: Size = 0 }
 
 const blanks = ascii_set(" \t\r;")
 const word_ends = ascii_set(" \t\r;\n#\"\{}")
@@ -48,6 +48,11 @@ pub fn Tokens.is_at_end(self) -> Bool { @position >= @all.size }
 // The line of the token that was read last.
 pub fn Tokens.line(self) -> Int {
   if @position == 0 { 1 } else { @all[@position - 1].line }
+}
+
+// The tokens that have been read since an earlier position, with a space between them.
+pub fn Tokens.text_since(self, start: Size) -> Text {
+  @all[start..@position].map(token => token.text).join(" ")
 }
 
 // A mistake in the token that was read last.

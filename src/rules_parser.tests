@@ -1,0 +1,82 @@
+import ./franchise_parser { parse_franchise }
+import ./samples { burgers, franchise_text, lunch }
+
+fn parse(text: Str, author: Author = :head_office) -> List<Rule> {
+  parse_rules(text, author, parse_franchise(franchise_text))
+}
+
+fn mistake_in(text: Str, author: Author = :head_office) -> Text {
+  _ = parse(text, author) catch e { return e.message }
+  "none"
+}
+
+const every_statement = """
+  during lunch tag hot branch camden category burgers \{
+    default price 8.5
+    adjust -10%; offer; withdraw
+  }
+  everything \{ lock a 6 to 9; lock b at least 1; lock c at most 20 }
+  """
+
+test "each statement becomes a rule" {
+  rules = parse(every_statement)
+  expect rules[0] == Rule {
+    author: :head_office,
+    selector: Selector { node: burgers, tags: ["hot"], branch: "camden", window: lunch },
+    effect: :price(8.50),
+    is_default: true,
+    line: 2,
+    text: `during lunch tag hot branch camden category burgers { default price 8.5 }`,
+  }
+
+  effects: List<Effect> = [
+    :adjust(:percent(-10)),
+    :offer(true),
+    :offer(false),
+    :lock(Lock { name: "a", low: 6, high: 9 }),
+    :lock(Lock { name: "b", low: 1 }),
+    :lock(Lock { name: "c", high: 20 }),
+  ]
+  expect rules[1..].map(rule => rule.effect) == effects
+  expect rules.map(rule => rule.order) == [0, 1, 2, 3, 4, 5, 6]
+}
+
+test "a repeated tag counts once" {
+  expect parse(`tag hot tag hot { offer }`)[0].selector.tags == ["hot"]
+}
+
+test "a misspelled name is a mistake, and not a rule that never matches" {
+  kind = each("category", "item", "tag", "branch")
+  expect mistake_in("{kind} nope \{ offer }") == "there's no {kind} nope"
+  expect mistake_in(`during brunch { offer }`)
+    == "expected a period or hours such as 11:00-14:00, but found `brunch`"
+}
+
+test "an author can't go beyond their authority" {
+  local: Author = each(Author.owner("bob"), Author.region("north"))
+  expect mistake_in(`branch camden { price 1 }`, local) == "{local.text()} has no say over camden"
+  expect mistake_in(`everything { lock a 1 to 2 }`, local) == "only head office can set a lock"
+  expect mistake_in(`everything { default offer }`, :owner("bob"))
+    == "only head office and regions can set a default"
+}
+
+test "a lock has its own name and a range that makes sense" {
+  expect mistake_in(`everything { lock a 1 to 1; lock a 1 to 3 }`) == "lock a is declared twice"
+  expect mistake_in(`everything { lock a 2 to 1 }`)
+    == "lock a permits nothing, as 2.00 is above 1.00"
+  expect mistake_in(`everything { default lock a 1 to 2 }`) == "a lock can't be a default"
+}
+
+test "a selector has at least one part, and only tags may be several" {
+  expect mistake_in(`{ offer }`).starts_with("expected `everything`")
+  expect mistake_in(`category food item cola {}`) == "a selector can only have one category or item"
+  expect mistake_in(`branch soho branch leeds {}`) == "a selector can only have one branch"
+  expect mistake_in(`during 00:00-24:00 during lunch {}`) == "a selector can only have one `during`"
+}
+
+test "a damaged file is read or refused, without a crash" (position: u16, new_byte: u8?) {
+  var bytes = copy every_statement.bytes
+  at = Int(position) % bytes.size
+  if new_byte is some(byte) { bytes[at] = byte } else { bytes.truncate(at) }
+  _ = mistake_in(bytes.utf8_lossy())
+}
