@@ -30,6 +30,8 @@ pub fn parse_window(text: Str) -> Window? {
   Window { start, length: try Length.of(length) }
 }
 
+pub fn Window.is_all_day(self) -> Bool { @length == minutes_in_day }
+
 // The first minute after the window.
 pub fn Window.end(self) -> Minute { (@start + @length) % minutes_in_day }
 
@@ -48,4 +50,36 @@ fn clock_text(minute: Int) -> Text { "{(minute / 60).zero_pad(2)}:{(minute % 60)
 
 pub fn Window.text(self) -> Text {
   "{clock_text(@start)}-{clock_text(if @end() == 0 { minutes_in_day } else { @end() })}"
+}
+
+// Cuts the window at each of these minutes that's inside it, and returns the parts in order.
+pub fn Window.split_at(self, cuts: [Minute]) -> List<Window> {
+  var offsets = cuts.map(cut => Int(@minutes_until(cut))).filter(offset => offset < @length)
+  offsets.extend([0, @length])
+  offsets.sort()
+  offsets.dedup()
+  List.filled_by(offsets.size - 1, at => Window {
+    start: (@start + offsets[at]) % minutes_in_day,
+    length: offsets[at + 1] - offsets[at],
+  })
+}
+
+// Lists windows that are in order, joining those that touch.
+pub fn describe_hours(windows: [Window]) -> Text {
+  var joined = List<Window>()
+  for window in windows {
+    if edit joined.last() is some(last) and last.end() == window.start {
+      last.length += window.length
+    } else {
+      joined.push(window)
+    }
+  }
+
+  joined
+    .map(window => match window.length {
+      hours.minutes_in_day => "all day"
+      1 => clock_text(window.start)
+      else => window.text()
+    })
+    .join(", ")
 }

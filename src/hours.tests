@@ -25,3 +25,14 @@ test "a window can't be empty" {
 test "a window reads back as it's printed" (shown: Window) {
   if shown.length < minutes_in_day { expect parse_window(shown.text()) == shown }
 }
+
+test "a window is only cut inside" {
+  parts = window("22:00-02:00").split_at([60, 0, 60, 22 * 60, 2 * 60, 12 * 60])
+  expect parts == [window("22:00-24:00"), window("00:00-01:00"), window("01:00-02:00")]
+}
+
+test "hours that touch are described as one" {
+  expect describe_hours(all_day.split_at([60, 120])) == "all day"
+  expect describe_hours([window("01:00-02:00"), window("02:00-03:00"), window("05:00-05:01")])
+    == "01:00-03:00, 05:00"
+}
