@@ -7,6 +7,14 @@ import ./rules { Lock, Rule }
 
 pub type Objection = outside(lock: Lock, price: Price) | below_zero | too_large
 
+pub fn Objection.text(self) -> Text {
+  match self {
+    :outside(lock, price) => "{price} is outside lock {lock.name} ({lock.range_text()})"
+    :below_zero => "the price would be below zero"
+    :too_large => "the price would be too large"
+  }
+}
+
 pub type Verdict =
   | won
   | beaten

@@ -54,6 +54,17 @@ pub fn Author.text(self) -> Text {
   }
 }
 
+// Where the author's rules are kept, within the franchise's folder.
+pub fn Author.file(self) -> Text {
+  match self {
+    :head_office => "head-office.rules"
+    :region(name) => "regions/{name}.rules"
+    :owner(name) => "owners/{name}.rules"
+  }
+}
+
+pub fn Rule.location(self) -> Text { "{@author.file()}:{@line}" }
+
 pub fn Rule.reaches(self, branch: Branch) -> Bool {
   // Naming a branch gives no say over it.
   claim if @author is :owner(name) and name != branch.owner { not result }
@@ -76,4 +87,9 @@ pub fn Lock.permits(self, price: Price) -> Bool {
   claim result == not (price < @low or (@high is some(high) and price > high))
 
   @low <= price and price <= (@high else price)
+}
+
+pub fn Lock.range_text(self) -> Text {
+  high = @high else return "at least {@low}"
+  if @low == 0 { "at most {high}" } else { "{@low} to {high}" }
 }

@@ -1,0 +1,1 @@
+category burgers { adjust +0.50 }

@@ -1,0 +1,43 @@
+// Reads a franchise's folder. Where a file is kept says whose rules are in it.
+import io
+import ./franchise { Branch, Franchise }
+import ./franchise_parser { parse_franchise }
+import ./rules { Author, Rule }
+import ./rules_parser { parse_rules }
+import ./tokens { Mistake }
+
+const franchise_file = "franchise.menu"
+
+pub data BadFile { file: Text, mistake: Mistake }
+
+pub fn BadFile.message(self) -> Text { "{@file}:{@mistake.line}: {@mistake.message}" }
+
+pub fn load_franchise(folder: io.Folder) -> Franchise {
+  text = folder.read_text(franchise_file)
+  parse_franchise(text) catch mistake { fail BadFile { file: franchise_file, mistake } }
+}
+
+// A region or an owner needn't have a file. Head office must, since its locks would be lost too.
+pub fn load_rules(folder: io.Folder, franchise: Franchise, author: Author) -> List<Rule> {
+  text = folder.read_text(author.file()) catch e {
+    if e.reason is :missing and author is not :head_office { return [] }
+    fail e
+  }
+
+  parse_rules(text, author, franchise) catch mistake {
+    fail BadFile { file: author.file(), mistake }
+  }
+}
+
+pub fn authors_of(branch: Branch) -> List<Author> {
+  [:head_office, :region(branch.region), :owner(branch.owner)]
+}
+
+pub fn load_branch_rules(folder: io.Folder, franchise: Franchise, branch: Branch) -> List<Rule> {
+  // Other owners' files aren't even read, so a mistake in one can't stop this branch.
+  claim before load_rules(_, _, author) { author.governs(branch) }
+
+  var rules = List<Rule>()
+  for author in authors_of(branch) { rules.append(load_rules(folder, franchise, author)) }
+  rules
+}

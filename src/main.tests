@@ -1,0 +1,111 @@
+// These tests run the real main on a simulated machine, which has the example in the folder f.
+import server/scenarios { CommandResult, run_command, write_file }
+
+const example = embed "../example/"
+
+fn with_example(scene: fn()) {
+  scenarios.run(main, autostart: false, () => {
+    for (name, bytes) in example { write_file("f/{name}", bytes) }
+    scene()
+  })
+}
+
+fn printed(text: Str, exit_code: u8 = 0) -> CommandResult {
+  CommandResult { exit_code, stdout: "{text}\n" }
+}
+
+fn refused(exit_code: u8, message: Str) -> CommandResult {
+  CommandResult { exit_code, stderr: "cascade: {message}\n" }
+}
+
+test "a menu shows each price through the day, and what was rejected" with scenarios {
+  with_example(() => {
+    expect run_command("menu f camden") == printed("""
+      Camden High Street, all day
+
+      Food / Burgers
+        Classic burger (classic)         9.50  00:00-11:00, 14:00-24:00: owner ana
+                                         8.40  11:00-14:00: head office (default), adjusted by region london
+        Garden burger (garden)           8.40  00:00-11:00, 14:00-24:00: head office (default), adjusted by region london
+                                         7.56  11:00-14:00: head office (default), adjusted by region london, head office
+
+      Food / Breakfast
+        Porridge (porridge)       not offered  00:00-06:00, 11:00-24:00: head office
+                                         3.68  06:00-11:00: head office (default), adjusted by region london
+
+      Drinks
+        Coffee (coffee)                  3.00  region london
+        Cola (cola)                      2.80  00:00-11:00, 14:00-24:00: owner ana
+                                         2.52  11:00-14:00: owner ana, adjusted by head office
+
+      Notes
+        classic, 11:00-14:00: owners/ana.rules:1 is rejected: 9.50 is outside lock lunch-range (6.00 to 9.00)
+      """)
+  })
+}
+
+test "a menu can be for a time, some hours or a period" with scenarios {
+  with_example(() => {
+    expect run_command("menu f leeds --at 13:59") == printed("""
+      Leeds Station, 13:59
+
+      Food / Burgers
+        Classic burger (classic)         8.00  head office (default)
+        Garden burger (garden)           7.20  head office (default), adjusted by head office
+
+      Food / Breakfast
+        Porridge (porridge)       not offered  head office
+
+      Drinks
+        Coffee (coffee)                  2.80  owner ana
+        Cola (cola)               not offered  owner ana
+      """)
+    lunch = run_command("menu f leeds --at lunch")
+    expect lunch.stdout.starts_with("Leeds Station, 11:00-14:00\n")
+    expect run_command("menu f leeds --at 11:00-14:00") == lunch
+  })
+}
+
+test "nothing in another owner's file changes a menu" with scenarios {
+  with_example(() => {
+    before = run_command("menu f camden")
+    theirs: [[u8]] = [`everything { price 1 }`, `branch camden { withdraw }`, "nonsense", [0xff]]
+    for bytes in theirs {
+      write_file("f/owners/bob.rules", bytes)
+      expect run_command("menu f camden") == before
+    }
+  })
+}
+
+test "only head office needs a file of rules, and titles can't control the terminal"
+    with scenarios {
+  with_example(() => {
+    write_file("g/franchise.menu", "branch a \"A\u{1b}[2J\" region r owner o item tea \"Tea\"")
+    expect run_command("menu g a") == refused(2, "g/head-office.rules: no such file or folder")
+    write_file("g/head-office.rules", "")
+    expect run_command("menu g a") == printed("""
+      A\u{fffd}[2J, all day
+
+        Tea (tea)  no price  see the notes
+
+      Notes
+        tea, all day: offered, but has no price
+      """)
+  })
+}
+
+test "a mistake in a file exits with 1, and one on the command line with 2" with scenarios {
+  with_example(() => {
+    expect run_command("menu f york") == refused(2, "there's no branch york")
+    expect run_command("menu nowhere york") == refused(2, "nowhere: no such file or folder")
+    expect run_command("menu f soho --at 25:00") == refused(
+      2,
+      "--at takes a time such as 09:30, hours such as 11:00-14:00 or a period, not 25:00",
+    )
+    expect run_command("menu f").exit_code == 2
+
+    write_file("f/owners/ana.rules", "\nitem classic \{ price 9,50 }")
+    expect run_command("menu f camden")
+      == refused(1, "owners/ana.rules:2: expected a price such as 9.50, but found `9,50`")
+  })
+}

@@ -1,0 +1,90 @@
+// A branch's menu, as it's printed.
+import unicode
+import ./cascade { Outcome }
+import ./day { Spell, settle_during }
+import ./franchise { Branch, Franchise, Item }
+import ./hours { Window, describe_hours }
+import ./pricing { Contest }
+import ./rules { Rule }
+
+pub fn menu_lines(
+  franchise: Franchise,
+  rules: [Rule],
+  branch: Branch,
+  hours: Window,
+) -> List<Text> {
+  var rows = List<List<Text>>(), notes = List<Text>(), headings: List<Text>? = none
+  for item in franchise.items {
+    if headings != item.headings {
+      rows.push([])
+      if not item.headings.is_empty() { rows.push([item.headings.join(" / ")]) }
+      headings = item.headings
+    }
+
+    spells = settle_during(rules, branch, item, hours)
+    rows.append(item_rows(item, spells))
+    notes.append(problems(item, spells))
+  }
+
+  var lines: List<Text> = ["{branch.title}, {describe_hours([hours])}"]
+  for line in unicode.format_table(rows, [:left, :right]).lines() { lines.push(line) }
+  if not notes.is_empty() { lines.append(["", "Notes"] + notes.map(note => "  {note}")) }
+  lines
+}
+
+// A row for each way that the item is sold, with its hours if there's more than one.
+fn item_rows(item: Item, spells: [Spell]) -> List<List<Text>> {
+  var ways = Map<(Text, Text), List<Window>>()
+  for spell in spells {
+    ways.get_or_insert(value_and_source(spell.outcome), []).push(spell.window)
+  }
+
+  var rows = List<List<Text>>()
+  for (value, source), windows in ways {
+    label = if rows.is_empty() { "  {item.title} ({item.name})" } else { "" }
+    rows.push([
+      label,
+      value,
+      if ways.size == 1 { source } else { "{describe_hours(windows)}: {source}" },
+    ])
+  }
+
+  rows
+}
+
+fn value_and_source(outcome: Outcome) -> (Text, Text) {
+  if not outcome.is_offered { return ("not offered", source_of(outcome.offering)) }
+  price = outcome.price else return ("no price", "see the notes")
+  ("{price}", source_of(outcome.pricing))
+}
+
+// Says who set a value, and who adjusted it.
+fn source_of(contest: Contest) -> Text {
+  winner = contest.rules[contest.winner else panic("a value is set by a rule")]
+  var adjusters = List<Text>()
+  for at, verdict in contest.verdicts {
+    if verdict is :applied(_, _) { adjusters.push_unique(contest.rules[at].author.text()) }
+  }
+
+  source = winner.author.text() + if winner.is_default { " (default)" } else { "" }
+  if adjusters.is_empty() { source } else { "{source}, adjusted by {adjusters.join(", ")}" }
+}
+
+// A line for each rule that's rejected, and one if the item is offered without a price.
+pub fn problems(item: Item, spells: [Spell]) -> List<Text> {
+  var found = Map<Text, List<Window>>()
+  for spell in spells {
+    outcome = spell.outcome
+    var messages = Set<Text>()
+    for at, verdict in outcome.pricing.verdicts {
+      if verdict is :rejected(objection) {
+        messages.add("{outcome.pricing.rules[at].location()} is rejected: {objection.text()}")
+      }
+    }
+
+    if outcome.is_offered and outcome.price is none { messages.add("offered, but has no price") }
+    for message in messages { found.get_or_insert(message, []).push(spell.window) }
+  }
+
+  found.map((message, windows) => "{item.name}, {describe_hours(windows)}: {message}")
+}
