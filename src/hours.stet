@@ -46,6 +46,8 @@ pub fn Window.covers(self, minute: Minute) -> Bool {
   @minutes_until(minute) < @length
 }
 
+pub fn Window.overlaps(self, other: Window) -> Bool { @covers(other.start) or other.covers(@start) }
+
 fn clock_text(minute: Int) -> Text { "{(minute / 60).zero_pad(2)}:{(minute % 60).zero_pad(2)}" }
 
 pub fn Window.text(self) -> Text {

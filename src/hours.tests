@@ -36,3 +36,9 @@ test "hours that touch are described as one" {
   expect describe_hours([window("01:00-02:00"), window("02:00-03:00"), window("05:00-05:01")])
     == "01:00-03:00, 05:00"
 }
+
+test "windows overlap if they share a minute" (a: Window, b: Window) {
+  var shares = false
+  for minute in 0..minutes_in_day { shares = shares or (a.covers(minute) and b.covers(minute)) }
+  expect a.overlaps(b) == shares
+}

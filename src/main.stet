@@ -3,16 +3,19 @@ import cli
 import io
 import printf
 import system
+import ./explanation { explanation_lines }
 import ./files { BadFile, load_branch_rules, load_franchise }
-import ./franchise { Branch, Franchise }
+import ./franchise { Branch, Franchise, Item }
 import ./hours { Window, all_day, parse_minute }
 import ./menu { menu_lines }
+import ./rules { Rule }
 
 // Settles each franchise branch's menu from the rules in FOLDER.
 data Options { command: Command }
 
 type Command =
-  | menu(folder: cli.File, branch: Text, When)  // print a branch's menu
+  | menu(folder: cli.File, branch: Text, When)                 // print a branch's menu
+  | explain(folder: cli.File, branch: Text, item: Text, When)  // show the rules that won and lost
 
 data When {
   at: Text?,  // a time (12:30), hours (11:00-14:00) or a period (lunch); all day if left out
@@ -36,14 +39,32 @@ fn find_hours(franchise: Franchise, when: When) -> Window {
   }
 }
 
+fn find_item(franchise: Franchise, name: Str) -> Item {
+  franchise.items.first_where(item => item.name == name)
+    else fail BadArgument { message: "there's no item {name}" }
+}
+
+// All that a question about one branch needs.
+data Query { franchise: Franchise, branch: Branch, hours: Window, rules: List<Rule> }
+
+fn load_query(path: Path, branch_name: Str, when: When) -> Query {
+  folder = io.Folder.open_to_read(path)
+  franchise = load_franchise(folder)
+  branch = find_branch(franchise, branch_name)
+  hours = find_hours(franchise, when)
+  rules = load_branch_rules(folder, franchise, branch)
+  Query { franchise, branch, hours, rules }
+}
+
 fn run(command: Command) -> List<Text> {
   match command {
-    :menu(path, branch_name, when) => {
-      folder = io.Folder.open_to_read(path.path())
-      franchise = load_franchise(folder)
-      branch = find_branch(franchise, branch_name)
-      hours = find_hours(franchise, when)
-      menu_lines(franchise, load_branch_rules(folder, franchise, branch), branch, hours)
+    :menu(folder, branch, when) => {
+      query = load_query(folder.path(), branch, when)
+      menu_lines(query.franchise, query.rules, query.branch, query.hours)
+    }
+    :explain(folder, branch, item, when) => {
+      query = load_query(folder.path(), branch, when)
+      explanation_lines(query.rules, query.branch, find_item(query.franchise, item), query.hours)
     }
   }
 }

@@ -1,0 +1,98 @@
+// Why an item has its price and is or isn't offered: the rule that won, and the ones that it beat.
+import unicode
+import ./cascade { Outcome }
+import ./day { Spell, rules_for, settle_during }
+import ./franchise { Branch, Item }
+import ./hours { Window, describe_hours }
+import ./pricing { Contest }
+import ./ranking { deciding_ground }
+import ./rules { Rule }
+
+// What happened to one rule, and why.
+data Entry { label: Text, rule: Rule, reason: Text? = none }
+
+pub fn explanation_lines(rules: [Rule], branch: Branch, item: Item, hours: Window) -> List<Text> {
+  relevant = rules_for(rules, branch, item)
+  var accounts = Map<List<Text>, List<Window>>()
+  for spell in settle_during(relevant, branch, item, hours) {
+    accounts.get_or_insert(account(spell, relevant, hours), []).push(spell.window)
+  }
+
+  var lines: List<Text> = ["{item.title} at {branch.title}, strongest rules first"]
+  for account_lines, windows in accounts {
+    lines.append(["", describe_hours(windows)] + account_lines)
+  }
+
+  lines
+}
+
+fn account(spell: Spell, relevant: [Rule], hours: Window) -> List<Text> {
+  outcome = spell.outcome
+  var lines = section(price_heading(outcome), contest_entries(outcome.pricing))
+  if not outcome.locks.is_empty() {
+    lines.append(section("Locks", outcome.locks.map(rule => Entry { label: "in force", rule })))
+  }
+
+  lines.append(section(offer_heading(outcome), contest_entries(outcome.offering)))
+
+  // A rule for the wrong hours never competes, so it would otherwise be missing without a reason.
+  idle = relevant.filter(rule => not rule.selector.window.overlaps(hours))
+  if not idle.is_empty() {
+    entries =
+      idle.map(rule => Entry { label: "idle", rule, reason: "only {rule.selector.window.text()}" })
+    lines.append(section("For other hours", entries))
+  }
+
+  lines
+}
+
+fn price_heading(outcome: Outcome) -> Text {
+  if outcome.price is some(price) { return "Price: {price}" }
+  if outcome.pricing.rules.any(rule => rule.effect is :price(_)) {
+    "Price: none, as every price is rejected"
+  } else {
+    "Price: none, as no rule sets one"
+  }
+}
+
+fn offer_heading(outcome: Outcome) -> Text {
+  if outcome.offering.winner is none { return "Offered: yes, as no rule withdraws it" }
+  if outcome.is_offered { "Offered: yes" } else { "Offered: no" }
+}
+
+fn contest_entries(contest: Contest) -> List<Entry> {
+  List.filled_by(contest.rules.size, at => entry(contest, at)).reversed()
+}
+
+fn entry(contest: Contest, at: Int) -> Entry {
+  rule = contest.rules[at]
+  match contest.verdicts[at] {
+    :won => Entry { label: "won", rule }
+    :beaten => {
+      winner = contest.rules[contest.winner else panic("a rule is only beaten by a winner")]
+      Entry { label: "beaten", rule, reason: why_beaten(rule, winner) }
+    }
+    :applied(before, after) => Entry { label: "applied", rule, reason: "{before} becomes {after}" }
+    :rejected(objection) => Entry { label: "rejected", rule, reason: objection.text() }
+    :nothing_to_adjust => Entry { label: "unused", rule, reason: "there's no price to adjust" }
+  }
+}
+
+fn why_beaten(rule: Rule, winner: Rule) -> Text {
+  match deciding_ground(rule, winner) {
+    :authority if rule.is_default => "a default gives way to {winner.location()}"
+    :authority => "{winner.author.text()} has more authority than {rule.author.text()}"
+    :specificity => "{winner.location()} is more specific"
+    :order => "{winner.location()} is as specific, and comes later"
+  }
+}
+
+fn section(heading: Str, entries: [Entry]) -> List<Text> {
+  var rows = List<List<Text>>()
+  for each_entry in entries {
+    rows.push([each_entry.label.pad_end(8), each_entry.rule.location(), each_entry.rule.text])
+    if each_entry.reason is some(reason) { rows.push(["", "", reason]) }
+  }
+
+  ["  {heading}"] + unicode.format_table(rows, []).lines().map(line => "    {line}")
+}
