@@ -41,3 +41,17 @@ pub fn load_branch_rules(folder: io.Folder, franchise: Franchise, branch: Branch
   for author in authors_of(branch) { rules.append(load_rules(folder, franchise, author)) }
   rules
 }
+
+// Files that look like rules but are never read, such as one with a misspelled owner.
+pub fn stray_files(folder: io.Folder, authors: [Author]) -> List<Text> {
+  var found = folder.list_names().filter(name => name.ends_with(".rules"))
+  for subfolder in ["regions", "owners"] {
+    if not folder.exists(subfolder) { continue }
+    for name in folder.list_names(subfolder) {
+      if not name.starts_with(".") { found.push("{subfolder}/{name}") }
+    }
+  }
+
+  known = Set.of(authors.map(author => author.file()))
+  found.filter(file => not known.has(file))
+}

@@ -1,8 +1,9 @@
-// The command line. This module and files are the only ones that reach outside the program.
+// The command line, and what's printed.
 import cli
 import io
 import printf
 import system
+import ./audit { audit }
 import ./explanation { explanation_lines }
 import ./files { BadFile, load_branch_rules, load_franchise }
 import ./franchise { Branch, Franchise, Item }
@@ -14,8 +15,9 @@ import ./rules { Rule }
 data Options { command: Command }
 
 type Command =
-  | menu(folder: cli.File, branch: Text, When)                 // print a branch's menu
+  | menu(folder: cli.File, branch: Text, When)  // print a branch's menu
   | explain(folder: cli.File, branch: Text, item: Text, When)  // show the rules that won and lost
+  | check(folder: cli.File)  // list the problems in every file and at every branch
 
 data When {
   at: Text?,  // a time (12:30), hours (11:00-14:00) or a period (lunch); all day if left out
@@ -56,15 +58,26 @@ fn load_query(path: Path, branch_name: Str, when: When) -> Query {
   Query { franchise, branch, hours, rules }
 }
 
-fn run(command: Command) -> List<Text> {
+data Report { lines: List<Text>, exit_code: u8 = 0 }
+
+fn run(command: Command) -> Report {
   match command {
     :menu(folder, branch, when) => {
       query = load_query(folder.path(), branch, when)
-      menu_lines(query.franchise, query.rules, query.branch, query.hours)
+      Report { lines: menu_lines(query.franchise, query.rules, query.branch, query.hours) }
     }
-    :explain(folder, branch, item, when) => {
+    :explain(folder, branch, item_name, when) => {
       query = load_query(folder.path(), branch, when)
-      explanation_lines(query.rules, query.branch, find_item(query.franchise, item), query.hours)
+      item = find_item(query.franchise, item_name)
+      Report { lines: explanation_lines(query.rules, query.branch, item, query.hours) }
+    }
+    :check(folder) => {
+      lines = audit(io.Folder.open_to_read(folder.path()))
+      if lines.is_empty() {
+        Report { lines: ["no problems"] }
+      } else {
+        Report { lines, exit_code: 1 }
+      }
     }
   }
 }
@@ -80,7 +93,7 @@ fn report_error(exit_code: u8, message: Str) -> u8 {
 
 fn main() -> u8 {
   options = cli.read<Options>("cascade") catch e { return cli.report(e) }
-  lines = run(options.command) catch e {
+  report = run(options.command) catch e {
     return match e {
       BadFile(bad) => report_error(1, bad.message())
       BadArgument(bad) => report_error(2, bad.message)
@@ -88,9 +101,9 @@ fn main() -> u8 {
     }
   }
 
-  print_lines(lines) catch e {
+  print_lines(report.lines) catch e {
     return report_error(3, "the output is incomplete: {e.unquoted()}")
   }
 
-  0
+  report.exit_code
 }

@@ -190,3 +190,37 @@ test "an explanation says why there's no price" with scenarios {
     expect rejected.contains("3.00 is outside lock floor (at least 5.00)")
   })
 }
+
+test "check finds a rejected price at any branch and time" with scenarios {
+  with_example(() => {
+    expect run_command("check f") == printed(
+      "camden: classic, 11:00-14:00: owners/ana.rules:1 is rejected: "
+        + "9.50 is outside lock lunch-range (6.00 to 9.00)",
+      exit_code: 1,
+    )
+    write_file("f/owners/ana.rules", `item classic { price 9.00 }`)
+    expect run_command("check f") == printed("no problems")
+  })
+}
+
+test "check carries on past a bad file, and finds rules that do nothing" with scenarios {
+  with_example(() => {
+    write_file("f/ana.rules", "")
+    write_file("f/owners/anna.rules", "")
+    write_file("f/owners/.DS_Store", "")
+    write_file("f/owners/ana.rules", `branch soho { price 1 }`)
+    write_file("f/regions/north.rules", [0xff])
+    write_file("f/owners/bob.rules", "item coffee tag vegan \{ offer }\nitem cola \{ adjust -3 }")
+    expect run_command("check f") == printed(
+      """
+        ana.rules: never read, as it isn't the file of any branch's region or owner
+        owners/anna.rules: never read, as it isn't the file of any branch's region or owner
+        owners/ana.rules:1: owner ana has no say over soho
+        owners/bob.rules:1: selects no item
+        f/regions/north.rules: it isn't UTF-8 text
+        soho: cola, all day: owners/bob.rules:2 is rejected: the price would be below zero
+        """,
+      exit_code: 1,
+    )
+  })
+}

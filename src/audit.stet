@@ -1,0 +1,64 @@
+// Looks over a whole franchise for rules that don't do what their authors wrote.
+import io
+import ./day { settle_during }
+import ./files { BadFile, authors_of, load_franchise, load_rules, stray_files }
+import ./franchise { Branch, Franchise }
+import ./hours { all_day }
+import ./menu { problems }
+import ./rules { Author, Rule }
+
+// Returns a line for each problem. A file that can't be used only hides the branches that need it.
+pub fn audit(folder: io.Folder) -> List<Text> {
+  franchise = load_franchise(folder)
+  var authors = Set<Author>()
+  authors.add(:head_office)
+  for _, branch in franchise.branches { authors.extend(authors_of(branch)) }
+
+  var findings = stray_files(folder, authors.keys())
+    .map(file => "{file}: never read, as it isn't the file of any branch's region or owner")
+  var rules_by_author = Map<Author, List<Rule>>()
+  for author in authors {
+    rules = load_rules(folder, franchise, author) catch e {
+      findings.push(match e {
+        BadFile(bad) => bad.message()
+        io.Error(failure) => failure.unquoted()
+      })
+
+      continue
+    }
+
+    for rule in rules {
+      if not franchise.items.any(item => rule.selects(item)) {
+        findings.push("{rule.location()}: selects no item")
+      }
+    }
+
+    rules_by_author[author] = rules
+  }
+
+  for _, branch in franchise.branches {
+    if branch_rules(rules_by_author, branch) is some(rules) {
+      findings.append(branch_problems(franchise, rules, branch))
+    }
+  }
+
+  findings
+}
+
+// Returns none if one of the branch's files couldn't be used.
+fn branch_rules(rules_by_author: Map<Author, List<Rule>>, branch: Branch) -> List<Rule>? {
+  var rules = List<Rule>()
+  for author in authors_of(branch) {
+    for rule in try rules_by_author.get(author) {
+      if rule.reaches(branch) { rules.push(rule) }
+    }
+  }
+
+  rules
+}
+
+fn branch_problems(franchise: Franchise, rules: [Rule], branch: Branch) -> List<Text> {
+  franchise.items
+    .flat_map(item => problems(item, settle_during(rules, branch, item, all_day)))
+    .map(problem => "{branch.name}: {problem}")
+}
