@@ -1,5 +1,7 @@
 // These tests run the real main on a simulated machine, which has the example in the folder f.
 import server/scenarios { CommandResult, run_command, write_file }
+import ./model { Draft, Writer, answer_at_noon, file_text }
+import ./samples { franchise_text }
 
 const example = embed "../example/"
 
@@ -222,5 +224,36 @@ test "check carries on past a bad file, and finds rules that do nothing" with sc
         """,
       exit_code: 1,
     )
+  })
+}
+
+// The word and the location that begin each competing rule's line in an explanation.
+fn verdicts_in(explanation: Str) -> List<Text> {
+  explanation.lines().filter_map(line => match line.words().list() {
+    ["won" | "beaten" | "applied" | "rejected" | "unused", location, ..] =>
+      "{line.trim().cut(' ').0} {location}"
+    else => none
+  })
+}
+
+test "the menu and the explanation both agree with a plain model" (drafts: [Draft; 20])
+    with scenarios {
+  expected = answer_at_noon(drafts)
+  price = expected.cents.map(cents => "{cents / 100}.{(cents % 100).zero_pad(2)}")
+  scenarios.run(main, autostart: false, () => {
+    write_file("f/franchise.menu", franchise_text)
+    for writer in Writer.all { write_file("f/{writer.file}", file_text(drafts, writer)) }
+
+    row = run_command("menu f camden --at 12:00").stdout.cut_text("(classic)").1
+      else panic("no row")
+    expect row.trim()
+      .starts_with(if expected.is_offered { "{price else "no price"} " } else { "not offered" })
+
+    explanation = run_command("explain f camden classic --at 12:00").stdout
+    expect explanation.contains(
+      if price is some(shown) { "Price: {shown}\n" } else { "Price: none" }
+    )
+    expect explanation.contains("Offered: yes") == expected.is_offered
+    expect verdicts_in(explanation) == expected.verdicts
   })
 }
