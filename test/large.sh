@@ -1,0 +1,37 @@
+#!/bin/sh
+# Runs each command on a large franchise: 300 branches, 500 items and about 7,000 rules.
+set -eu
+
+mkdir -p f/owners
+awk 'BEGIN {
+  menu = "f/franchise.menu"; office = "f/head-office.rules"
+  for (c = 0; c < 25; c++) {
+    printf "category c%d \"Category %d\" {\n", c, c > menu
+    printf "category c%d during 11:00-14:00 { adjust -10%%; lock l%d 4 to 9 }\n", c, c > office
+    for (i = c * 20; i < c * 20 + 20; i++) {
+      printf "item i%d \"Item %d\" tag t%d\n", i, i, i % 10 > menu
+      printf "item i%d { default price 8.00 }\n", i > office
+    }
+    print "}" > menu
+  }
+  for (b = 0; b < 300; b++) {
+    printf "branch b%d \"Branch %d\" region r%d owner o%d\n", b, b, b % 10, b > menu
+    owner = "f/owners/o" b ".rules"
+    for (i = 0; i < 20; i++) printf "item i%d { price %s }\n", i, (i == 0 ? "9.50" : "7.00") > owner
+    print "tag t5 during 17:00-19:00 { adjust +0.25 }" > owner
+    close(owner)
+  }
+}'
+
+"$PROGRAM" menu f b299 --at 12:00 > out
+test "$(grep -c ' 7.20 ' out)" = 481
+test "$(grep -c ' 6.30 ' out)" = 19
+
+"$PROGRAM" explain f b299 i5 --at 18:00 > out
+grep -qF 'Price: 7.00' out
+
+code=0
+"$PROGRAM" check f > out || code=$?
+test "$code" = 1
+test "$(grep -c 'outside lock l0 ' out)" = 300
+test "$(grep -c '' out)" = 300
