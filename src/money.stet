@@ -46,6 +46,14 @@ pub fn Adjustment.applied_to(self, price: Price) -> Money? {
     -5000 < changed.units * 10_000 - price.units * (10_000 + percent.units) <= 5000
   }
 
+  // Only sums far beyond any menu's are too large.
+  claim if price <= 1_000_000_000 {
+    match self {
+      :amount(amount) => amount > 1_000_000_000 or result is not none
+      :percent(percent) => percent > 1_000_000 or result is not none
+    }
+  }
+
   match self {
     :amount(amount) => Money(price).checked_add(amount)
     :percent(percent) =>
