@@ -18,3 +18,21 @@
 4. An adjustment changes a price once, however many ways it reaches the item.
 5. Nothing that another owner writes changes my branch's menu, not even a mistake.
 6. The explanation lists every rule that competed, and arrives at the price on my menu.
+
+## Other rules that a user would notice
+- Names use a-z, 0-9, `-` and `_`, and don't begin with `-`. Two things of one kind can't share a
+  name, even in different categories, and nor can two locks.
+- Naming an item, category, tag, period or branch that doesn't exist is a mistake, and so is naming
+  someone else's branch. So after head office removes an item or moves a branch, run `check`.
+- A mistake stops the menu of every branch that uses the file. Only a file's first is reported.
+- A missing head-office.rules is an error, since its locks would be lost without a word.
+- No link inside the folder is followed.
+- Hours include their start and not their end, and every day is the same. The clock is never read.
+- Prices have two decimal places and no currency. A percentage has up to two, is -100% or more, and
+  is rounded each time one applies.
+- A tag that's repeated in a selector counts once.
+- A local price outside a lock is rejected even if it's outranked, the item is withdrawn, or a
+  discount would have brought it inside.
+- A rejected rule or an item with no price is a note under the menu, which still exits with 0.
+- `check` also reports a rule that selects no item, and a file of rules that nobody reads. It lists
+  a file of rules that can't be read as one more problem, and so exits with 1.

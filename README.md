@@ -1,3 +1,97 @@
 # cascade
 
-Settles each franchise branch's menu from the rules that head office, regions and owners write.
+Settles each franchise branch's prices and offerings from the rules that head office, regions and
+owners write, and shows which rule won and why. Build it with `stet build`, which writes tmp/main.
+Below, that program is called `cascade`.
+
+    cascade menu example camden                       # her menu, through the whole day
+    cascade menu example camden --at 12:30            # or at a time, for hours or for a period
+    cascade explain example camden classic --at lunch
+    cascade check example                             # problems in every file and at every branch
+
+Ana entered 9.50 for the classic burger. The third command tells her why it's 8.40 at lunch:
+
+    Classic burger at Camden High Street, strongest rules first
+
+    11:00-14:00
+      Price: 8.40
+        rejected  owners/ana.rules:1      item classic branch camden { price 9.50 }
+                                          9.50 is outside lock lunch-range (6.00 to 9.00)
+        applied   regions/london.rules:1  category food { default adjust +5% }
+                                          8.00 becomes 8.40
+        won       head-office.rules:1     category burgers { default price 8.00 }
+      Locks
+        in force  head-office.rules:9  category burgers during lunch { lock lunch-range 6.00 to 9.00 }
+      Offered: yes, as no rule withdraws it
+
+It exits with 1 for a mistake in a file or a problem that `check` finds, with 2 for a wrong command
+line or a file that can't be read, and with 3 if output was lost.
+
+## The files
+A franchise is a folder, like [example/](example). Where a file is kept says whose rules it holds,
+so let each author write only their own. In all of them, `#` starts a comment, and line breaks and
+`;` only separate words.
+
+| File | Holds |
+|-|-|
+| franchise.menu | the menu tree, the branches and the named times of day |
+| head-office.rules | rules for every branch |
+| regions/NAME.rules | rules for that region's branches, if it has any |
+| owners/NAME.rules | rules for that owner's branches, if she has any |
+
+In franchise.menu, categories nest to any depth, and an item has its categories' tags too:
+
+    period lunch 11:00-14:00
+    branch camden "Camden High Street" region london owner ana
+    category food "Food" tag hot {
+      item garden "Garden burger" tag vegan
+    }
+
+A file of rules has selectors, each with a block of statements:
+
+    category food tag vegan branch camden during lunch { price 7.50; offer }
+    everything { adjust +5% }
+
+A selector is `everything`, or any of these, which all have to match: `category NAME` or
+`item NAME`, any number of `tag NAME`, `branch NAME`, and `during` a period or hours such as
+`22:00-02:00`. A rule for a category passes down to every item below it, and competes there.
+
+| Statement | Means |
+|-|-|
+| `price 9.50` | sets the price |
+| `adjust +0.50`, `adjust -10%` | changes the price that a weaker rule set |
+| `offer`, `withdraw` | puts the item on the menu, or takes it off |
+| `default` before any of those | lets more local rules override it (not for owners) |
+| `lock NAME 6.00 to 9.00`, `lock NAME at least 6.00`, `lock NAME at most 9.00` | limits the price (head office only) |
+
+## Which rule wins
+1. **Authority:** head office, then the region, then the owner, then the region's defaults, then
+   head office's defaults.
+2. **Specificity:** an item, then a deeper category, then a shallower one, then none. If that's a
+   tie, more tags, then a named branch, then shorter hours.
+3. **Order:** the later rule.
+
+The strongest `offer` or `withdraw` wins, and with neither the item is offered.
+
+The strongest price that every lock permits wins. One that breaks a lock is rejected, not moved to
+the nearest limit. Head office's own price may start outside a lock if an adjustment brings it
+inside. Each adjustment that outranks the winner then applies once, from the weakest up, and is
+rejected if its result would break a lock or be below zero.
+
+## What's proved, and what's tested
+Proved, for any rules:
+- A settled price is never below zero, or outside a lock that's in force.
+- Rules rank by authority, then specificity, then order. No selector lets a rule past a higher
+  authority, and a default always gives way to a more local rule.
+- A price that the locks permit is never rejected, or passed over for a weaker one. A local price
+  that they don't permit is rejected in the name of a lock that it breaks.
+- The price is the winner's, after exactly one turn for each adjustment above it. A percentage is
+  rounded to the nearest cent, with half a cent going up.
+- The strongest rule about offering decides whether an item is offered.
+- Another owner's rule changes nothing in how a branch's items are settled. Only the rules of head
+  office and of the branch's own region and owner are loaded for it.
+
+Only tested: reading the files, which items a selector matches, how specificity is measured,
+dividing the day, `check`, and all that's printed. One test compares the menu and the explanation
+with a separate, plain model on generated rules. Another checks 300 branches with 500 items, which
+takes about a second.
