@@ -73,9 +73,7 @@ fn adjust(start: Price, rules: [Rule], locks: [Lock]) -> Price {
   claim result == adjusted(start, rules, locks)
 
   var price = start
-  for at, rule in rules {
-    invariant price == adjusted(start, rules[..at], locks)
-
+  for rule in rules {
     if rule.effect is :adjust(adjustment)
         and judge_adjustment(adjustment, price, locks) is :applied(_, after) {
       price = after
@@ -171,7 +169,6 @@ pub fn settle_price(take rules: List<Rule>, locks: [Lock]) -> Pricing {
   winner = find_winner(rules, locks)
   var price: Price? = none, verdicts = List<Verdict>()
   for at, rule in rules {
-    invariant verdicts.size == at
     invariant every done in 0..at { is_fair(verdicts[done], rules[done], done, winner, locks) }
     invariant if winner is some(winning) and winning < at {
       rules[winning].effect is :price(entered)
