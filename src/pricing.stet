@@ -83,22 +83,55 @@ fn adjust(start: Price, rules: [Rule], locks: [Lock]) -> Price {
   price
 }
 
+spec fn brings_inside(rule: Rule, price: Price, locks: [Lock]) -> Bool {
+  rule.effect is :adjust(adjustment)
+    and adjustment.applied_to(price) is some(changed)
+    and Price.of(changed) is some(after)
+    and is_permitted(after, locks)
+}
+
 // A local price has to be permitted as it was entered. Head office's own may start outside a lock,
-// as an all-day price may at lunch, so long as an adjustment brings it inside.
+// as an all-day price may at lunch, so long as one stronger adjustment brings it inside.
+spec fn is_eligible(rule: Rule, stronger: [Rule], locks: [Lock]) -> Bool {
+  :price(entered) = rule.effect else return false
+  is_permitted(entered, locks)
+    or (rule.author is :head_office
+      and any other in stronger { brings_inside(other, entered, locks) })
+}
+
+// The winner is the strongest eligible price, and there's one if any price is eligible.
+pub spec fn is_right_winner(winner: Size?, rules: [Rule], locks: [Lock]) -> Bool {
+  (if winner is some(at) {
+    at < rules.size and is_eligible(rules[at], rules[at + 1..], locks)
+  })
+    and every at in (winner else -1) + 1..rules.size {
+      not is_eligible(rules[at], rules[at + 1..], locks)
+    }
+}
+
+// Adjustments that leave a price outside a lock are rejected, so they don't add up to bring it in.
+proof fn one_adjustment_brings_inside(start: Price, rules: [Rule], locks: [Lock]) {
+  require not is_permitted(start, locks)
+
+  claim is_permitted(adjusted(start, rules, locks), locks)
+    == any rule in rules { brings_inside(rule, start, locks) }
+
+  if not rules.is_empty() {
+    one_adjustment_brings_inside(start, rules[..rules.size - 1], locks)
+  }
+}
+
 fn can_win(rule: Rule, stronger: [Rule], locks: [Lock]) -> Bool {
+  claim result == is_eligible(rule, stronger, locks)
+
   :price(entered) = rule.effect else return false
   if objection(entered, locks) is none { return true }
+  proof one_adjustment_brings_inside(entered, stronger, locks)
   rule.author is :head_office and objection(adjust(entered, stronger, locks), locks) is none
 }
 
 fn find_winner(rules: [Rule], locks: [Lock]) -> Size? {
-  claim if result is some(at) {
-    at < rules.size and can_win(rules[at], rules[at + 1..], locks)
-  }
-
-  claim every at in (result else -1) + 1..rules.size {
-    not can_win(rules[at], rules[at + 1..], locks)
-  }
+  claim is_right_winner(result, rules, locks)
 
   for at in reverse 0..rules.size {
     if can_win(rules[at], rules[at + 1..], locks) { return at }
@@ -153,6 +186,8 @@ pub fn settle_price(take rules: List<Rule>, locks: [Lock]) -> Pricing {
 
   // No price that breaks a lock ever comes out.
   claim if result.price is some(price) { is_permitted(price, locks) }
+
+  claim is_right_winner(result.contest.winner, old rules, locks)
 
   // The price is the winner's, after one turn for each adjustment that outranks it.
   claim (result.price is none) == (result.contest.winner is none)

@@ -63,3 +63,17 @@ test "with no rules, or locks that contradict each other, there's no price" {
   floor = Lock { name: "floor", low: 10 }
   expect_settled([office(:price(8))], [range, floor], none, [:rejected(:outside(floor, 8))])
 }
+
+test "two discounts don't bring head office's price inside a lock if neither does alone" {
+  rules = [office(:price(11)), owner(:adjust(:amount(-1))), owner(:adjust(:amount(-1)))]
+  expect_settled(rules, [range], none, [
+    :rejected(:outside(range, 11)),
+    :nothing_to_adjust,
+    :nothing_to_adjust,
+  ])
+}
+
+test "a discount that falls short doesn't stop a stronger one from bringing the price inside" {
+  rules = [office(:price(11)), owner(:adjust(:amount(-1))), owner(:adjust(:amount(-2)))]
+  expect_settled(rules, [range], 9, [:won, :rejected(:outside(range, 10)), :applied(11, 9)])
+}
