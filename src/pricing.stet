@@ -166,22 +166,94 @@ fn judge_stronger(rule: Rule, price: Price?, locks: [Lock]) -> Verdict {
 }
 
 // What the author of a price can count on. If the locks permit it, it wins or a stronger one does.
-// If it's local and they don't, it's rejected in the name of a lock that it breaks.
-pub spec fn is_fair(verdict: Verdict, rule: Rule, at: Int, winner: Size?, locks: [Lock]) -> Bool {
-  :price(entered) = rule.effect else return verdict is not :won
-  if is_permitted(entered, locks) {
-    winner is some(winning)
-      and ((winning == at and verdict is :won) or (winning > at and verdict is :beaten))
+// If they don't, it's rejected in the name of a lock that it breaks, unless it's head office's and
+// either wins or is outranked by the winner.
+spec fn is_fair_to_price(
+  verdict: Verdict,
+  rule: Rule,
+  at: Int,
+  winner: Size?,
+  locks: [Lock],
+) -> Bool {
+  :price(entered) = rule.effect else return false
+  if winner == at {
+    verdict is :won
+  } else if is_permitted(entered, locks)
+      or (rule.author is :head_office and at < (winner else -1)) {
+    verdict is :beaten and at < (winner else -1)
   } else {
-    rule.author is :head_office
-      or (winner != at
-        and verdict is :rejected(reason)
-        and names_broken_lock(reason, entered, locks))
+    verdict is :rejected(reason) and names_broken_lock(reason, entered, locks)
+  }
+}
+
+// An adjustment that has its turn is applied, with the true prices before and after, unless there's
+// a true reason to reject it.
+spec fn is_true_of_turn(
+  verdict: Verdict,
+  adjustment: Adjustment,
+  before: Price,
+  locks: [Lock],
+) -> Bool {
+  changed = adjustment.applied_to(before) else return verdict is :rejected(:too_large)
+  after = Price.of(changed) else return verdict is :rejected(:below_zero)
+  if is_permitted(after, locks) {
+    verdict is :applied(from, to) and from == before and to == after
+  } else {
+    verdict is :rejected(reason) and names_broken_lock(reason, after, locks)
+  }
+}
+
+// The price once the winner and the adjustments below `end` have had their turns.
+pub spec fn price_below(end: Int, rules: [Rule], winner: Size?, locks: [Lock]) -> Price? {
+  at = try winner
+  if at < end <= rules.size and rules[at].effect is :price(entered) {
+    adjusted(entered, rules[at + 1..end], locks)
+  } else {
+    none
+  }
+}
+
+// Whether this is the verdict that the rule at this position should get.
+pub spec fn is_fair(
+  verdict: Verdict,
+  rules: [Rule],
+  at: Int,
+  winner: Size?,
+  locks: [Lock],
+) -> Bool {
+  rule = rules.get(at) else return false
+  :adjust(adjustment) = rule.effect else return is_fair_to_price(verdict, rule, at, winner, locks)
+  if price_below(at, rules, winner, locks) is some(before) {
+    is_true_of_turn(verdict, adjustment, before, locks)
+  } else if winner is none {
+    verdict is :nothing_to_adjust
+  } else {
+    verdict is :beaten
+  }
+}
+
+// The price that someone arrives at who reads only the verdicts, from the weakest up. It's none if
+// a step doesn't start from the price that the one before it left.
+pub spec fn price_as_explained(rules: [Rule], verdicts: [Verdict]) -> Price? {
+  last = verdicts.last() else return none
+  so_far = price_as_explained(rules, verdicts[..verdicts.size - 1])
+  match last {
+    :won => if rules.get(verdicts.size - 1)?.effect is some(:price(entered)) {
+      entered
+    } else {
+      none
+    }
+    :applied(before, after) => if so_far == before { after } else { none }
+    :beaten | :rejected(_) | :nothing_to_adjust => so_far
   }
 }
 
 // `rules` are prices and adjustments, from the weakest to the strongest.
 pub fn settle_price(take rules: List<Rule>, locks: [Lock]) -> Pricing {
+  proved require every rule in rules { rule.is_about_price() }
+
+  claim never panics
+
   claim result.contest.rules == old rules and result.contest.verdicts.size == (old rules).size
 
   // No price that breaks a lock ever comes out.
@@ -191,26 +263,21 @@ pub fn settle_price(take rules: List<Rule>, locks: [Lock]) -> Pricing {
 
   // The price is the winner's, after one turn for each adjustment that outranks it.
   claim (result.price is none) == (result.contest.winner is none)
-  claim if result.contest.winner is some(at) {
-    at < (old rules).size
-      and (old rules)[at].effect is :price(entered)
-      and result.price == adjusted(entered, (old rules)[at + 1..], locks)
+  claim result.price == price_below((old rules).size, old rules, result.contest.winner, locks)
+
+  claim every at, verdict in result.contest.verdicts {
+    is_fair(verdict, old rules, at, result.contest.winner, locks)
   }
 
-  claim every at, rule in old rules {
-    is_fair(result.contest.verdicts[at], rule, at, result.contest.winner, locks)
-  }
+  // The verdicts lead to the price.
+  claim result.price == price_as_explained(old rules, result.contest.verdicts)
 
   winner = find_winner(rules, locks)
   var price: Price? = none, verdicts = List<Verdict>()
   for at, rule in rules {
-    invariant every done in 0..at { is_fair(verdicts[done], rules[done], done, winner, locks) }
-    invariant if winner is some(winning) and winning < at {
-      rules[winning].effect is :price(entered)
-        and price == adjusted(entered, rules[winning + 1..at], locks)
-    } else {
-      price is none
-    }
+    invariant every done in 0..at { is_fair(verdicts[done], rules, done, winner, locks) }
+    invariant price == price_below(at, rules, winner, locks)
+    invariant price == price_as_explained(rules, verdicts)
 
     if winner == at and rule.effect is :price(entered) {
       price = entered
