@@ -2,9 +2,12 @@
 import ./franchise { Branch, Item }
 import ./hours { Minute }
 import ./money { Price }
-import ./pricing { Contest, Verdict, adjusted, is_permitted, settle_price }
+import ./pricing {
+  Contest, Verdict, adjusted, is_fair, is_permitted, is_right_winner, price_as_explained,
+  settle_price,
+}
 import ./ranking { outranks, weakest_first }
-import ./rules { Lock, Rule }
+import ./rules { Rule }
 
 pub data Outcome {
   price: Price?,
@@ -15,7 +18,10 @@ pub data Outcome {
 }
 
 pub fn settle(rules: [Rule], branch: Branch, item: Item, minute: Minute) -> Outcome {
-  // The price is inside every lock that's in force.
+  spec in_force = rules.filter(rule => rule.is_in_force(branch, item, minute))
+  spec locks = in_force.filter_map(rule => if rule.effect is :lock(lock) { lock } else { none })
+
+  // The price is inside every lock that's in force, and those are the locks that are listed.
   claim if result.price is some(price) {
     every rule in rules {
       if rule.is_in_force(branch, item, minute) and rule.effect is :lock(lock) {
@@ -24,7 +30,63 @@ pub fn settle(rules: [Rule], branch: Branch, item: Item, minute: Minute) -> Outc
     }
   }
 
+  claim result.locks == in_force.filter(rule => rule.effect is :lock(_))
+
+  // Each rule competes exactly once, in order of rank.
+  claim is_contest_of(
+    result.pricing,
+    in_force.filter(rule => rule.effect is :price(_) | :adjust(_)),
+  )
+  claim is_contest_of(result.offering, in_force.filter(rule => rule.effect is :offer(_)))
+
+  // The strongest eligible price wins, and then each adjustment above it has one turn.
+  claim is_right_winner(result.pricing.winner, result.pricing.rules, locks)
+  claim if result.pricing.winner is some(at) {
+    result.pricing.rules[at].effect is :price(entered)
+      and result.price == adjusted(entered, result.pricing.rules[at + 1..], locks)
+  } else {
+    result.price is none
+  }
+
+  // No price that the locks permit is passed over for a weaker one, or for none.
+  claim every rule in in_force {
+    if rule.effect is :price(entered) and is_permitted(entered, locks) {
+      result.pricing.winner is some(at) and not outranks(rule, result.pricing.rules[at])
+    }
+  }
+
+  // Each verdict is true, and together they lead to the price.
+  claim every at, verdict in result.pricing.verdicts {
+    is_fair(verdict, result.pricing.rules, at, result.pricing.winner, locks)
+  }
+
+  claim result.price == price_as_explained(result.pricing.rules, result.pricing.verdicts)
+
+  // The strongest rule about offering decides, and beats the rest. With none, the item is offered.
+  claim if result.offering.winner is some(at) {
+    in_force.has(result.offering.rules[at])
+      and result.offering.rules[at].effect == :offer(result.is_offered)
+      and every rule in in_force {
+        if rule.effect is :offer(_) { not outranks(rule, result.offering.rules[at]) }
+      }
+  } else {
+    result.is_offered and not in_force.any(rule => rule.effect is :offer(_))
+  }
+
+  claim every at, verdict in result.offering.verdicts {
+    if result.offering.winner == at { verdict is :won } else { verdict is :beaten }
+  }
+
   resolve(rules.filter(rule => rule.is_in_force(branch, item, minute)))
+}
+
+// The contest has just these rules, from the weakest to the strongest, and a verdict for each.
+spec fn is_contest_of(contest: Contest, entrants: [Rule]) -> Bool {
+  is_permutation(contest.rules, entrants)
+    and contest.verdicts.size == contest.rules.size
+    and every later, rule in contest.rules {
+      every earlier in 0..later { not outranks(contest.rules[earlier], rule) }
+    }
 }
 
 // Another owner's rule changes nothing, whatever it says and wherever it stands among the rules.
@@ -42,42 +104,7 @@ pub proof fn other_owners_have_no_say(
   claim settle(rules, branch, item, minute) == settle(without, branch, item, minute)
 }
 
-spec fn locks_among(rules: [Rule]) -> [Lock] { rules.filter_map(rule => rule.lock()) }
-
 fn resolve(in_force: [Rule]) -> Outcome {
-  // Each price and each adjustment competes exactly once.
-  claim is_permutation(result.pricing.rules, in_force.filter(rule => rule.is_about_price()))
-
-  // They stand in order of rank, and the price is the winner's with the adjustments above it.
-  claim every later, rule in result.pricing.rules {
-    every earlier in 0..later { not outranks(result.pricing.rules[earlier], rule) }
-  }
-
-  claim if result.pricing.winner is some(at) {
-    result.pricing.rules[at].effect is :price(entered)
-      and result.price == adjusted(entered, result.pricing.rules[at + 1..], locks_among(in_force))
-  } else {
-    result.price is none
-  }
-
-  // No price that the locks permit is passed over for a weaker one, or for none.
-  claim every rule in in_force {
-    if rule.effect is :price(entered) and is_permitted(entered, locks_among(in_force)) {
-      result.pricing.winner is some(at) and not outranks(rule, result.pricing.rules[at])
-    }
-  }
-
-  // The strongest rule about offering decides. With none, the item is offered.
-  claim if result.offering.winner is some(at) {
-    in_force.has(result.offering.rules[at])
-      and result.offering.rules[at].effect == :offer(result.is_offered)
-      and every rule in in_force {
-        if rule.is_about_offer() { not outranks(rule, result.offering.rules[at]) }
-      }
-  } else {
-    result.is_offered and not in_force.any(rule => rule.is_about_offer())
-  }
-
   locks = in_force.filter_map(rule => rule.lock())
   priced = settle_price(weakest_first(in_force.filter(rule => rule.is_about_price())), locks)
   offering = strongest_wins(weakest_first(in_force.filter(rule => rule.is_about_offer())))

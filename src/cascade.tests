@@ -45,3 +45,13 @@ test "another owner can't price a branch by naming it" {
   expect settle([list_price, theirs], camden, classic, noon)
     == settle([list_price], camden, classic, noon)
 }
+
+test "each of an author's many adjustments applies once" {
+  rises = List.filled_by(300, order => Rule {
+    author: :owner("ana"),
+    effect: :adjust(:amount(0.01)),
+    order,
+  })
+
+  expect settle(rises + [list_price], camden, classic, noon).price == 11
+}
