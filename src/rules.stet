@@ -39,6 +39,9 @@ pub fn Rule.is_about_price(self) -> Bool { @effect is :price(_) | :adjust(_) }
 pub fn Rule.is_about_offer(self) -> Bool { @effect is :offer(_) }
 
 pub fn Author.governs(self, branch: Branch) -> Bool {
+  claim result
+    == (self is :head_office or self == :region(branch.region) or self == :owner(branch.owner))
+
   match self {
     :head_office => true
     :region(name) => name == branch.region
@@ -80,6 +83,16 @@ pub fn Rule.selects(self, item: Item) -> Bool {
 }
 
 pub fn Rule.is_in_force(self, branch: Branch, item: Item, minute: Minute) -> Bool {
+  // The author has a say over the branch, and each part of the selector matches.
+  claim result
+    == (@author.governs(branch)
+      and (if @selector.branch is some(name) { name == branch.name })
+      and (if @selector.node is some(node) {
+        any id in item.lineage { id == node.id }
+      })
+      and (every tag in @selector.tags { item.tags.has(tag) })
+      and @selector.window.covers(minute))
+
   @reaches(branch) and @selects(item) and @selector.window.covers(minute)
 }
 

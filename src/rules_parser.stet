@@ -8,8 +8,9 @@ import ./tokens { Tokens }
 
 // Each statement in a block becomes a rule with the block's selector.
 pub fn parse_rules(text: Str, author: Author, franchise: Franchise) -> List<Rule> {
+  // The rules are all this author's, and a later one has a higher order.
   claim if succeeds {
-    every rule in result { rule.author == author }
+    every at, rule in result { rule.author == author and rule.order == at }
   }
 
   var tokens = Tokens.new(text), rules = List<Rule>(), lock_names = Set<Text>()
