@@ -1,7 +1,9 @@
 // Settles an item over a stretch of the day.
+part proofs/day
+
 import ./cascade { Outcome, settle }
 import ./franchise { Branch, Item }
-import ./hours { Window }
+import ./hours { Minute, Window, divides, is_cut_by }
 import ./rules { Rule }
 
 // A stretch of time in which no rule for the item starts or ends.
@@ -13,9 +15,20 @@ pub fn rules_for(rules: [Rule], branch: Branch, item: Item) -> List<Rule> {
 }
 
 pub fn settle_during(rules: [Rule], branch: Branch, item: Item, hours: Window) -> List<Spell> {
+  // Each minute that's asked for is in exactly one spell.
+  claim divides(result.map(spell => spell.window), hours)
+
+  // A spell's outcome is right at each of its minutes, and for all of the rules.
+  claim every spell in result {
+    every minute: Minute {
+      if spell.window.covers(minute) { spell.outcome == settle(rules, branch, item, minute) }
+    }
+  }
+
   relevant = rules_for(rules, branch, item)
   timed = relevant.map(rule => rule.selector.window).filter(window => not window.is_all_day())
   changes = timed.map(window => window.start) + timed.map(window => window.end())
-  hours.split_at(changes)
-    .map(window => Spell { window, outcome: settle(relevant, branch, item, window.start) })
+  parts = hours.split_at(changes)
+  proof uncut_parts_never_change(parts, rules, relevant, branch, item)
+  parts.map(window => Spell { window, outcome: settle(relevant, branch, item, window.start) })
 }

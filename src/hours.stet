@@ -1,4 +1,5 @@
 // Times of day. Every day is the same, so there are no dates or time zones.
+part proofs/hours
 
 pub const minutes_in_day = 1440
 
@@ -54,16 +55,50 @@ pub fn Window.text(self) -> Text {
   "{clock_text(@start)}-{clock_text(if @end() == 0 { minutes_in_day } else { @end() })}"
 }
 
+// Each minute of the whole is in exactly one of the parts, which have no other minutes.
+pub spec fn divides(parts: [Window], whole: Window) -> Bool {
+  every minute: Minute {
+    whole.covers(minute) == (any part in parts { part.covers(minute) })
+      and every later, part in parts {
+        every earlier in 0..later { not (parts[earlier].covers(minute) and part.covers(minute)) }
+      }
+  }
+}
+
+pub spec fn is_cut_by(part: Window, cut: Minute) -> Bool { part.covers(cut) and cut != part.start }
+
 // Cuts the window at each of these minutes that's inside it, and returns the parts in order.
 pub fn Window.split_at(self, cuts: [Minute]) -> List<Window> {
+  claim divides(result, self)
+  claim every part in result {
+    every cut in cuts { not is_cut_by(part, cut) }
+  }
+
   var offsets = cuts.map(cut => Int(@minutes_until(cut))).filter(offset => offset < @length)
   offsets.extend([0, @length])
   offsets.sort()
   offsets.dedup()
-  List.filled_by(offsets.size - 1, at => Window {
-    start: (@start + offsets[at]) % minutes_in_day,
-    length: offsets[at + 1] - offsets[at],
-  })
+
+  prove every cut in cuts {
+    @minutes_until(cut) >= @length or offsets.has(@minutes_until(cut))
+  }
+
+  parts = List.filled_by(offsets.size - 1, at => @between(offsets[at], offsets[at + 1]))
+  proof consecutive_parts_divide(parts, self, offsets)
+  parts
+}
+
+// The part of the window from one offset to another, in minutes from its start.
+fn Window.between(self, from: Int, to: Int) -> Window {
+  require 0 <= from < to <= @length
+
+  claim is_between(result, self, from, to)
+
+  Window { start: (@start + from) % minutes_in_day, length: to - from }
+}
+
+spec fn is_between(part: Window, whole: Window, from: Int, to: Int) -> Bool {
+  whole.minutes_until(part.start) == from and part.length == to - from
 }
 
 // Lists windows that are in order, joining those that touch.

@@ -1,0 +1,47 @@
+// Why it's enough to settle each spell at its first minute, and with only the relevant rules.
+part of day
+
+spec fn is_all_in_or_out(part: Window, window: Window) -> Bool {
+  window.is_all_day() or not (is_cut_by(part, window.start) or is_cut_by(part, window.end()))
+}
+
+proof fn uncut_parts_never_change(
+  parts: [Window],
+  rules: [Rule],
+  relevant: [Rule],
+  branch: Branch,
+  item: Item,
+) {
+  require relevant == rules.filter(rule => rule.selects(item) and rule.reaches(branch))
+  require every part in parts {
+    every rule in relevant { is_all_in_or_out(part, rule.selector.window) }
+  }
+
+  claim every part in parts {
+    every minute: Minute {
+      if part.covers(minute) {
+        relevant.filter(rule => rule.is_in_force(branch, item, part.start))
+          == rules.filter(rule => rule.is_in_force(branch, item, minute))
+      }
+    }
+  } by {
+    same_rules_in_force(rules, relevant, branch, item, part.start, minute)
+  }
+}
+
+proof fn same_rules_in_force(
+  rules: [Rule],
+  relevant: [Rule],
+  branch: Branch,
+  item: Item,
+  start: Minute,
+  minute: Minute,
+) {
+  require relevant == rules.filter(rule => rule.selects(item) and rule.reaches(branch))
+  require every rule in relevant {
+    rule.selector.window.covers(start) == rule.selector.window.covers(minute)
+  }
+
+  claim relevant.filter(rule => rule.is_in_force(branch, item, start))
+    == rules.filter(rule => rule.is_in_force(branch, item, minute))
+}
