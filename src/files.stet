@@ -13,12 +13,35 @@ pub data BadFile { file: Text, mistake: Mistake }
 pub fn BadFile.message(self) -> Text { "{@file}:{@mistake.line}: {@mistake.message}" }
 
 pub fn load_franchise(folder: io.Folder) -> Franchise {
+  claim before io.Folder.read_text(_, name, _) { name == franchise_file }
+  claim never uses files except [io.Folder.read_text]
+
   text = folder.read_text(franchise_file)
   parse_franchise(text) catch mistake { fail BadFile { file: franchise_file, mistake } }
 }
 
 // A region or an owner needn't have a file. Head office must, since its locks would be lost too.
 pub fn load_rules(folder: io.Folder, franchise: Franchise, author: Author) -> List<Rule> {
+  // It reads the author's own file and no other, and returns just what was parsed, as theirs.
+  claim before io.Folder.read_text(_, name, _) { name == author.file() }
+  claim never uses files except [io.Folder.read_text]
+  claim before parse_rules(given, _, _) { io.Folder.read_text returned given }
+  claim if succeeds {
+    every rule in result { rule.author == author }
+  }
+
+  claim if succeeds {
+    every parse_rules returned parsed { result == parsed }
+  }
+
+  // No file's mistake is passed over, and head office's locks are never lost without a word.
+  claim if succeeds { parse_rules never failed }
+  claim if succeeds {
+    parse_rules called
+      or (author is not :head_office
+        and io.Folder.read_text failed io.Error { reason: :missing, .. })
+  }
+
   text = folder.read_text(author.file()) catch e {
     if e.reason is :missing and author is not :head_office { return [] }
     fail e
@@ -36,6 +59,21 @@ pub fn authors_of(branch: Branch) -> List<Author> {
 pub fn load_branch_rules(folder: io.Folder, franchise: Franchise, branch: Branch) -> List<Rule> {
   // Other owners' files aren't even read, so a mistake in one can't stop this branch.
   claim before load_rules(_, _, author) { author.governs(branch) }
+  claim never uses files except [load_rules]
+
+  // The rules are those of the branch's three authors, each once.
+  claim if succeeds {
+    any load_rules(_, _, first) returned office {
+      any load_rules(_, _, second) returned region {
+        any load_rules(_, _, third) returned owner {
+          first is :head_office
+            and second is :region(_)
+            and third is :owner(_)
+            and result == office + region + owner
+        }
+      }
+    }
+  }
 
   var rules = List<Rule>()
   for author in authors_of(branch) { rules.append(load_rules(folder, franchise, author)) }

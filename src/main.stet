@@ -50,6 +50,15 @@ fn find_item(franchise: Franchise, name: Str) -> Item {
 data Query { franchise: Franchise, branch: Branch, hours: Window, rules: List<Rule> }
 
 fn load_query(path: Path, branch_name: Str, when: When) -> Query {
+  // No rules are read but those of the branch that's asked about, and all of those are kept.
+  claim never uses files except [io.Folder.open_to_read, load_franchise, load_branch_rules]
+  claim load_branch_rules.calls.size <= 1
+  claim if succeeds {
+    any load_branch_rules(_, _, loaded_for) returned loaded {
+      loaded_for == result.branch and loaded == result.rules
+    }
+  }
+
   folder = io.Folder.open_to_read(path)
   franchise = load_franchise(folder)
   branch = find_branch(franchise, branch_name)

@@ -79,6 +79,20 @@ test "nothing in another owner's file changes a menu" with scenarios {
   })
 }
 
+test "a file that can't be used stops just the branches that need it" with scenarios {
+  with_example(() => {
+    leeds = run_command("menu f leeds")
+    write_file("f/regions/london.rules", [0xff])
+    expect run_command("menu f camden") == refused(2, "f/regions/london.rules: it isn't UTF-8 text")
+    expect run_command("explain f soho cola") == run_command("menu f camden")
+    expect run_command("menu f leeds") == leeds
+
+    write_file("f/franchise.menu", "\nitem tea \" \"")
+    expect run_command(each("menu f leeds", "explain f leeds tea", "check f"))
+      == refused(1, "franchise.menu:2: expected a title in quotes, but found `\" \"`")
+  })
+}
+
 test "only head office needs a file of rules, and titles can't control the terminal"
     with scenarios {
   with_example(() => {

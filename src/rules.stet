@@ -66,6 +66,10 @@ pub fn Author.file(self) -> Text {
   }
 }
 
+pub proof fn authors_never_share_a_file(author: Author, other: Author) {
+  claim if author != other { author.file() != other.file() }
+}
+
 pub fn Rule.location(self) -> Text { "{@author.file()}:{@line}" }
 
 pub fn Rule.reaches(self, branch: Branch) -> Bool {
