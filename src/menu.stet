@@ -4,7 +4,7 @@ import ./cascade { Outcome }
 import ./day { Spell, settle_during }
 import ./franchise { Branch, Franchise, Item }
 import ./hours { Window, describe_hours }
-import ./pricing { Contest }
+import ./pricing { Contest, Objection }
 import ./rules { Rule }
 
 pub fn menu_lines(
@@ -72,19 +72,67 @@ fn source_of(contest: Contest) -> Text {
 
 // A line for each rule that's rejected, and one if the item is offered without a price.
 pub fn problems(item: Item, spells: [Spell]) -> List<Text> {
-  var found = Map<Text, List<Window>>()
-  for spell in spells {
-    outcome = spell.outcome
-    var messages = Set<Text>()
-    for at, verdict in outcome.pricing.verdicts {
-      if verdict is :rejected(objection) {
-        messages.add("{outcome.pricing.rules[at].location()} is rejected: {objection.text()}")
-      }
-    }
+  hours_by_message(spells)
+    .map((message, windows) => "{item.name}, {describe_hours(windows)}: {message}")
+}
 
-    if outcome.is_offered and outcome.price is none { messages.add("offered, but has no price") }
-    for message in messages { found.get_or_insert(message, []).push(spell.window) }
+fn hours_by_message(spells: [Spell]) -> Map<Text, List<Window>> {
+  // A message is kept with the hours of each spell that it's about, and no others.
+  claim every spell in spells {
+    every message in messages_about(spell.outcome) {
+      result.get(message) is some(windows) and windows.has(spell.window)
+    }
   }
 
-  found.map((message, windows) => "{item.name}, {describe_hours(windows)}: {message}")
+  claim every message, windows in result {
+    every window in windows {
+      any spell in spells {
+        spell.window == window and messages_about(spell.outcome).has(message)
+      }
+    }
+  }
+
+  var found = Map<Text, List<Window>>()
+  for spell in spells {
+    for message in messages_about(spell.outcome) {
+      found.get_or_insert(message, []).push(spell.window)
+    }
+  }
+
+  found
+}
+
+const unpriced = "offered, but has no price"
+
+fn rejection(rule: Rule, objection: Objection) -> Text {
+  "{rule.location()} is rejected: {objection.text()}"
+}
+
+fn messages_about(outcome: Outcome) -> Set<Text> {
+  spec pricing = outcome.pricing
+
+  // Each rejection has its message, whether or not the item is offered.
+  claim every at, verdict in pricing.verdicts {
+    if verdict is :rejected(objection) { result.has(rejection(pricing.rules[at], objection)) }
+  }
+
+  claim if outcome.is_offered and outcome.price is none { result.has(unpriced) }
+
+  // There's no false alarm.
+  claim every message in result {
+    (message == unpriced and outcome.is_offered and outcome.price is none)
+      or any at, verdict in pricing.verdicts {
+        verdict is :rejected(objection) and message == rejection(pricing.rules[at], objection)
+      }
+  }
+
+  var messages = Set<Text>()
+  for at, verdict in outcome.pricing.verdicts {
+    if verdict is :rejected(objection) {
+      messages.add(rejection(outcome.pricing.rules[at], objection))
+    }
+  }
+
+  if outcome.is_offered and outcome.price is none { messages.add(unpriced) }
+  messages
 }

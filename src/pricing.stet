@@ -24,6 +24,7 @@ pub type Verdict =
 
 // How a value was settled. There's a verdict for each rule, and the winner is a position in both.
 pub data Contest { rules: List<Rule>, verdicts: List<Verdict>, winner: Size? }
+  where verdicts.size == rules.size
 
 pub data Pricing { price: Price?, contest: Contest }
 
