@@ -1,7 +1,9 @@
 // These tests run the real main on a simulated machine, which has the example in the folder f.
 import server/scenarios { CommandResult, run_command, write_file }
-import ./model { Draft, Writer, answer_at_noon, file_text }
-import ./samples { franchise_text }
+import ./hours { Minute }
+import ./model {
+  Dish, Draft, Shop, Writer, answer, clock, file_text, franchise_text, location, money,
+}
 
 const example = embed "../example/"
 
@@ -250,24 +252,41 @@ fn verdicts_in(explanation: Str) -> List<Text> {
   })
 }
 
-test "the menu and the explanation both agree with a plain model" (drafts: [Draft; 20])
-    with scenarios {
-  expected = answer_at_noon(drafts)
-  price = expected.cents.map(cents => "{cents / 100}.{(cents % 100).zero_pad(2)}")
+fn with_drafts(drafts: [Draft], scene: fn()) {
   scenarios.run(main, autostart: false, () => {
     write_file("f/franchise.menu", franchise_text)
     for writer in Writer.all { write_file("f/{writer.file}", file_text(drafts, writer)) }
-
-    row = run_command("menu f camden --at 12:00").stdout.cut_text("(classic)").1
-      else panic("no row")
-    expect row.trim()
-      .starts_with(if expected.is_offered { "{price else "no price"} " } else { "not offered" })
-
-    explanation = run_command("explain f camden classic --at 12:00").stdout
-    expect explanation.contains(
-      if price is some(shown) { "Price: {shown}\n" } else { "Price: none" }
-    )
-    expect explanation.contains("Offered: yes") == expected.is_offered
-    expect verdicts_in(explanation) == expected.verdicts
+    scene()
   })
+}
+
+test "the menu and the explanation both agree with a plain model" (
+  drafts: [Draft; 30],
+  minute: Minute,
+) with scenarios {
+  with_drafts(
+    drafts,
+    () => for shop in Shop.all {
+      menu = run_command("menu f {shop.name} --at {clock(minute)}").stdout
+      for dish in Dish.all {
+        expected = answer(drafts, shop, dish, minute)
+        price = expected.cents.map(cents => money(cents))
+        row = menu.cut_text("({dish.name})").1 else panic("no row")
+        expect row.trim()
+          .starts_with(if expected.is_offered { "{price else "no price"} " } else { "not offered" })
+
+        explanation = run_command("explain f {shop.name} {dish.name} --at {clock(minute)}").stdout
+        expect explanation.contains(
+          if price is some(shown) { "Price: {shown}\n" } else { "Price: none" }
+        )
+        expect explanation.contains("Offered: yes") == expected.is_offered
+        expect verdicts_in(explanation) == (expected.prices + expected.offers).map(
+          ruling => "{ruling.word} {location(drafts, ruling.index)}"
+        )
+        for ruling in expected.prices + expected.offers {
+          expect explanation.contains(ruling.reason else "")
+        }
+      }
+    },
+  )
 }

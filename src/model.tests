@@ -1,79 +1,145 @@
-// A slow, plain model of the language, which shares no code with the program. It prices the classic
-// burger at Camden, in the franchise that samples.tests declares.
+// A slow, plain model of the language, which shares no code with the program. It settles any item
+// at any branch and minute, in a small franchise of its own.
 
-pub table Writer | file: Str              | rank: Int | default_rank: Int? | may_name_camden: Bool {
-  office         | "head-office.rules"    | 5         | 1                  | true
-  london         | "regions/london.rules" | 4         | 2                  | true
-  ana            | "owners/ana.rules"     | 3         | none               | true
-  bob            | "owners/bob.rules"     | 3         | none               | false
+pub const franchise_text = """
+  period lunch 11:00-14:00
+  branch camden "Camden" region london owner ana
+  branch soho "Soho" region london owner bob
+  branch leeds "Leeds" region north owner ana
+  category food "Food" tag hot \{
+    category burgers "Burgers" \{ item classic "Classic" tag beef }
+    item soup "Soup"
+  }
+  category drinks "Drinks" \{ item cola "Cola" tag cold }
+  """
+
+// They're in the order that `check` reads them.
+pub table Writer | file: Str              | title: Str      | rank: Int | default_rank: Int? {
+  office         | "head-office.rules"    | "head office"   | 5         | 1
+  london         | "regions/london.rules" | "region london" | 4         | 2
+  ana            | "owners/ana.rules"     | "owner ana"     | 3         | none
+  bob            | "owners/bob.rules"     | "owner bob"     | 3         | none
+  north          | "regions/north.rules"  | "region north"  | 4         | 2
 }
 
-pub table Place | text: Str           | depth: Int {
-  anywhere      | ""                  | 0
-  food          | "category food "    | 1
-  burgers       | "category burgers " | 2
-  classic       | "item classic "     | 3
-  drinks        | "category drinks "  | 1
+pub table Shop | title: Str | region: Writer | owner: Writer {
+  camden       | "Camden"   | :london        | :ana
+  soho         | "Soho"     | :london        | :bob
+  leeds        | "Leeds"    | :north         | :ana
 }
 
-pub table Tags | text: Str           | count: Int {
-  untagged     | ""                  | 0
-  hot          | "tag hot "          | 1
-  hot_twice    | "tag hot tag hot "  | 1
-  hot_beef     | "tag beef tag hot " | 2
-  cold         | "tag cold "         | 1
+fn Shop.obeys(self, writer: Writer) -> Bool { [Writer.office, @region, @owner].has(writer) }
+
+pub table Dish | title: Str | heading: Str {
+  classic      | "Classic"  | "Food / Burgers"
+  soup         | "Soup"     | "Food"
+  cola         | "Cola"     | "Drinks"
 }
 
-pub table Hours | text: Str             | minutes: Int | has_noon: Bool {
-  always        | ""                    | 1440         | true
-  lunch         | "during lunch "       | 180          | true
-  from_noon     | "during 12:00-13:00 " | 60           | true
-  overnight     | "during 22:00-12:01 " | 841          | true
-  until_noon    | "during 11:00-12:00 " | 60           | false
+// In these two, `dishes` has the names of those that match.
+pub table Place | text: Str           | depth: Int | dishes: Str {
+  anywhere      | ""                  | 0          | "classic soup cola"
+  food          | "category food "    | 1          | "classic soup"
+  burgers       | "category burgers " | 2          | "classic"
+  classic       | "item classic "     | 3          | "classic"
+  soup          | "item soup "        | 2          | "soup"
+  drinks        | "category drinks "  | 1          | "cola"
+}
+
+pub table Tags | text: Str           | count: Int | dishes: Str {
+  untagged     | ""                  | 0          | "classic soup cola"
+  hot          | "tag hot "          | 1          | "classic soup"
+  hot_twice    | "tag hot tag hot "  | 1          | "classic soup"
+  hot_beef     | "tag beef tag hot " | 2          | "classic"
+  cold         | "tag cold "         | 1          | "cola"
+}
+
+// The only minutes at which a rule starts or ends. There are few, so that rules often share one.
+pub const marks = [
+  0,
+  1,
+  6 * 60,
+  11 * 60,
+  12 * 60,
+  12 * 60 + 1,
+  13 * 60,
+  14 * 60,
+  17 * 60,
+  22 * 60,
+  1439,
+]
+
+pub type Mark = Int where 0 <= it < marks.size
+pub type Hours = always | lunch | between(Mark, Mark)
+
+// Minutes from midnight. One that runs into the next day ends above 1440.
+pub data Stretch { start: Int, end: Int }
+
+pub fn Hours.stretch(self) -> Stretch {
+  match self {
+    :lunch => Stretch { start: 11 * 60, end: 14 * 60 }
+    :between(from, to) if from < to => Stretch { start: marks[from], end: marks[to] }
+    :between(from, to) if from > to => Stretch { start: marks[from], end: marks[to] + 1440 }
+    else => Stretch { start: 0, end: 1440 }
+  }
+}
+
+pub fn Stretch.has(self, minute: Int) -> Bool { (minute - @start).floor_mod(1440) < @end - @start }
+
+pub fn clock(minute: Int) -> Text { "{(minute / 60).zero_pad(2)}:{(minute % 60).zero_pad(2)}" }
+
+pub fn Stretch.text(self) -> Text { "{clock(@start % 1440)}-{clock((@end - 1) % 1440 + 1)}" }
+
+pub fn Hours.text(self) -> Text {
+  if self is :lunch { "lunch" } else { @stretch().text() }
 }
 
 pub type Dollars = Int where 0 <= it <= 12
 pub type Steps = Int where -4 <= it <= 4
+pub type Range = within(Dollars, Dollars) | at_least(Dollars) | at_most(Dollars)
 
-pub type Statement =
-  | price(Dollars)
-  | add(Steps)
-  | scale(Steps)
-  | offer(Bool)
-  | lock(Dollars, Dollars)
+pub type Statement = price(Dollars) | add(Steps) | scale(Steps) | offer(Bool) | lock(Range)
 
 pub data Draft {
   writer: Writer,
-  place: Place,
-  tags: Tags,
-  names_branch: Bool,
-  hours: Hours,
-  wants_default: Bool,
+  place: Place = :anywhere,
+  tags: Tags = :untagged,
+  wanted_shop: Shop? = none,
+  hours: Hours = :always,
+  wants_default: Bool = false,
   statement: Statement,
 }
 
 // Only head office can lock, so a lock is always its own.
-fn Draft.author(self) -> Writer {
-  if @statement is :lock(_, _) { :office } else { @writer }
+pub fn Draft.author(self) -> Writer {
+  if @statement is :lock(_) { :office } else { @writer }
 }
 
-fn Draft.is_default(self) -> Bool {
-  @wants_default and @writer.default_rank is not none and @statement is not :lock(_, _)
+pub fn Draft.is_default(self) -> Bool {
+  @wants_default and @writer.default_rank is not none and @statement is not :lock(_)
+}
+
+fn Draft.shop(self) -> Shop? {
+  shop = try @wanted_shop
+  if shop.obeys(@author()) { shop } else { none }
 }
 
 fn signed(number: Int) -> Text {
   if number < 0 { "{number}" } else { "+{number}" }
 }
 
-fn Draft.text(self, index: Int) -> Text {
-  branch = if @author().may_name_camden { "branch camden " } else { "branch soho " }
-  selector = "{@place.text}{@tags.text}{@hours.text}{if @names_branch { branch } else { "" }}"
+pub fn Draft.text(self, index: Int) -> Text {
+  during = if @hours is :always { "" } else { "during {@hours.text()} " }
+  branch = if @shop() is some(shop) { "branch {shop.name} " } else { "" }
+  selector = "{@place.text}{@tags.text}{during}{branch}"
   statement = match @statement {
     :price(dollars) => "price {dollars}"
     :add(count) => "adjust {signed(count)}"
     :scale(count) => "adjust {signed(count * 25)}%"
     :offer(is_offered) => if is_offered { "offer" } else { "withdraw" }
-    :lock(a, b) => "lock l{index} {min(a, b)} to {max(a, b)}"
+    :lock(:within(a, b)) => "lock l{index} {min(a, b)} to {max(a, b)}"
+    :lock(:at_least(low)) => "lock l{index} at least {low}"
+    :lock(:at_most(high)) => "lock l{index} at most {high}"
   }
 
   prefix = if @is_default() { "default " } else { "" }
@@ -91,80 +157,155 @@ pub fn file_text(drafts: [Draft], writer: Writer) -> Text {
   text
 }
 
-fn Draft.applies(self) -> Bool {
-  @author() != :bob and @place != :drinks and @tags != :cold and @hours.has_noon
+pub fn location(drafts: [Draft], index: Int) -> Text { "{drafts[index].author().file}:{index + 1}" }
+
+pub fn Draft.matches(self, dish: Dish) -> Bool {
+  @place.dishes.contains(dish.name) and @tags.dishes.contains(dish.name)
 }
 
+// The indexes of the drafts that apply at some time of day.
+pub fn indexes_for(drafts: [Draft], shop: Shop, dish: Dish) -> List<Int> {
+  var indexes = List<Int>()
+  for index, draft in drafts {
+    if shop.obeys(draft.author()) and (draft.shop() else shop) == shop and draft.matches(dish) {
+      indexes.push(index)
+    }
+  }
+
+  indexes
+}
+
+// The authority, and then the parts of the specificity.
 fn Draft.score(self) -> List<Int> {
   authority = if @is_default() and @writer.default_rank is some(rank) { rank } else { @writer.rank }
-  [authority, @place.depth, @tags.count, if @names_branch { 1 } else { 0 }, -@hours.minutes]
+  hours = @hours.stretch()
+  [
+    authority,
+    @place.depth,
+    @tags.count,
+    if @shop() is none { 0 } else { 1 },
+    hours.start - hours.end,
+  ]
 }
 
-// The indexes of the drafts that apply, other than locks, strongest first.
-fn ranked(drafts: [Draft]) -> List<Int> {
+// Strongest first.
+fn ranked(drafts: [Draft], indexes: [Int]) -> List<Int> {
   var order = List<Int>()
-  for index, draft in drafts {
-    if not draft.applies() or draft.statement is :lock(_, _) { continue }
-    order.insert(order.count(other => drafts[other].score() > draft.score()), index)
+  for index in indexes {
+    score = drafts[index].score()
+    order.insert(order.count(other => drafts[other].score() > score), index)
   }
 
   order
 }
 
-fn is_allowed(cents: Int, drafts: [Draft]) -> Bool {
-  cents >= 0
-    and not drafts.any(
-      draft => draft.applies()
-        and draft.statement is :lock(a, b)
-        and (cents < min(a, b) * 100 or cents > max(a, b) * 100)
-    )
-}
+pub fn money(cents: Int) -> Text { "{cents / 100}.{(cents % 100).zero_pad(2)}" }
 
-// `verdicts` has a word and a location for each rule that competed, in the order of an explanation.
-pub data Answer { cents: Int?, is_offered: Bool, verdicts: List<Text> }
-
-pub fn answer_at_noon(drafts: [Draft]) -> Answer {
-  offers = ranked(drafts).filter(index => drafts[index].statement is :offer(_))
-  prices = ranked(drafts).filter(index => not offers.has(index))
-
-  var cents: Int? = none, words = Map<Int, Text>()
-  for at, index in prices {
-    draft = drafts[index]
-    :price(dollars) = draft.statement else {
-      words[index] = if cents is none { "unused" } else { "beaten" }
-      continue
+// Why this price isn't allowed, if it isn't.
+fn complaint(cents: Int, drafts: [Draft], locks: [Int]) -> Text? {
+  if cents < 0 { return "the price would be below zero" }
+  for index in locks {
+    (low, high): (Int, Int?) = match drafts[index].statement {
+      :lock(:within(a, b)) => (min(a, b), max(a, b))
+      :lock(:at_least(a)) => (a, none)
+      :lock(:at_most(b)) => (0, b)
+      else => panic("not a lock")
     }
 
-    if draft.writer != :office and not is_allowed(dollars * 100, drafts) {
-      words[index] = "rejected"
-    } else if cents is not none {
-      words[index] = "beaten"
-    } else {
-      var trial = copy words
-      final = adjust(dollars * 100, prices[..at].reversed(), drafts, edit trial)
-      if is_allowed(final, drafts) {
-        cents = final
-        words = trial
-      }
-
-      words[index] = if cents is none { "rejected" } else { "won" }
+    if cents >= low * 100 and not (high is some(top) and cents > top * 100) { continue }
+    range = match high {
+      none => "at least {low}.00"
+      some(top) if low == 0 => "at most {top}.00"
+      some(top) => "{low}.00 to {top}.00"
     }
+
+    return "{money(cents)} is outside lock l{index} ({range})"
   }
 
-  for at, index in offers {
-    words[index] = if at == 0 { "won" } else { "beaten" }
+  none
+}
+
+// What became of the draft with this index.
+pub data Ruling { index: Int, word: Text, reason: Text? = none }
+
+// The rulings are strongest first, and `locks` are indexes.
+pub data Answer {
+  cents: Int?,
+  is_offered: Bool,
+  prices: List<Ruling>,
+  offers: List<Ruling>,
+  locks: List<Int>,
+}
+
+fn beaten(drafts: [Draft], index: Int, winner: Int) -> Ruling {
+  loser = drafts[index]
+  reason = if loser.score() == drafts[winner].score() {
+    "{location(drafts, winner)} is as specific, and comes later"
+  } else if loser.score()[0] == drafts[winner].score()[0] {
+    "{location(drafts, winner)} is more specific"
+  } else if loser.is_default() {
+    "a default gives way to {location(drafts, winner)}"
+  } else {
+    "{drafts[winner].writer.title} has more authority than {loser.writer.title}"
+  }
+
+  Ruling { index, word: "beaten", reason }
+}
+
+pub fn answer(drafts: [Draft], shop: Shop, dish: Dish, minute: Int) -> Answer {
+  active =
+    indexes_for(drafts, shop, dish).filter(index => drafts[index].hours.stretch().has(minute))
+  locks = active.filter(index => drafts[index].statement is :lock(_))
+  offers = ranked(drafts, active.filter(index => drafts[index].statement is :offer(_)))
+  prices = ranked(drafts, active.filter(index => not locks.has(index) and not offers.has(index)))
+
+  var cents: Int? = none, winner: Int? = none, rulings = Map<Int, Ruling>()
+  for at, index in prices {
+    draft = drafts[index]
+    rulings[index] = if winner is some(stronger) {
+      beaten(drafts, index, stronger)
+    } else {
+      Ruling { index, word: "unused", reason: "there's no price to adjust" }
+    }
+
+    :price(dollars) = draft.statement else continue
+    reason = complaint(dollars * 100, drafts, locks)
+    if reason is not none and (draft.writer != :office or winner is none) {
+      rulings[index] = Ruling { index, word: "rejected", reason }
+    }
+
+    if winner is none and (reason is none or draft.writer == :office) {
+      var trial = copy rulings
+      final = adjust(dollars * 100, prices[..at].reversed(), drafts, locks, edit trial)
+      if complaint(final, drafts, locks) is none {
+        cents = final
+        winner = index
+        rulings = trial
+        rulings[index] = Ruling { index, word: "won" }
+      }
+    }
   }
 
   Answer {
     cents,
     is_offered: offers.is_empty() or drafts[offers[0]].statement == :offer(true),
-    verdicts: (prices + offers).map(
-      index => "{words[index]} {drafts[index].writer.file}:{index + 1}"
-    ),
+    prices: prices.map(index => rulings[index]),
+    offers: offers.map(index => if index == offers[0] {
+      Ruling { index, word: "won" }
+    } else {
+      beaten(drafts, index, offers[0])
+    }),
+    locks,
   }
 }
 
-fn adjust(start: Int, indexes: [Int], drafts: [Draft], edit words: Map<Int, Text>) -> Int {
+fn adjust(
+  start: Int,
+  indexes: [Int],
+  drafts: [Draft],
+  locks: [Int],
+  edit rulings: Map<Int, Ruling>,
+) -> Int {
   var cents = start
   for index in indexes {
     next = match drafts[index].statement {
@@ -173,8 +314,17 @@ fn adjust(start: Int, indexes: [Int], drafts: [Draft], edit words: Map<Int, Text
       else => continue
     }
 
-    words[index] = if is_allowed(next, drafts) { "applied" } else { "rejected" }
-    if is_allowed(next, drafts) { cents = next }
+    if complaint(next, drafts, locks) is some(reason) {
+      rulings[index] = Ruling { index, word: "rejected", reason }
+    } else {
+      rulings[index] = Ruling {
+        index,
+        word: "applied",
+        reason: "{money(cents)} becomes {money(next)}",
+      }
+
+      cents = next
+    }
   }
 
   cents
