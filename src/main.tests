@@ -1,9 +1,8 @@
 // These tests run the real main on a simulated machine, which has the example in the folder f.
 import server/scenarios { CommandResult, run_command, write_file }
 import ./hours { Minute }
-import ./model {
-  Dish, Draft, Shop, Writer, answer, clock, file_text, franchise_text, location, money,
-}
+import ./model { Dish, Draft, Hours, Shop, Stretch, Writer, clock, file_text, franchise_text }
+import ./model_output { expected_check, expected_explanation, expected_menu }
 
 const example = embed "../example/"
 
@@ -243,15 +242,6 @@ test "check carries on past a bad file, and finds rules that do nothing" with sc
   })
 }
 
-// The word and the location that begin each competing rule's line in an explanation.
-fn verdicts_in(explanation: Str) -> List<Text> {
-  explanation.lines().filter_map(line => match line.words().list() {
-    ["won" | "beaten" | "applied" | "rejected" | "unused", location, ..] =>
-      "{line.trim().cut(' ').0} {location}"
-    else => none
-  })
-}
-
 fn with_drafts(drafts: [Draft], scene: fn()) {
   scenarios.run(main, autostart: false, () => {
     write_file("f/franchise.menu", franchise_text)
@@ -260,33 +250,52 @@ fn with_drafts(drafts: [Draft], scene: fn()) {
   })
 }
 
-test "the menu and the explanation both agree with a plain model" (
+// Compares every line, but not how its columns are lined up.
+fn expect_lines(command: Str, expected: [Text], exit_code: u8 = 0) {
+  result = run_command(command)
+  lines = result.stdout.lines().map(line => line.words().list().join(" "))
+  for at, line in expected { expect lines.get(at) == line }
+  expect (lines.size, result.stderr, result.exit_code) == (expected.size, "", exit_code)
+}
+
+fn expect_menus_and_explanations(drafts: [Draft], option: Str, hours: Stretch) {
+  for shop in Shop.all {
+    expect_lines("menu f {shop.name}{option}", expected_menu(drafts, shop, hours))
+    for dish in Dish.all {
+      expect_lines(
+        "explain f {shop.name} {dish.name}{option}",
+        expected_explanation(drafts, shop, dish, hours),
+      )
+    }
+  }
+}
+
+fn expect_whole_day(drafts: [Draft]) {
+  with_drafts(drafts, () => {
+    expect_menus_and_explanations(drafts, "", Hours.always.stretch())
+    findings = expected_check(drafts)
+    expect_lines("check f", findings, if findings == ["no problems"] { 0 } else { 1 })
+  })
+}
+
+test "all day, each command prints what a plain model says" (drafts: [Draft; 30]) with scenarios {
+  expect_whole_day(drafts)
+}
+
+test "for some hours, menus and explanations agree with the model" (
   drafts: [Draft; 30],
-  minute: Minute,
+  hours: Hours,
 ) with scenarios {
   with_drafts(
     drafts,
-    () => for shop in Shop.all {
-      menu = run_command("menu f {shop.name} --at {clock(minute)}").stdout
-      for dish in Dish.all {
-        expected = answer(drafts, shop, dish, minute)
-        price = expected.cents.map(cents => money(cents))
-        row = menu.cut_text("({dish.name})").1 else panic("no row")
-        expect row.trim()
-          .starts_with(if expected.is_offered { "{price else "no price"} " } else { "not offered" })
-
-        explanation = run_command("explain f {shop.name} {dish.name} --at {clock(minute)}").stdout
-        expect explanation.contains(
-          if price is some(shown) { "Price: {shown}\n" } else { "Price: none" }
-        )
-        expect explanation.contains("Offered: yes") == expected.is_offered
-        expect verdicts_in(explanation) == (expected.prices + expected.offers).map(
-          ruling => "{ruling.word} {location(drafts, ruling.index)}"
-        )
-        for ruling in expected.prices + expected.offers {
-          expect explanation.contains(ruling.reason else "")
-        }
-      }
-    },
+    () => expect_menus_and_explanations(drafts, " --at {hours.text()}", hours.stretch()),
   )
+}
+
+test "at one minute, menus and explanations agree with the model" (
+  drafts: [Draft; 30],
+  minute: Minute,
+) with scenarios {
+  hours = Stretch { start: minute, end: minute + 1 }
+  with_drafts(drafts, () => expect_menus_and_explanations(drafts, " --at {clock(minute)}", hours))
 }
