@@ -1,7 +1,11 @@
 // These tests run the real main on a simulated machine, which has the example in the folder f.
+import random
 import server/scenarios { CommandResult, run_command, write_file }
 import ./hours { Minute }
-import ./model { Dish, Draft, Hours, Shop, Stretch, Writer, clock, file_text, franchise_text }
+import ./model {
+  Dish, Draft, Hours, Place, Shop, Statement, Stretch, Writer, clock, file_text, franchise_text,
+  marks,
+}
 import ./model_output { expected_check, expected_explanation, expected_menu }
 
 const example = embed "../example/"
@@ -298,4 +302,63 @@ test "at one minute, menus and explanations agree with the model" (
 ) with scenarios {
   hours = Stretch { start: minute, end: minute + 1 }
   with_drafts(drafts, () => expect_menus_and_explanations(drafts, " --at {clock(minute)}", hours))
+}
+
+fn pick<T: Copy>(edit rng: random.Rng, choices: [T]) -> T { choices[rng.below(choices.size)] }
+
+// Generated files are short, and their locks are tight. These have about 80 rules for each author,
+// with one wide lock and few prices, so that many adjustments have a turn.
+fn long_files(seed: u64) -> List<Draft> {
+  var rng = random.new(seed)
+  var drafts: List<Draft> = [
+    Draft { writer: :office, wants_default: true, statement: :price(8) },
+    Draft { writer: :office, statement: :lock(:within(2, 11)) },
+  ]
+  for _ in 0..400 {
+    statement: Statement = match rng.below(20) {
+      0 => :price(pick(edit rng, [1, 6, 12]))
+      1 => :offer(rng.chance(0.5))
+      2..=5 => :scale(rng.between(-2, 2))
+      else => :add(rng.between(-4, 4))
+    }
+
+    drafts.push(Draft {
+      writer: pick(edit rng, Writer.all),
+      place: pick(edit rng, Place.all),
+      hours: :between(rng.below(marks.size), rng.below(marks.size)),
+      wants_default: statement is :price(_) or rng.chance(0.5),
+      statement,
+    })
+  }
+
+  drafts
+}
+
+test "long files agree with the model too" with scenarios {
+  expect_whole_day(long_files(each(1, 2, 3)))
+}
+
+test "a rejected price is noted while its item is withdrawn, up to the day's last minute"
+    with scenarios {
+  with_example(() => {
+    write_file(
+      "f/head-office.rules",
+      `everything { default price 2; withdraw; lock cap at most 5 }`,
+    )
+    write_file("f/owners/ana.rules", `item cola branch leeds during 23:59-24:00 { price 6 }`)
+    note = "cola, 23:59: owners/ana.rules:1 is rejected: 6.00 is outside lock cap (at most 5.00)"
+    expect run_command("menu f leeds").stdout.ends_with("\nNotes\n  {note}\n")
+    expect run_command("check f") == printed("leeds: {note}", exit_code: 1)
+  })
+}
+
+test "check needs no folders of local rules, and reports a price that's too large" with scenarios {
+  with_example(() => {
+    write_file("g/franchise.menu", `branch a "A" region r owner o item tea "Tea"`)
+    write_file("g/head-office.rules", `everything { price 92233720368547758.07; adjust +0.01 }`)
+    expect run_command("check g") == printed(
+      "a: tea, all day: head-office.rules:1 is rejected: the price would be too large",
+      exit_code: 1,
+    )
+  })
 }

@@ -35,3 +35,16 @@ code=0
 test "$code" = 1
 test "$(grep -c 'outside lock l0 ' out)" = 300
 test "$(grep -c '' out)" = 300
+
+# One owner with far more rules than the rest: each of her 5,000 adjustments applies once.
+awk 'BEGIN { for (n = 0; n < 5000; n++) print "item i499 { adjust +0.01 }" }' > f/owners/o0.rules
+"$PROGRAM" menu f b0 --at 18:00 > out
+grep -F '(i499)' out | grep -qF ' 58.00 '
+"$PROGRAM" explain f b0 i499 --at 18:00 > out
+test "$(grep -c ' applied ' out)" = 5000
+
+# At lunch the lock stops them at 9.00, and each of the rest is reported.
+code=0
+"$PROGRAM" check f > out || code=$?
+test "$code" = 1
+test "$(grep -c '^b0: i499, 11:00-14:00: .* 9.01 is outside lock l24 ' out)" = 4900

@@ -22,3 +22,11 @@ code=0
 test "$code" = 2
 test ! -s out
 grep -qF 'owners/bob.rules' err
+
+# Output that can't be written isn't lost without a word.
+if [ -w /dev/full ]; then
+  code=0
+  "$PROGRAM" menu f camden > /dev/full 2> err || code=$?
+  test "$code" = 3
+  grep -qF 'the output is incomplete' err
+fi
