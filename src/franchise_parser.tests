@@ -41,3 +41,50 @@ test "a damaged file is read or refused, without a crash" (position: u16, new_by
   bytes[Int(position) % bytes.size] = new_byte
   _ = mistake_in(bytes.utf8_lossy())
 }
+
+type Step = open | close | item
+
+// Each category and item is named, titled and tagged by the position of its step.
+fn expect_tree(steps: [Step]) {
+  var text = "", open = List<Text>(), paths = List<List<Text>>()
+  for at, step in steps {
+    name = "n{at}"
+    match step {
+      :open => {
+        text.add("category {name} \"{name}\" tag {name} \{\n")
+        open.push(name)
+      }
+      :close => if open.pop() is not none { text.add("}\n") }
+      :item => {
+        text.add("item {name} \"{name}\" tag {name}\n")
+        paths.push(open + [name])
+      }
+    }
+  }
+
+  franchise = parse_franchise(text + "}".repeat(open.size))
+  expect franchise.items.map(item => item.headings + [item.title]) == paths
+  expect franchise.items.map(item => item.tags) == paths
+  for item in franchise.items {
+    nodes =
+      item.headings.map(name => franchise.category_nodes[name]) + [franchise.item_nodes[item.name]]
+    expect item.lineage == nodes.map(node => node.id)
+    for at, node in nodes { expect node.depth == at + 1 }
+  }
+
+  // A shared id would pass a rule down to the wrong items.
+  nodes = franchise.category_nodes.values() + franchise.item_nodes.values()
+  expect Set.of(nodes.map(node => node.id)).size == nodes.size
+}
+
+test "in any tree, an item has each category above it, with its tags and its depth" (
+  steps: List<Step>,
+) {
+  expect_tree(steps)
+}
+
+test "categories nest to any depth" {
+  down = List.filled_by(200, at => if at % 2 == 0 { Step.open } else { :item })
+  up = List.filled_by(200, at => if at % 2 == 0 { Step.close } else { :item })
+  expect_tree(down + up)
+}
