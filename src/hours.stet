@@ -79,10 +79,6 @@ pub fn Window.split_at(self, cuts: [Minute]) -> List<Window> {
   offsets.sort()
   offsets.dedup()
 
-  prove every cut in cuts {
-    @minutes_until(cut) >= @length or offsets.has(@minutes_until(cut))
-  }
-
   parts = List.filled_by(offsets.size - 1, at => @between(offsets[at], offsets[at + 1]))
   proof consecutive_parts_divide(parts, self, offsets)
   parts

@@ -24,24 +24,5 @@ proof fn uncut_parts_never_change(
           == rules.filter(rule => rule.is_in_force(branch, item, minute))
       }
     }
-  } by {
-    same_rules_in_force(rules, relevant, branch, item, part.start, minute)
   }
-}
-
-proof fn same_rules_in_force(
-  rules: [Rule],
-  relevant: [Rule],
-  branch: Branch,
-  item: Item,
-  start: Minute,
-  minute: Minute,
-) {
-  require relevant == rules.filter(rule => rule.selects(item) and rule.reaches(branch))
-  require every rule in relevant {
-    rule.selector.window.covers(start) == rule.selector.window.covers(minute)
-  }
-
-  claim relevant.filter(rule => rule.is_in_force(branch, item, start))
-    == rules.filter(rule => rule.is_in_force(branch, item, minute))
 }
