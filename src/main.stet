@@ -53,6 +53,7 @@ fn load_query(path: Path, branch_name: Str, when: When) -> Query {
   // No rules are read but those of the branch that's asked about, and all of those are kept.
   claim never uses files except [io.Folder.open_to_read, load_franchise, load_branch_rules]
   claim load_branch_rules.calls.size <= 1
+  claim if succeeds { result.franchise.branches.get(branch_name) == result.branch }
   claim if succeeds {
     any load_branch_rules(_, _, loaded_for) returned loaded {
       loaded_for == result.branch and loaded == result.rules
