@@ -33,6 +33,10 @@
 - A tag that's repeated in a selector counts once.
 - A local price outside a lock is rejected even if it's outranked, the item is withdrawn, or a
   discount would have brought it inside.
+- Head office's price is only brought inside a lock by one adjustment alone. Two discounts that each
+  fall short don't add up, so the price is rejected.
+- If a price breaks several locks, the first of them in head-office.rules is named.
+- Rules on one line that are rejected in the same words share one note.
 - A rejected rule or an item with no price is a note under the menu, which still exits with 0.
 - `check` also reports a rule that selects no item, and a file of rules that nobody reads. It lists
   a file of rules that can't be read as one more problem, and so exits with 1.

@@ -79,19 +79,47 @@ inside. Each adjustment that outranks the winner then applies once, from the wea
 rejected if its result would break a lock or be below zero.
 
 ## What's proved, and what's tested
-Proved, for any rules:
-- A settled price is never below zero, or outside a lock that's in force.
-- Rules rank by authority, then specificity, then order. No selector lets a rule past a higher
-  authority, and a default always gives way to a more local rule.
-- A price that the locks permit is never rejected, or passed over for a weaker one. A local price
-  that they don't permit is rejected in the name of a lock that it breaks.
+**Proved, of how an item is settled,** for any rules, branch, item and hours:
+- Each minute that's asked about is settled once, from just the rules in force at that minute.
+  Those are the ones whose author has a say over the branch, and whose whole selector matches.
+- Each price, adjustment, `offer` and `withdraw` in force competes once. They rank as "Which rule
+  wins" says, and the ground on which one beats another is the first thing that tells them apart.
+  No selector lets a rule past a higher authority, and a default gives way to a more local rule.
+- A settled price is never outside a lock that's in force.
+- The strongest price that the locks permit wins, unless a stronger one of head office's does from
+  outside a lock. That one can win just if a single adjustment above it brings it inside them all.
+- A price that the locks permit is never rejected. Any other is rejected in the name of a lock that
+  it breaks, except one of head office's that wins or that the winner outranks.
 - The price is the winner's, after exactly one turn for each adjustment above it. A percentage is
   rounded to the nearest cent, with half a cent going up.
-- The strongest rule about offering decides whether an item is offered.
-- Another owner's rule changes nothing in how a branch's items are settled. Only the rules of head
-  office and of the branch's own region and owner are loaded for it.
+- An adjustment that has a turn is applied, with the true prices before and after, unless its result
+  would break a lock, which is then named, or be below zero or too large. Only a price or an amount
+  above a billion, or a rise above a million percent, can be too large. Followed from the winner up,
+  these verdicts arrive at the settled price.
+- The strongest rule about offering decides whether an item is offered, and with none it is.
+- Another owner's rule changes nothing in how a branch's items are settled.
 
-Only tested: reading the files, which items a selector matches, how specificity is measured,
-dividing the day, `check`, and all that's printed. One test compares the menu and the explanation
-with a separate, plain model on generated rules. Another checks 300 branches with 500 items, which
-takes about a second.
+**Proved, before and after that:**
+- The rules that are loaded for `menu` and `explain` are those parsed from the files of head office
+  and of the named branch's region and owner, each once. No other file of rules is read in loading
+  them. A file is only passed over if it's missing and isn't head office's. A rule has its file's
+  author, and a later one comes later in order.
+- The notes that are gathered for an item have each rejection, even while the item is withdrawn,
+  and each time that it's offered with no price. Each has its hours, and there are no others.
+
+**Kept by types,** which are checked at run time wherever the compiler can't prove them: no price is
+below zero, and only head office has locks.
+
+**Only tested.** The proofs start from what the parsers return, and stop before anything is worded.
+So these are only tested:
+- reading the files' words, which includes each item's categories and tags, and the depths that
+  make an item more specific than its categories
+- reading `--at`, and that each command settles and prints every item, stretch of the day and note
+- all of `check`'s own work: loading every file, visiting every branch, and its other findings
+- all wording, and the exit codes
+
+A separate, plain model says what `menu`, `explain` and `check` should print, apart from how columns
+line up. They're compared with it on generated rules, for three branches and three items: all day,
+for some hours and at one minute, and all day with files of about 80 rules each. Menu trees of any
+shape are generated too. A script runs the built program on 300 branches with 500 items, and with
+5,000 adjustments from one owner.
