@@ -1,6 +1,6 @@
 // These tests run the real main on a simulated machine, which has the example in the folder f.
 import random
-import server/scenarios { CommandResult, run_command, write_file }
+import server/scenarios { CommandResult, read_file, run_command, write_file }
 import ./hours { Minute }
 import ./model {
   Dish, Draft, Hours, Place, Shop, Statement, Stretch, Writer, clock, file_text, franchise_text,
@@ -128,6 +128,15 @@ test "a mistake in a file exits with 1, and one on the command line with 2" with
     write_file("f/owners/ana.rules", "\nitem classic \{ price 9,50 }")
     expect run_command("menu f camden")
       == refused(1, "owners/ana.rules:2: expected a price such as 9.50, but found `9,50`")
+  })
+}
+
+test "a lock after a comment holds in a file whose lines end with CR" with scenarios {
+  with_example(() => {
+    before = run_command("menu f camden")
+    rules = read_file("f/head-office.rules") else panic("the example has this file")
+    write_file("f/head-office.rules", rules.replace("\n", "\r"))
+    expect run_command("menu f camden") == before
   })
 }
 
