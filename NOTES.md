@@ -26,6 +26,8 @@
   someone else's branch. So after head office removes an item or moves a branch, run `check`.
 - A mistake stops the menu of every branch that uses the file. Only a file's first is reported.
 - A missing head-office.rules is an error, since its locks would be lost without a word.
+- A line ends with LF, CR LF, CR or any other of Unicode's line breaks. That ends a comment, and a
+  title can't contain one.
 - No link inside the folder is followed.
 - Hours include their start and not their end, and every day is the same. The clock is never read.
 - Prices have two decimal places and no currency. A percentage has up to two, is -100% or more, and

@@ -9,13 +9,31 @@ data Token { text: Text, line: Int }
 // A file's tokens, and how many of them have been read.
 pub type Tokens { all: List<Token>, pub readonly position: Size = 0 }
 
-const blanks = ascii_set(" \t\r;")
-const word_ends = ascii_set(" \t\r;\n#\"\{}")
+const blanks = ascii_set(" \t;")
+const word_ends = ascii_set(" \t;\n#\"\{}")
 const title_ends = ascii_set("\"\n")
 const name_letters = ascii_set("abcdefghijklmnopqrstuvwxyz0123456789-_")
 
+// Unicode's line breaks, apart from LF. CR LF comes before CR, so that it counts as one.
+const other_line_breaks: List<Text> = [
+  "\r\n",
+  "\r",
+  "\u{b}",
+  "\u{c}",
+  "\u{85}",
+  "\u{2028}",
+  "\u{2029}",
+]
+
+// A comment has to stop wherever its author sees the line end, or it would hide the rules below it.
+fn with_line_feeds(take text: Text) -> Text {
+  for line_break in other_line_breaks { text = text.replace(line_break, "\n") }
+  text
+}
+
 pub fn Tokens.new(text: Str) -> Tokens {
-  var input = scan.new(text.trim_prefix("\u{feff}")), all = List<Token>(), line = 1
+  source = with_line_feeds(text.trim_prefix("\u{feff}"))
+  var input = scan.new(source), all = List<Token>(), line = 1
   loop {
     input.skip_while(blanks)
     if input.is_at_end() { return Tokens { all } }
