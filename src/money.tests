@@ -11,6 +11,10 @@ test "a price is plain digits, in whole cents" {
     is none
 }
 
+test "a dot between thousands isn't taken for a decimal point" {
+  expect parse_price("1.500") is none
+}
+
 test "an adjustment needs its sign, and can't take off more than everything" {
   expect parse_adjustment("-0.50") == :amount(-0.50)
   expect parse_adjustment("+7.5%") == :percent(7.5)
