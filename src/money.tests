@@ -15,6 +15,26 @@ test "a dot between thousands isn't taken for a decimal point" {
   expect parse_price("1.500") is none
 }
 
+type Digit = Int where 0 <= it <= 9
+
+test "every number is read exactly if it has up to two decimal places, and else refused" (
+  whole: u32,
+  digits: [Digit; 3],
+) {
+  fraction = digits[..each(0..=3)].map(digit => "{digit}").join("") + "0".repeat(each(0..=3))
+  text = if fraction.is_empty() { "{whole}" } else { "{whole}.{fraction}" }
+  if fraction.size > 2 {
+    expect parse_price(text) is none
+    expect parse_adjustment("{each("+", "-")}{text}{each("", "%")}") is none
+    return
+  }
+
+  hundredths = "{whole}{fraction.pad_end(2, '0')}".to_int() else panic("these are digits")
+  expect parse_price(text)?.units == hundredths
+  expect parse_adjustment("-{text}") == :amount(Money.units(-hundredths))
+  expect parse_adjustment("+{text}%") == :percent(Hundredths.units(hundredths))
+}
+
 test "an adjustment needs its sign, and can't take off more than everything" {
   expect parse_adjustment("-0.50") == :amount(-0.50)
   expect parse_adjustment("+7.5%") == :percent(7.5)
