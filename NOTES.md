@@ -30,8 +30,8 @@
   title can't contain one.
 - No link inside the folder is followed.
 - Hours include their start and not their end, and every day is the same. The clock is never read.
-- Prices have two decimal places and no currency. A percentage has up to two, is -100% or more, and
-  is rounded each time one applies.
+- A price, an amount or a percentage is written with up to two decimal places, so `1.500` is a
+  mistake. There's no currency. A percentage is -100% or more, and is rounded each time one applies.
 - A tag that's repeated in a selector counts once.
 - A local price outside a lock is rejected even if it's outranked, the item is withdrawn, or a
   discount would have brought it inside.

@@ -10,7 +10,13 @@ pub type Adjustment = amount(Money) | percent(Percent)
 // Reads digits with an optional fraction, such as 9 or 9.50, but no sign or exponent.
 fn parse_unsigned<D: Decimal>(text: Str) -> D? {
   (whole, fraction) = text.cut('.')
-  if not is_digits(whole) or (fraction is some(digits) and not is_digits(digits)) { return none }
+  if not is_digits(whole) { return none }
+
+  // `read` allows extra zeros, but whoever writes 1.500 may mean fifteen hundred.
+  if fraction is some(digits) and not (is_digits(digits) and digits.size <= D.places) {
+    return none
+  }
+
   D.read(text)
 }
 
