@@ -1,6 +1,6 @@
 // These tests run the real main on a simulated machine, which has the example in the folder f.
 import random
-import server/scenarios { CommandResult, read_file, run_command, write_file }
+import server/scenarios { CommandResult, main_host, read_file, run_command, write_file }
 import ./hours { Minute }
 import ./model {
   Dish, Draft, Hours, Place, Shop, Statement, Stretch, Writer, clock, file_text, franchise_text,
@@ -367,6 +367,22 @@ test "check needs no folders of local rules, and reports a price that's too larg
     write_file("g/head-office.rules", `everything { price 92233720368547758.07; adjust +0.01 }`)
     expect run_command("check g") == printed(
       "a: tea, all day: head-office.rules:1 is rejected: the price would be too large",
+      exit_code: 1,
+    )
+  })
+}
+
+test "check carries on past a folder that can't be read" with scenarios {
+  with_example(() => {
+    write_file("f/owners/bob.rules", `item pizza { offer }`)
+    main_host().edit_disk(disk => { disk.denied = ["f/regions"] })
+    expect run_command("check f") == printed(
+      """
+        f/regions: access is denied
+        f/regions/london.rules: access is denied
+        owners/bob.rules:1: there's no item pizza
+        f/regions/north.rules: access is denied
+        """,
       exit_code: 1,
     )
   })
