@@ -387,3 +387,27 @@ test "check carries on past a folder that can't be read" with scenarios {
     )
   })
 }
+
+test "whatever can't be read, check says something about every author's file" with scenarios {
+  files = Writer.all.map(writer => "{writer.file}")
+  denied = (files + ["regions", "owners"]).filter(_ => each(false, true))
+  with_drafts([], () => {
+    for file in files { write_file("f/{file}", `item pizza { offer }`) }
+    main_host().edit_disk(disk => { disk.denied = denied.map(path => "f/{path}") })
+
+    var expected = denied.map(path => "f/{path}: access is denied")
+    for file in files {
+      expected.push_unique(
+        if denied.any(path => file.starts_with(path)) {
+          "f/{file}: access is denied"
+        } else {
+          "{file}:1: there's no item pizza"
+        }
+      )
+    }
+
+    result = run_command("check f")
+    expect (result.exit_code, result.stderr) == (1, "")
+    expect result.stdout.lines().map(line => "{line}").sorted() == expected.sorted()
+  })
+}
