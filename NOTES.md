@@ -41,4 +41,5 @@
 - Rules on one line that are rejected in the same words share one note.
 - A rejected rule or an item with no price is a note under the menu, which still exits with 0.
 - `check` also reports a rule that selects no item, and a file of rules that nobody reads. It lists
-  a file of rules that can't be read as one more problem, and so exits with 1.
+  a file of rules or a subfolder that can't be read as one more problem, and so exits with 1. It
+  never prints the same line twice.

@@ -14,12 +14,17 @@ pub fn audit(folder: io.Folder) -> List<Text> {
   authors.add(:head_office)
   for _, branch in franchise.branches { authors.extend(authors_of(branch)) }
 
-  var findings = stray_files(folder, authors.keys())
-    .map(file => "{file}: never read, as it isn't the file of any branch's region or owner")
+  // Each is listed once, though one bad folder fails the same way for every file in it.
+  var findings = Set<Text>()
+  strays = stray_files(folder, authors.keys(), failure => findings.add(failure.unquoted()))
+  for file in strays {
+    findings.add("{file}: never read, as it isn't the file of any branch's region or owner")
+  }
+
   var rules_by_author = Map<Author, List<Rule>>()
   for author in authors {
     rules = load_rules(folder, franchise, author) catch e {
-      findings.push(match e {
+      findings.add(match e {
         BadFile(bad) => bad.message()
         io.Error(failure) => failure.unquoted()
       })
@@ -29,7 +34,7 @@ pub fn audit(folder: io.Folder) -> List<Text> {
 
     for rule in rules {
       if not franchise.items.any(item => rule.selects(item)) {
-        findings.push("{rule.location()}: selects no item")
+        findings.add("{rule.location()}: selects no item")
       }
     }
 
@@ -38,11 +43,11 @@ pub fn audit(folder: io.Folder) -> List<Text> {
 
   for _, branch in franchise.branches {
     if branch_rules(rules_by_author, branch) is some(rules) {
-      findings.append(branch_problems(franchise, rules, branch))
+      findings.extend(branch_problems(franchise, rules, branch))
     }
   }
 
-  findings
+  findings.into_list()
 }
 
 // Returns none if one of the branch's files couldn't be used.

@@ -80,12 +80,17 @@ pub fn load_branch_rules(folder: io.Folder, franchise: Franchise, branch: Branch
   rules
 }
 
-// Files that look like rules but are never read, such as one with a misspelled owner.
-pub fn stray_files(folder: io.Folder, authors: [Author]) -> List<Text> {
+// Files that look like rules but are never read, such as one with a misspelled owner. A folder that
+// can't be listed goes to `on_failure`, and the search carries on without it.
+pub fn stray_files(folder: io.Folder, authors: [Author], on_failure: fn(io.Error)) -> List<Text> {
   var found = folder.list_names().filter(name => name.ends_with(".rules"))
   for subfolder in ["regions", "owners"] {
-    if not folder.exists(subfolder) { continue }
-    for name in folder.list_names(subfolder) {
+    names = folder.list_names(subfolder) catch e {
+      if e.reason is not :missing { on_failure(e) }
+      continue
+    }
+
+    for name in names {
       if not name.starts_with(".") { found.push("{subfolder}/{name}") }
     }
   }
