@@ -411,3 +411,14 @@ test "whatever can't be read, check says something about every author's file" wi
     expect result.stdout.lines().map(line => "{line}").sorted() == expected.sorted()
   })
 }
+
+test "check finds rules in a misspelled folder" with scenarios {
+  with_drafts([], () => {
+    write_file("f/head-office.rules", `everything { default price 2 }`)
+    write_file("f/owner/ana.rules", `item cola { price 3 }`)
+    expect run_command("check f") == printed(
+      "owner/ana.rules: never read, as it isn't the file of any branch's region or owner",
+      exit_code: 1,
+    )
+  })
+}
