@@ -422,3 +422,31 @@ test "check finds rules in a misspelled folder" with scenarios {
     )
   })
 }
+
+// Rules are never lost without a word, unless they're hidden or belong to another franchise.
+test "wherever a file of rules is put, check reads it or says that nobody does" with scenarios {
+  outer = each("", "owners/", "regions/", "owner/", "Regions/", ".git/", "backup/")
+  inner = each("", "owners/", ".old/")
+  name = each("ana.rules", "london.rules", "ANA.RULES", "._ana.rules", "ana.txt")
+  path = "{outer}{inner}{name}"
+  parts = path.split('/').list()
+
+  never_read = "never read, as it isn't the file of any branch's region or owner"
+  expected = if Writer.all.any(writer => writer.file == path) {
+    "{path}:1: there's no item pizza"
+  } else if parts[0] is "owners" | "regions" and not parts[1].starts_with(".") {
+    "{parts[0]}/{parts[1]}: {never_read}"
+  } else if name == "ana.txt" or outer == "backup/" or parts.any(part => part.starts_with(".")) {
+    "no problems"
+  } else {
+    "{path}: {never_read}"
+  }
+
+  with_drafts([], () => {
+    write_file("f/head-office.rules", `everything { price 2 }`)
+    write_file("f/backup/franchise.menu", franchise_text)
+    write_file("f/{path}", `item pizza { offer }`)
+    expect run_command("check f")
+      == printed(expected, if expected == "no problems" { 0 } else { 1 })
+  })
+}
