@@ -40,6 +40,8 @@
 - If a price breaks several locks, the first of them in head-office.rules is named.
 - Rules on one line that are rejected in the same words share one note.
 - A rejected rule or an item with no price is a note under the menu, which still exits with 0.
-- `check` also reports a rule that selects no item, and a file of rules that nobody reads. It lists
-  a file of rules or a subfolder that can't be read as one more problem, and so exits with 1. It
-  never prints the same line twice.
+- `check` also reports a rule that selects no item, and a file of rules that nobody reads. That's
+  any other name in regions/ or owners/, and any other that ends with `.rules`, in any case and at
+  any depth. It passes over hidden names, and a subfolder that has its own franchise.menu.
+- `check` lists a file of rules or a subfolder that can't be read as one more problem, and so exits
+  with 1. It never prints the same line twice.

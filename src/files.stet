@@ -80,21 +80,36 @@ pub fn load_branch_rules(folder: io.Folder, franchise: Franchise, branch: Branch
   rules
 }
 
-// Files that look like rules but are never read, such as one with a misspelled owner. A folder that
-// can't be listed goes to `on_failure`, and the search carries on without it.
+// Files that look like rules but are never read, such as one with a misspelled owner or folder. A
+// folder that can't be listed goes to `on_failure`, and the search carries on without it.
 pub fn stray_files(folder: io.Folder, authors: [Author], on_failure: fn(io.Error)) -> List<Text> {
-  var found = folder.list_names().filter(name => name.ends_with(".rules"))
-  for subfolder in ["regions", "owners"] {
-    names = folder.list_names(subfolder) catch e {
-      if e.reason is not :missing { on_failure(e) }
-      continue
-    }
-
-    for name in names {
-      if not name.starts_with(".") { found.push("{subfolder}/{name}") }
+  // `Folder.walk` would give up on a whole folder if one name in it couldn't be looked up.
+  var pending = folder.list_names(), found = List<Text>()
+  while pending.pop() is some(path) {
+    if is_hidden(path) { continue }
+    if looks_like_rules(path) {
+      found.push(path)
+    } else {
+      pending.append(paths_below(folder, path)) catch e { on_failure(e) }
     }
   }
 
   known = Set.of(authors.map(author => author.file()))
-  found.filter(file => not known.has(file))
+  found.filter(file => not known.has(file)).sorted()
+}
+
+const local_folders: List<Text> = ["regions", "owners"]
+
+fn is_hidden(path: Str) -> Bool { path.starts_with(".") or path.contains("/.") }
+
+fn looks_like_rules(path: Str) -> Bool {
+  path.lower_ascii().ends_with(".rules") or local_folders.any(name => path.starts_with("{name}/"))
+}
+
+// There are none below a file, a link, or another franchise's folder, such as a backup.
+fn paths_below(folder: io.Folder, path: Str) -> List<Text> {
+  if folder.stat(path)?.kind != :folder { return [] }
+  names = folder.list_names(path)
+  if names.has(franchise_file) and not local_folders.has(path) { return [] }
+  names.map(name => "{path}/{name}")
 }

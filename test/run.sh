@@ -23,6 +23,19 @@ test "$code" = 2
 test ! -s out
 grep -qF 'owners/bob.rules' err
 
+# Looking for stray rules, check follows no link, and isn't stopped by one.
+ln -s . f/loop
+ln -s owners f/regions
+code=0
+"$PROGRAM" check f > out || code=$?
+test "$code" = 1
+cat > expected <<'END'
+f/regions: it's a symbolic link, which isn't followed
+f/owners/bob.rules: it's a symbolic link, which isn't followed
+END
+cmp out expected
+rm f/loop f/regions
+
 # Output that can't be written isn't lost without a word.
 if [ -w /dev/full ]; then
   code=0
