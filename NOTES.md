@@ -9,6 +9,23 @@
   price is already at the bottom of the range, and an item that no rule can price has no price.
 - **Do adjustments compete or add up?** Here they add up: all that outrank the winning price apply,
   and those that it outranks don't.
+- **Should a broad discount reach a more specific price?** Here it doesn't, even from the same
+  author. With `item x { price 9 }` and `during lunch { adjust -10% }`, lunch costs 9.00, and only
+  `explain` shows that the discount was beaten. It could apply to all of its author's prices.
+- **Should a lock judge each step, or only the final price?** Here each step, which has three
+  effects. Judging only the final price would need a rule for which adjustment to drop.
+  - An owner can knock out head office's adjustment. From a default 8.00 locked to 6.00 to 9.00, her
+    -0.60 applies, and then its -20% is rejected. She charges 7.40 where others charge 6.40.
+  - Her +2.00 there is rejected, though with the -20% the price would end at 8.00.
+  - Two discounts of 1.00 don't bring head office's 11.00 under a cap of 9.00, so there's no price.
+- **Should every broken lock be named?** Here only the first in head-office.rules is. An owner may
+  be told "at most 20.00" when another lock allows only 9.00. `explain` lists them all.
+- **Should one stale name stop a menu?** Here it does. When head office removes an item or moves a
+  branch, no branch that uses a file which names it has a menu until that's mended. The rule could
+  be skipped with a note.
+- **Should `menu` and `explain` say that an owner or a region has no file?** Here they don't, so
+  only `check` shows that her file is misnamed. Nothing shows that a file was cut short between
+  two blocks, even if head office's locks went with it.
 - **May a region set a lock?** The spec gives limits to head office, so here it may not.
 
 ## Rules that must always hold
@@ -35,9 +52,6 @@
 - A tag that's repeated in a selector counts once.
 - A local price outside a lock is rejected even if it's outranked, the item is withdrawn, or a
   discount would have brought it inside.
-- Head office's price is only brought inside a lock by one adjustment alone. Two discounts that each
-  fall short don't add up, so the price is rejected.
-- If a price breaks several locks, the first of them in head-office.rules is named.
 - Rules on one line that are rejected in the same words share one note.
 - A rejected rule or an item with no price is a note under the menu, which still exits with 0.
 - `check` also reports a rule that selects no item, and a file of rules that nobody reads. That's
