@@ -74,7 +74,7 @@ A selector is `everything`, or any of these, which all have to match: `category 
 The strongest `offer` or `withdraw` wins, and with neither the item is offered.
 
 The strongest price that every lock permits wins. One that breaks a lock is rejected, not moved to
-the nearest limit. Head office's own price may start outside a lock if an adjustment brings it
+the nearest limit. Head office's own price may start outside a lock if one adjustment brings it
 inside. Each adjustment that outranks the winner then applies once, from the weakest up, and is
 rejected if its result would break a lock or be below zero.
 
@@ -113,13 +113,15 @@ below zero, and only head office has locks.
 **Only tested.** The proofs start from what the parsers return, and stop before anything is worded.
 So these are only tested:
 - reading the files' words, which includes each item's categories and tags, and the depths that
-  make an item more specific than its categories
+  make an item more specific than its categories. A lock that's misread is outside every proof.
+- which file's name belongs to which author. It's only proved that no two authors share a file.
 - reading `--at`, and that each command settles and prints every item, stretch of the day and note
 - all of `check`'s own work: loading every file, visiting every branch, and its other findings
-- all wording, and the exit codes
+- all wording, including that a rejection's text shows the lock's name, and the exit codes
 
 A separate, plain model says what `menu`, `explain` and `check` should print, apart from how columns
 line up. They're compared with it on generated rules, for three branches and three items: all day,
 for some hours and at one minute, and all day with files of about 80 rules each. Menu trees of any
-shape are generated too. A script runs the built program on 300 branches with 500 items, and with
-5,000 adjustments from one owner.
+shape are generated too, as are numbers and files with every kind of line break. `check` is tried
+with misplaced files, and with files and folders that can't be read. A script runs the built program
+on 300 branches with 500 items, and with 5,000 adjustments from one owner.
