@@ -1,47 +1,35 @@
 # Notes
 
 ## Open questions about the spec
-- **Which way does authority run?** The spec ranks by authority, and also has local overrides. Here
-  head office beats a region, and a region beats an owner. A rule marked `default` gives way to
-  more local ones, which is what an owner overrides.
-- **Does a lock bind head office too?** The spec only speaks of local prices. Here no menu shows a
-  price outside a lock, whoever set it. So head office's discount is rejected at a branch whose
-  price is already at the bottom of the range, and an item that no rule can price has no price.
-- **Do adjustments compete or add up?** Here they add up: all that outrank the winning price apply,
-  and those that it outranks don't.
-- **Should a broad discount reach a more specific price?** Here it doesn't, even from the same
-  author. With `item x { price 9 }` and `during lunch { adjust -10% }`, lunch costs 9.00, and only
-  `explain` shows that the discount was beaten. It could apply to all of its author's prices.
 - **Should a lock judge each step, or only the final price?** Here each step, which has three
   effects. Judging only the final price would need a rule for which adjustment to drop.
   - An owner can knock out head office's adjustment. From a default 8.00 locked to 6.00 to 9.00, her
     -0.60 applies, and then its -20% is rejected. She charges 7.40 where others charge 6.40.
   - Her +2.00 there is rejected, though with the -20% the price would end at 8.00.
   - Two discounts of 1.00 don't bring head office's 11.00 under a cap of 9.00, so there's no price.
-- **Should every broken lock be named?** Here only the first in head-office.rules is. An owner may
-  be told "at most 20.00" when another lock allows only 9.00. `explain` lists them all.
-- **Should one stale name stop a menu?** Here it does. When head office removes an item or moves a
-  branch, no branch that uses a file which names it has a menu until that's mended. The rule could
-  be skipped with a note.
-- **Should `menu` and `explain` say that an owner or a region has no file?** Here they don't, so
-  only `check` shows that her file is misnamed. Nothing shows that a file was cut short between
-  two blocks, even if head office's locks went with it.
-- **May a region set a lock?** The spec gives limits to head office, so here it may not.
 
 ## Rules that must always hold
 1. The rule that wins is the one with the most authority, then the most specific, then the latest.
 2. My menu never shows a price outside a range that head office has locked, or below zero.
-3. If a lock rejects my price, I'm told which lock. A price that the locks allow is never rejected.
-4. An adjustment changes a price once, however many ways it reaches the item.
+3. A rejection by locks names exactly those that are broken. A price that the locks allow is never
+   rejected.
+4. An adjustment changes a price at most once, however many ways it reaches the item.
 5. Nothing that another owner writes changes my branch's menu, not even a mistake.
-6. The explanation lists every rule that competed, and arrives at the price on my menu.
+6. The explanation lists every rule that competed, and its steps arrive at the price on my menu.
 
 ## Other rules that a user would notice
+- Head office beats a region, and a region beats an owner. A `default` gives way to more local rules.
+- Only head office sets locks, and they bind it too. An item that no rule can price has no price.
+- An adjustment reaches a price that it outranks. It also reaches one by the same author if it has
+  fewer minutes of the day, and both are defaults or neither is. It keeps its rank either way.
+- A rejection lists its broken locks in the order of head office's file, joined by " and ".
 - Names use a-z, 0-9, `-` and `_`, and don't begin with `-`. Two things of one kind can't share a
   name, even in different categories, and nor can two locks.
 - Naming an item, category, tag, period or branch that doesn't exist is a mistake, and so is naming
   someone else's branch. So after head office removes an item or moves a branch, run `check`.
-- A mistake stops the menu of every branch that uses the file. Only a file's first is reported.
+- A mistake stops the menu of every branch that uses the file, since skipping a misspelled lock or
+  withdrawal would be worse. Only a file's first is reported.
+- `menu` and `explain` say nothing of an owner or a region that has no file.
 - A missing head-office.rules is an error, since its locks would be lost without a word.
 - A line ends with LF, CR LF, CR or any other of Unicode's line breaks. That ends a comment, and a
   title can't contain one.

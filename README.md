@@ -30,7 +30,8 @@ line or a file that can't be read, and with 3 if output was lost.
 ## The files
 A franchise is a folder, like [example/](example). Where a file is kept says whose rules it holds,
 so let each author write only their own. In all of them, `#` starts a comment, and line breaks and
-`;` only separate words.
+`;` only separate words. Nothing marks a file's end, so one that's cut short between blocks can't be
+noticed, even if head office's locks went with the rest.
 
 | File | Holds |
 |-|-|
