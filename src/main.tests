@@ -450,3 +450,43 @@ test "wherever a file of rules is put, check reads it or says that nobody does" 
       == printed(expected, if expected == "no problems" { 0 } else { 1 })
   })
 }
+
+const one_burger = `item classic "Classic burger"`
+
+// A franchise with one branch, and these items and rules.
+fn with_rules(items: Str, office: Str, region: Str, owner: Str, scene: fn()) {
+  scenarios.run(main, autostart: false, () => {
+    write_file(
+      "f/franchise.menu",
+      """
+        period lunch 11:00-14:00
+        period happy 17:00-19:00
+        branch camden "Camden" region london owner ana
+        {items}
+        """,
+    )
+    write_file("f/head-office.rules", office)
+    write_file("f/regions/london.rules", region)
+    write_file("f/owners/ana.rules", owner)
+    scene()
+  })
+}
+
+const lunch_discount = """
+  item classic \{ default price 8.00; lock range 6.00 to 9.00 }
+  during lunch \{ adjust -20% }
+  """
+
+test "an owner's discount doesn't cancel head office's" with scenarios {
+  with_rules(one_burger, lunch_discount, "", `item classic { adjust -0.60 }`, () => {
+    expect run_command("menu f camden") == printed("""
+      Camden, all day
+
+        Classic burger (classic)  7.40  00:00-11:00, 14:00-24:00: head office (default), adjusted by owner ana
+                                  6.40  11:00-14:00: head office (default), adjusted by head office
+
+      Notes
+        classic, 11:00-14:00: owners/ana.rules:1 is rejected: 5.92 is outside lock range (6.00 to 9.00)
+      """)
+  })
+}
