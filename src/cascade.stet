@@ -3,11 +3,11 @@ import ./franchise { Branch, Item }
 import ./hours { Minute }
 import ./money { Price }
 import ./pricing {
-  Contest, Verdict, adjusted, is_fair, is_permitted, is_right_winner, price_as_explained,
+  Contest, Verdict, adjusted, is_fair, is_right_winner, price_as_explained,
   settle_price,
 }
 import ./ranking { outranks, weakest_first }
-import ./rules { Rule }
+import ./rules { Rule, is_permitted }
 
 pub data Outcome {
   price: Price?,

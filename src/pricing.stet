@@ -2,8 +2,9 @@
 //
 // The strongest price that the locks permit wins. Each adjustment that outranks it is then applied,
 // from the weakest to the strongest, unless the result would break a lock.
+import ./fitting { fits }
 import ./money { Adjustment, Price }
-import ./rules { Lock, Rule }
+import ./rules { Lock, Rule, is_permitted }
 
 pub type Objection = outside(lock: Lock, price: Price) | below_zero | too_large
 
@@ -27,12 +28,6 @@ pub data Contest { rules: List<Rule>, verdicts: List<Verdict>, winner: Size? }
   where verdicts.size == rules.size
 
 pub data Pricing { price: Price?, contest: Contest }
-
-pub spec fn is_permitted(price: Price, locks: [Lock]) -> Bool {
-  every lock in locks {
-    lock.low <= price and if lock.high is some(high) { price <= high }
-  }
-}
 
 fn objection(price: Price, locks: [Lock]) -> Objection? {
   claim (result is none) == is_permitted(price, locks)
@@ -249,6 +244,30 @@ pub spec fn price_as_explained(rules: [Rule], verdicts: [Verdict]) -> Price? {
   }
 }
 
+// The group of all the adjustments that reach the price at this position.
+pub spec fn reaching(rules: [Rule], price_at: Int) -> [Adjustment?] {
+  range_list(0, rules.size).map(at => if at > price_at and rules[at].effect is :adjust(adjustment) {
+    some(adjustment)
+  } else {
+    none
+  })
+}
+
+// If the strongest adjustments that reach the winner fit together, they all apply, whatever the
+// weaker ones say.
+pub spec fn strongest_all_apply(contest: Contest, locks: [Lock]) -> Bool {
+  winner = contest.winner else return true
+  some(:price(entered)) = contest.rules.get(winner)?.effect else return false
+  all = reaching(contest.rules, winner)
+  every weakest, first in all {
+    if first is not none and fits(entered, all[weakest..], locks) {
+      every at in weakest..all.size {
+        if all[at] is not none { contest.verdicts.get(at) is some(:applied(_, _)) }
+      }
+    }
+  }
+}
+
 // `rules` are prices and adjustments, from the weakest to the strongest.
 pub fn settle_price(take rules: List<Rule>, locks: [Lock]) -> Pricing {
   proved require every rule in rules { rule.is_about_price() }
@@ -269,6 +288,8 @@ pub fn settle_price(take rules: List<Rule>, locks: [Lock]) -> Pricing {
   claim every at, verdict in result.contest.verdicts {
     is_fair(verdict, old rules, at, result.contest.winner, locks)
   }
+
+  claim strongest_all_apply(result.contest, locks)
 
   // The verdicts lead to the price.
   claim result.price == price_as_explained(old rules, result.contest.verdicts)

@@ -1,3 +1,4 @@
+import ./money { Hundredths, Money }
 import ./rules { Effect }
 
 const range = Lock { name: "range", low: 6, high: 9 }
@@ -76,4 +77,30 @@ test "two discounts don't bring head office's price inside a lock if neither doe
 test "a discount that falls short doesn't stop a stronger one from bringing the price inside" {
   rules = [office(:price(11)), owner(:adjust(:amount(-1))), owner(:adjust(:amount(-2)))]
   expect_settled(rules, [range], 9, [:won, :rejected(:outside(range, 10)), :applied(11, 9)])
+}
+
+type Dollars = Int where 5 <= it <= 10
+type Steps = Int where -3 <= it <= 3
+type Change = add(Steps) | scale(Steps)
+
+fn Change.effect(self) -> Effect {
+  match self {
+    :add(count) => :adjust(:amount(Money.units(count * 100)))
+    :scale(count) => :adjust(:percent(Hundredths.units(count * 1000)))
+  }
+}
+
+test "adjustments that all apply on their own still do, whatever weaker ones are added" (
+  dollars: Dollars,
+  weaker: List<Change>,
+  stronger: List<Change>,
+) {
+  price = [office(:price(Money.units(dollars * 100)))]
+  theirs = stronger.map(change => office(change.effect()))
+  hers = weaker.map(change => owner(change.effect()))
+  alone = settle_price(price + theirs, [range]).contest.verdicts
+  together = settle_price(price + hers + theirs, [range]).contest.verdicts
+  if alone.last_items(theirs.size).all(verdict => verdict is :applied(_, _)) {
+    expect together.last_items(theirs.size).all(verdict => verdict is :applied(_, _))
+  }
 }

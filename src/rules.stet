@@ -106,6 +106,12 @@ pub fn Lock.permits(self, price: Price) -> Bool {
   @low <= price and price <= (@high else price)
 }
 
+pub spec fn is_permitted(price: Price, locks: [Lock]) -> Bool {
+  every lock in locks {
+    lock.low <= price and if lock.high is some(high) { price <= high }
+  }
+}
+
 pub fn Lock.range_text(self) -> Text {
   high = @high else return "at least {@low}"
   if @low == 0 { "at most {high}" } else { "{@low} to {high}" }
