@@ -1,12 +1,7 @@
 # Notes
 
 ## Open questions about the spec
-- **Should a lock judge each step, or only the final price?** Here each step, which has three
-  effects. Judging only the final price would need a rule for which adjustment to drop.
-  - An owner can knock out head office's adjustment. From a default 8.00 locked to 6.00 to 9.00, her
-    -0.60 applies, and then its -20% is rejected. She charges 7.40 where others charge 6.40.
-  - Her +2.00 there is rejected, though with the -20% the price would end at 8.00.
-  - Two discounts of 1.00 don't bring head office's 11.00 under a cap of 9.00, so there's no price.
+None.
 
 ## Rules that must always hold
 1. The rule that wins is the one with the most authority, then the most specific, then the latest.
@@ -16,9 +11,12 @@
 4. An adjustment changes a price at most once, however many ways it reaches the item.
 5. Nothing that another owner writes changes my branch's menu, not even a mistake.
 6. The explanation lists every rule that competed, and its steps arrive at the price on my menu.
+7. If the strongest adjustments that reach the winning price fit together, they all apply, whatever
+   the weaker ones say.
 
 ## Other rules that a user would notice
-- Head office beats a region, and a region beats an owner. A `default` gives way to more local rules.
+- Head office beats a region, and a region beats an owner. A `default` gives way to more local
+  rules.
 - Only head office sets locks, and they bind it too. An item that no rule can price has no price.
 - An adjustment reaches a price that it outranks. It also reaches one by the same author if it has
   fewer minutes of the day, and both are defaults or neither is. It keeps its rank either way.

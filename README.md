@@ -75,9 +75,17 @@ A selector is `everything`, or any of these, which all have to match: `category 
 The strongest `offer` or `withdraw` wins, and with neither the item is offered.
 
 The strongest price that every lock permits wins. One that breaks a lock is rejected, not moved to
-the nearest limit. Head office's own price may start outside a lock if one adjustment brings it
-inside. Each adjustment that outranks the winner then applies once, from the weakest up, and is
-rejected if its result would break a lock or be below zero.
+the nearest limit. Head office's own price may start outside a lock if its adjustments bring it
+inside.
+
+## Which adjustments apply
+An adjustment reaches a price that it outranks. Those that reach the winner add up, from the weakest
+to the strongest, and locks only judge where the price ends. A group of them *fits* if no step is
+below zero or too large, and the result is inside every lock.
+1. If they all fit together, they all apply.
+2. Otherwise the weakest is set aside, then the next weakest, until the rest fit or none is left.
+3. Each that was set aside is tried again, strongest first. It's kept if it fits together with those
+   kept so far, and otherwise rejected with the price at which that try ended.
 
 ## What's proved, and what's tested
 **Proved, of how an item is settled,** for any rules, branch, item and hours:

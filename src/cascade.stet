@@ -3,8 +3,8 @@ import ./franchise { Branch, Item }
 import ./hours { Minute }
 import ./money { Price }
 import ./pricing {
-  Contest, Verdict, adjusted, is_fair, is_right_winner, price_as_explained,
-  settle_price,
+  Contest, Verdict, adjusted_price, is_fair, is_right_winner, price_as_explained, settle_price,
+  strongest_all_apply, winning_price,
 }
 import ./ranking { outranks, weakest_first }
 import ./rules { Rule, is_permitted }
@@ -39,14 +39,13 @@ pub fn settle(rules: [Rule], branch: Branch, item: Item, minute: Minute) -> Outc
   )
   claim is_contest_of(result.offering, in_force.filter(rule => rule.effect is :offer(_)))
 
-  // The strongest eligible price wins, and then each adjustment above it has one turn.
+  // The strongest eligible price wins, and then each adjustment that's kept applies once.
   claim is_right_winner(result.pricing.winner, result.pricing.rules, locks)
-  claim if result.pricing.winner is some(at) {
-    result.pricing.rules[at].effect is :price(entered)
-      and result.price == adjusted(entered, result.pricing.rules[at + 1..], locks)
-  } else {
-    result.price is none
-  }
+  claim (result.price is none) == (result.pricing.winner is none)
+  claim result.price == adjusted_price(result.pricing.rules, result.pricing.winner, locks)
+
+  // No weaker adjustment knocks out stronger ones that fit together.
+  claim strongest_all_apply(result.pricing, locks)
 
   // No price that the locks permit is passed over for a weaker one, or for none.
   claim every rule in in_force {
@@ -60,7 +59,10 @@ pub fn settle(rules: [Rule], branch: Branch, item: Item, minute: Minute) -> Outc
     is_fair(verdict, result.pricing.rules, at, result.pricing.winner, locks)
   }
 
-  claim result.price == price_as_explained(result.pricing.rules, result.pricing.verdicts)
+  claim result.price == price_as_explained(
+    winning_price(result.pricing.rules, result.pricing.winner),
+    result.pricing.verdicts,
+  )
 
   // The strongest rule about offering decides, and beats the rest. With none, the item is offered.
   claim if result.offering.winner is some(at) {

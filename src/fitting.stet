@@ -20,3 +20,59 @@ pub spec fn ending(start: Price, group: [Adjustment?]) -> Ending {
 pub spec fn fits(start: Price, group: [Adjustment?], locks: [Lock]) -> Bool {
   ending(start, group) is :price(end) and is_permitted(end, locks)
 }
+
+// The adjustments that apply, out of all that reach a price. If they don't fit together, the
+// weakest is set aside, and only comes back if it fits with the stronger ones that are kept.
+pub spec fn kept(start: Price, all: [Adjustment?], locks: [Lock]) -> [Adjustment?] {
+  if all.is_empty() or fits(start, all, locks) { return all }
+  stronger = kept(start, all[1..], locks)
+  if fits(start, [all[0]] + stronger, locks) { [all[0]] + stronger } else { [none] + stronger }
+}
+
+pub fn step(before: Price, adjustment: Adjustment) -> Ending {
+  changed = adjustment.applied_to(before) else return :too_large
+  :price(Price.of(changed) else return :below_zero)
+}
+
+pub fn follow(start: Price, group: [Adjustment?]) -> Ending {
+  claim result == ending(start, group)
+
+  var price = start
+  for entry in group {
+    adjustment = entry else continue
+    match step(price, adjustment) {
+      :price(after) => price = after
+      stopped => return stopped
+    }
+  }
+
+  :price(price)
+}
+
+pub fn ends_inside(start: Price, group: [Adjustment?], locks: [Lock]) -> Bool {
+  claim result == fits(start, group, locks)
+
+  follow(start, group) is :price(end) and locks.all(lock => lock.permits(end))
+}
+
+// The position from which the rest fit together, or the end if none is left.
+fn first_that_fit(start: Price, all: [Adjustment?], locks: [Lock]) -> Size {
+  for at, entry in all {
+    if entry is not none and ends_inside(start, all[at..], locks) { return at }
+  }
+
+  all.size
+}
+
+// Each try follows a whole group, since rounding makes a step depend on those before it. So the
+// time grows with the size of the group times the number that are set aside.
+pub fn choose(start: Price, all: [Adjustment?], locks: [Lock]) -> List<Adjustment?> {
+  claim result == kept(start, all, locks)
+
+  var chosen = copy all
+  for at in reverse 0..first_that_fit(start, all, locks) {
+    if all[at] is not none and not ends_inside(start, chosen[at..], locks) { chosen[at] = none }
+  }
+
+  chosen
+}

@@ -490,3 +490,98 @@ test "an owner's discount doesn't cancel head office's" with scenarios {
       """)
   })
 }
+
+test "a step may lie outside a lock if the price ends inside" with scenarios {
+  with_rules(one_burger, lunch_discount, "", `item classic during lunch { adjust +2.00 }`, () => {
+    expect run_command("explain f camden classic --at lunch") == printed("""
+      Classic burger at Camden, strongest rules first
+
+      11:00-14:00
+        Price: 8.00
+          applied   head-office.rules:2  during lunch \{ adjust -20% }
+                                         10.00 becomes 8.00
+          applied   owners/ana.rules:1   item classic during lunch \{ adjust +2.00 }
+                                         8.00 becomes 10.00
+          won       head-office.rules:1  item classic \{ default price 8.00 }
+        Locks
+          in force  head-office.rules:1  item classic \{ lock range 6.00 to 9.00 }
+        Offered: yes, as no rule withdraws it
+      """)
+  })
+}
+
+test "two discounts together bring head office's price under a cap" with scenarios {
+  office = """
+    item classic \{ default price 11.00 }
+    during lunch \{ lock cap at most 9.00; adjust -1.00 }
+    """
+  with_rules(one_burger, office, `during lunch { adjust -1.00 }`, "", () => {
+    expect run_command("explain f camden classic --at lunch") == printed("""
+      Classic burger at Camden, strongest rules first
+
+      11:00-14:00
+        Price: 9.00
+          applied   head-office.rules:2     during lunch \{ adjust -1.00 }
+                                            10.00 becomes 9.00
+          applied   regions/london.rules:1  during lunch \{ adjust -1.00 }
+                                            11.00 becomes 10.00
+          won       head-office.rules:1     item classic \{ default price 11.00 }
+        Locks
+          in force  head-office.rules:2  during lunch \{ lock cap at most 9.00 }
+        Offered: yes, as no rule withdraws it
+      """)
+  })
+}
+
+test "an adjustment that was set aside comes back if it fits with those kept so far"
+    with scenarios {
+  office = """
+    item classic \{ default price 8.00; lock range 6.00 to 9.00 }
+    during lunch \{ adjust -50% }
+    """
+  owner = """
+    everything \{ adjust -0.50 }
+    item classic \{ adjust +1.00 }
+    """
+  with_rules(one_burger, office, `everything { adjust +10% }`, owner, () => {
+    expect run_command("explain f camden classic --at lunch") == printed("""
+      Classic burger at Camden, strongest rules first
+
+      11:00-14:00
+        Price: 8.25
+          rejected  head-office.rules:2     during lunch \{ adjust -50% }
+                                            4.00 is outside lock range (6.00 to 9.00)
+          applied   regions/london.rules:1  everything \{ adjust +10% }
+                                            7.50 becomes 8.25
+          rejected  owners/ana.rules:2      item classic \{ adjust +1.00 }
+                                            9.90 is outside lock range (6.00 to 9.00)
+          applied   owners/ana.rules:1      everything \{ adjust -0.50 }
+                                            8.00 becomes 7.50
+          won       head-office.rules:1     item classic \{ default price 8.00 }
+        Locks
+          in force  head-office.rules:1  item classic \{ lock range 6.00 to 9.00 }
+        Offered: yes, as no rule withdraws it
+      """)
+  })
+}
+
+test "the weaker discount gives way if together they would go below zero" with scenarios {
+  office = """
+    item classic \{ default price 8.00 }
+    during lunch \{ adjust -5.00 }
+    """
+  with_rules(one_burger, office, "", `item classic { adjust -4.00 }`, () => {
+    expect run_command("explain f camden classic --at lunch") == printed("""
+      Classic burger at Camden, strongest rules first
+
+      11:00-14:00
+        Price: 3.00
+          applied   head-office.rules:2  during lunch \{ adjust -5.00 }
+                                         8.00 becomes 3.00
+          rejected  owners/ana.rules:1   item classic \{ adjust -4.00 }
+                                         the price would be below zero
+          won       head-office.rules:1  item classic \{ default price 8.00 }
+        Offered: yes, as no rule withdraws it
+      """)
+  })
+}

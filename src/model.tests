@@ -276,7 +276,8 @@ pub fn answer(drafts: [Draft], shop: Shop, dish: Dish, minute: Int) -> Answer {
 
     if winner is none and (reason is none or draft.writer == :office) {
       var trial = copy rulings
-      final = adjust(dollars * 100, prices[..at].reversed(), drafts, locks, edit trial)
+      reaching = prices[..at].reversed().filter(other => drafts[other].statement is not :price(_))
+      final = adjust(dollars * 100, reaching, drafts, locks, edit trial)
       if complaint(final, drafts, locks) is none {
         cents = final
         winner = index
@@ -299,6 +300,29 @@ pub fn answer(drafts: [Draft], shop: Shop, dish: Dish, minute: Int) -> Answer {
   }
 }
 
+// The price after each of these adjustments in turn. It stops at one that's below zero.
+fn trail(start: Int, indexes: [Int], drafts: [Draft]) -> List<Int> {
+  var prices: List<Int> = [start]
+  for at, index in indexes {
+    cents = prices[at]
+    if cents < 0 { break }
+    prices.push(match drafts[index].statement {
+      :add(count) => cents + count * 100
+      :scale(count) => (cents * (4 + count) + 2) / 4
+      else => panic("not an adjustment")
+    })
+  }
+
+  prices
+}
+
+// Why these adjustments don't fit together, if they don't.
+fn misfit(start: Int, indexes: [Int], drafts: [Draft], locks: [Int]) -> Text? {
+  prices = trail(start, indexes, drafts)
+  complaint(prices[prices.size - 1], drafts, locks)
+}
+
+// The indexes are of the adjustments that reach the price, weakest first.
 fn adjust(
   start: Int,
   indexes: [Int],
@@ -306,26 +330,24 @@ fn adjust(
   locks: [Int],
   edit rulings: Map<Int, Ruling>,
 ) -> Int {
-  var cents = start
-  for index in indexes {
-    next = match drafts[index].statement {
-      :add(count) => cents + count * 100
-      :scale(count) => (cents * (4 + count) + 2) / 4
-      else => continue
-    }
+  var rest = copy indexes, set_aside = List<Int>()
+  while not rest.is_empty() and misfit(start, rest, drafts, locks) is not none {
+    set_aside.push(rest.remove(0))
+  }
 
-    if complaint(next, drafts, locks) is some(reason) {
+  for index in reverse set_aside {
+    if misfit(start, [index] + rest, drafts, locks) is some(reason) {
       rulings[index] = Ruling { index, word: "rejected", reason }
     } else {
-      rulings[index] = Ruling {
-        index,
-        word: "applied",
-        reason: "{money(cents)} becomes {money(next)}",
-      }
-
-      cents = next
+      rest.insert(0, index)
     }
   }
 
-  cents
+  prices = trail(start, rest, drafts)
+  for at, index in rest {
+    reason = "{money(prices[at])} becomes {money(prices[at + 1])}"
+    rulings[index] = Ruling { index, word: "applied", reason }
+  }
+
+  prices[rest.size]
 }

@@ -1,9 +1,9 @@
 // Settles one price from rules that are already ranked.
 //
-// The strongest price that the locks permit wins. Each adjustment that outranks it is then applied,
-// from the weakest to the strongest, unless the result would break a lock.
-import ./fitting { fits }
-import ./money { Adjustment, Price }
+// The strongest price that the locks permit wins. The adjustments that reach it are then applied,
+// from the weakest to the strongest. If they don't fit together, the weaker ones give way.
+import ./fitting { Ending, choose, ending, ends_inside, fits, follow, kept, step }
+import ./money { Adjustment, Money, Price }
 import ./rules { Lock, Rule, is_permitted }
 
 pub type Objection = outside(lock: Lock, price: Price) | below_zero | too_large
@@ -43,101 +43,64 @@ spec fn names_broken_lock(objection: Objection, price: Price, locks: [Lock]) -> 
     and not lock.permits(price)
 }
 
-fn judge_adjustment(adjustment: Adjustment, before: Price, locks: [Lock]) -> Verdict {
-  changed = adjustment.applied_to(before) else return :rejected(:too_large)
-  after = Price.of(changed) else return :rejected(:below_zero)
-  if objection(after, locks) is some(reason) { :rejected(reason) } else { :applied(before, after) }
-}
-
-// The price once each of these rules has had one turn to adjust it.
-pub spec fn adjusted(start: Price, rules: [Rule], locks: [Lock]) -> Price {
-  claim is_permitted(result, locks) or (result == start)
-
-  last = rules.last() else return start
-  before = adjusted(start, rules[..rules.size - 1], locks)
-  if last.effect is :adjust(adjustment)
-      and adjustment.applied_to(before) is some(changed)
-      and Price.of(changed) is some(after)
-      and is_permitted(after, locks) {
-    after
+// The group of all the adjustments that reach the price at this position.
+pub spec fn reaching(rules: [Rule], price_at: Int) -> [Adjustment?] {
+  range_list(0, rules.size).map(at => if at > price_at and rules[at].effect is :adjust(adjustment) {
+    some(adjustment)
   } else {
-    before
-  }
+    none
+  })
 }
 
-fn adjust(start: Price, rules: [Rule], locks: [Lock]) -> Price {
-  claim result == adjusted(start, rules, locks)
+fn adjustments_for(rules: [Rule], price_at: Size) -> List<Adjustment?> {
+  claim result == reaching(rules, price_at)
 
-  var price = start
-  for rule in rules {
-    if rule.effect is :adjust(adjustment)
-        and judge_adjustment(adjustment, price, locks) is :applied(_, after) {
-      price = after
-    }
-  }
-
-  price
-}
-
-spec fn brings_inside(rule: Rule, price: Price, locks: [Lock]) -> Bool {
-  rule.effect is :adjust(adjustment)
-    and adjustment.applied_to(price) is some(changed)
-    and Price.of(changed) is some(after)
-    and is_permitted(after, locks)
+  List.filled_by(rules.size, at => if at > price_at and rules[at].effect is :adjust(adjustment) {
+    some(adjustment)
+  } else {
+    none
+  })
 }
 
 // A local price has to be permitted as it was entered. Head office's own may start outside a lock,
-// as an all-day price may at lunch, so long as one stronger adjustment brings it inside.
-spec fn is_eligible(rule: Rule, stronger: [Rule], locks: [Lock]) -> Bool {
-  :price(entered) = rule.effect else return false
+// as an all-day price may at lunch, so long as the adjustments that are kept bring it inside.
+spec fn is_eligible(rules: [Rule], at: Int, locks: [Lock]) -> Bool {
+  some(:price(entered)) = rules.get(at)?.effect else return false
   is_permitted(entered, locks)
-    or (rule.author is :head_office
-      and any other in stronger { brings_inside(other, entered, locks) })
+    or (rules[at].author is :head_office
+      and fits(entered, kept(entered, reaching(rules, at), locks), locks))
 }
 
 // The winner is the strongest eligible price, and there's one if any price is eligible.
 pub spec fn is_right_winner(winner: Size?, rules: [Rule], locks: [Lock]) -> Bool {
-  (if winner is some(at) {
-    at < rules.size and is_eligible(rules[at], rules[at + 1..], locks)
-  })
-    and every at in (winner else -1) + 1..rules.size {
-      not is_eligible(rules[at], rules[at + 1..], locks)
-    }
+  (if winner is some(at) { is_eligible(rules, at, locks) })
+    and every at in (winner else -1) + 1..rules.size { not is_eligible(rules, at, locks) }
 }
 
-// Adjustments that leave a price outside a lock are rejected, so they don't add up to bring it in.
-proof fn one_adjustment_brings_inside(start: Price, rules: [Rule], locks: [Lock]) {
-  require not is_permitted(start, locks)
+fn can_win(rules: [Rule], at: Size, locks: [Lock]) -> Bool {
+  require at < rules.size
 
-  claim is_permitted(adjusted(start, rules, locks), locks)
-    == any rule in rules { brings_inside(rule, start, locks) }
+  claim result == is_eligible(rules, at, locks)
 
-  if not rules.is_empty() {
-    one_adjustment_brings_inside(start, rules[..rules.size - 1], locks)
-  }
-}
-
-fn can_win(rule: Rule, stronger: [Rule], locks: [Lock]) -> Bool {
-  claim result == is_eligible(rule, stronger, locks)
-
-  :price(entered) = rule.effect else return false
+  :price(entered) = rules[at].effect else return false
   if objection(entered, locks) is none { return true }
-  proof one_adjustment_brings_inside(entered, stronger, locks)
-  rule.author is :head_office and objection(adjust(entered, stronger, locks), locks) is none
+  rules[at].author is :head_office
+    and ends_inside(entered, choose(entered, adjustments_for(rules, at), locks), locks)
 }
 
 fn find_winner(rules: [Rule], locks: [Lock]) -> Size? {
   claim is_right_winner(result, rules, locks)
 
   for at in reverse 0..rules.size {
-    if can_win(rules[at], rules[at + 1..], locks) { return at }
+    if can_win(rules, at, locks) { return at }
   }
 
   none
 }
 
-// The verdict on a rule that the winner outranks. A local price that breaks a lock is rejected even
-// here, so that its author hears of it before it matters.
+// The verdict on a rule that the winner outranks, and that isn't an adjustment which reaches it. A
+// local price that breaks a lock is rejected even here, so that its author hears of it before it
+// matters.
 fn judge_weaker(rule: Rule, locks: [Lock]) -> Verdict {
   if rule.author is not :head_office
       and rule.effect is :price(entered)
@@ -148,16 +111,39 @@ fn judge_weaker(rule: Rule, locks: [Lock]) -> Verdict {
   }
 }
 
-// The verdict on a rule that the winner doesn't outrank, given the price so far.
-fn judge_stronger(rule: Rule, price: Price?, locks: [Lock]) -> Verdict {
+// The verdict on any other rule that doesn't win, and that has no winner to adjust.
+fn judge_stronger(rule: Rule, locks: [Lock]) -> Verdict {
   match rule.effect {
     :price(entered) => :rejected(objection(entered, locks) else panic("this price would have won"))
-    :adjust(adjustment) => if price is some(before) {
-      judge_adjustment(adjustment, before, locks)
-    } else {
-      :nothing_to_adjust
-    }
+    :adjust(_) => :nothing_to_adjust
     :offer(_) | :lock(_) => panic("only prices and adjustments compete for a price")
+  }
+}
+
+// Why an adjustment doesn't fit with the stronger ones that were kept.
+fn why_left_out(
+  start: Price,
+  adjustment: Adjustment,
+  stronger: [Adjustment?],
+  locks: [Lock],
+) -> Objection {
+  proved require not fits(start, [some(adjustment)] + stronger, locks)
+
+  claim is_true_of_try(result, ending(start, [some(adjustment)] + stronger), locks)
+
+  first = step(start, adjustment)
+  match if first is :price(after) { follow(after, stronger) } else { first } {
+    :price(end) => objection(end, locks) else panic("this adjustment would have been kept")
+    :below_zero => :below_zero
+    :too_large => :too_large
+  }
+}
+
+spec fn is_true_of_try(objection: Objection, tried: Ending, locks: [Lock]) -> Bool {
+  match tried {
+    :price(end) => names_broken_lock(objection, end, locks)
+    :below_zero => objection is :below_zero
+    :too_large => objection is :too_large
   }
 }
 
@@ -182,31 +168,35 @@ spec fn is_fair_to_price(
   }
 }
 
-// An adjustment that has its turn is applied, with the true prices before and after, unless there's
-// a true reason to reject it.
-spec fn is_true_of_turn(
+// An adjustment that reaches the winner is applied, by a true step, if it's one of those that are
+// kept. If it isn't, it's rejected for where its try with the stronger ones ended.
+spec fn is_fair_to_adjustment(
   verdict: Verdict,
-  adjustment: Adjustment,
-  before: Price,
+  at: Int,
+  start: Price,
+  all: [Adjustment?],
   locks: [Lock],
 ) -> Bool {
-  changed = adjustment.applied_to(before) else return verdict is :rejected(:too_large)
-  after = Price.of(changed) else return verdict is :rejected(:below_zero)
-  if is_permitted(after, locks) {
-    verdict is :applied(from, to) and from == before and to == after
+  some(some(adjustment)) = all.get(at) else return verdict is :beaten
+  group = kept(start, all, locks)
+  if group[at] is not none {
+    verdict is :applied(before, after) and adjustment.applied_to(before) == Money(after)
   } else {
-    verdict is :rejected(reason) and names_broken_lock(reason, after, locks)
+    verdict is :rejected(reason)
+      and is_true_of_try(reason, ending(start, [all[at]] + group[at + 1..]), locks)
   }
 }
 
-// The price once the winner and the adjustments below `end` have had their turns.
-pub spec fn price_below(end: Int, rules: [Rule], winner: Size?, locks: [Lock]) -> Price? {
-  at = try winner
-  if at < end <= rules.size and rules[at].effect is :price(entered) {
-    adjusted(entered, rules[at + 1..end], locks)
-  } else {
-    none
-  }
+// The price that the winner sets, before it's adjusted.
+pub spec fn winning_price(rules: [Rule], winner: Size?) -> Price? {
+  if rules.get(try winner)?.effect is some(:price(entered)) { entered } else { none }
+}
+
+// The winner's price, after one step for each adjustment that's kept.
+pub spec fn adjusted_price(rules: [Rule], winner: Size?, locks: [Lock]) -> Price? {
+  entered = try winning_price(rules, winner)
+  group = kept(entered, reaching(rules, try winner), locks)
+  if ending(entered, group) is :price(end) { end } else { none }
 }
 
 // Whether this is the verdict that the rule at this position should get.
@@ -218,49 +208,29 @@ pub spec fn is_fair(
   locks: [Lock],
 ) -> Bool {
   rule = rules.get(at) else return false
-  :adjust(adjustment) = rule.effect else return is_fair_to_price(verdict, rule, at, winner, locks)
-  if price_below(at, rules, winner, locks) is some(before) {
-    is_true_of_turn(verdict, adjustment, before, locks)
-  } else if winner is none {
-    verdict is :nothing_to_adjust
-  } else {
-    verdict is :beaten
-  }
+  if rule.effect is not :adjust(_) { return is_fair_to_price(verdict, rule, at, winner, locks) }
+  winning = winner else return verdict is :nothing_to_adjust
+  winning_price(rules, winner) is some(entered)
+    and is_fair_to_adjustment(verdict, at, entered, reaching(rules, winning), locks)
 }
 
-// The price that someone arrives at who reads only the verdicts, from the weakest up. It's none if
-// a step doesn't start from the price that the one before it left.
-pub spec fn price_as_explained(rules: [Rule], verdicts: [Verdict]) -> Price? {
-  last = verdicts.last() else return none
-  so_far = price_as_explained(rules, verdicts[..verdicts.size - 1])
-  match last {
-    :won => if rules.get(verdicts.size - 1)?.effect is some(:price(entered)) {
-      entered
-    } else {
-      none
-    }
-    :applied(before, after) => if so_far == before { after } else { none }
-    :beaten | :rejected(_) | :nothing_to_adjust => so_far
-  }
-}
-
-// The group of all the adjustments that reach the price at this position.
-pub spec fn reaching(rules: [Rule], price_at: Int) -> [Adjustment?] {
-  range_list(0, rules.size).map(at => if at > price_at and rules[at].effect is :adjust(adjustment) {
-    some(adjustment)
-  } else {
-    none
-  })
+// The price that someone arrives at who starts from the winner's, and reads the steps from the
+// weakest up. It's none if a step doesn't start from the price that the one before it left.
+pub spec fn price_as_explained(start: Price?, verdicts: [Verdict]) -> Price? {
+  last = verdicts.last() else return start
+  so_far = price_as_explained(start, verdicts[..verdicts.size - 1])
+  :applied(before, after) = last else return so_far
+  if so_far == before { after } else { none }
 }
 
 // If the strongest adjustments that reach the winner fit together, they all apply, whatever the
 // weaker ones say.
 pub spec fn strongest_all_apply(contest: Contest, locks: [Lock]) -> Bool {
   winner = contest.winner else return true
-  some(:price(entered)) = contest.rules.get(winner)?.effect else return false
+  entered = winning_price(contest.rules, winner) else return false
   all = reaching(contest.rules, winner)
-  every weakest, first in all {
-    if first is not none and fits(entered, all[weakest..], locks) {
+  every weakest in 0..all.size {
+    if fits(entered, all[weakest..], locks) {
       every at in weakest..all.size {
         if all[at] is not none { contest.verdicts.get(at) is some(:applied(_, _)) }
       }
@@ -281,9 +251,8 @@ pub fn settle_price(take rules: List<Rule>, locks: [Lock]) -> Pricing {
 
   claim is_right_winner(result.contest.winner, old rules, locks)
 
-  // The price is the winner's, after one turn for each adjustment that outranks it.
   claim (result.price is none) == (result.contest.winner is none)
-  claim result.price == price_below((old rules).size, old rules, result.contest.winner, locks)
+  claim result.price == adjusted_price(old rules, result.contest.winner, locks)
 
   claim every at, verdict in result.contest.verdicts {
     is_fair(verdict, old rules, at, result.contest.winner, locks)
@@ -292,24 +261,32 @@ pub fn settle_price(take rules: List<Rule>, locks: [Lock]) -> Pricing {
   claim strongest_all_apply(result.contest, locks)
 
   // The verdicts lead to the price.
-  claim result.price == price_as_explained(old rules, result.contest.verdicts)
+  claim result.price
+    == price_as_explained(winning_price(old rules, result.contest.winner), result.contest.verdicts)
 
-  winner = find_winner(rules, locks)
-  var price: Price? = none, verdicts = List<Verdict>()
+  winner = find_winner(rules, locks) else {
+    verdicts = rules.map(rule => judge_stronger(rule, locks))
+    return Pricing { price: none, contest: Contest { rules, verdicts, winner: none } }
+  }
+
+  :price(entered) = rules[winner].effect else panic("only a price can win")
+  all = adjustments_for(rules, winner)
+  chosen = choose(entered, all, locks)
+  var price = entered, verdicts = List<Verdict>()
   for at, rule in rules {
     invariant every done in 0..at { is_fair(verdicts[done], rules, done, winner, locks) }
-    invariant price == price_below(at, rules, winner, locks)
-    invariant price == price_as_explained(rules, verdicts)
+    invariant price == price_as_explained(entered, verdicts)
 
-    if winner == at and rule.effect is :price(entered) {
-      price = entered
-      verdicts.push(:won)
-    } else if winner is some(winning) and at < winning {
+    if chosen[at] is some(adjustment) {
+      :price(after) = step(price, adjustment) else panic("the chosen adjustments fit")
+      verdicts.push(:applied(price, after))
+      price = after
+    } else if all[at] is some(adjustment) {
+      verdicts.push(:rejected(why_left_out(entered, adjustment, chosen[at + 1..], locks)))
+    } else if at < winner {
       verdicts.push(judge_weaker(rule, locks))
     } else {
-      verdict = judge_stronger(rule, price, locks)
-      if verdict is :applied(_, after) { price = after }
-      verdicts.push(verdict)
+      verdicts.push(if at == winner { :won } else { judge_stronger(rule, locks) })
     }
   }
 

@@ -45,9 +45,31 @@ test "head office's price may start outside a lock, but not end there" {
   ])
 }
 
-test "an adjustment that would break a lock is left out, and later ones still apply" {
-  rules = [office(:price(8)), owner(:adjust(:amount(2))), office(:adjust(:amount(-1)))]
+test "an adjustment that would end outside a lock is left out, and stronger ones still apply" {
+  rules = [office(:price(8)), owner(:adjust(:amount(3))), office(:adjust(:amount(-1)))]
   expect_settled(rules, [range], 7, [:won, :rejected(:outside(range, 10)), :applied(8, 7)])
+}
+
+test "a step may lie outside a lock, but not below zero" {
+  rules = [office(:price(8)), owner(:adjust(:amount(2))), office(:adjust(:amount(-1)))]
+  expect_settled(rules, [range], 9, [:won, :applied(8, 10), :applied(10, 9)])
+  dipping = [office(:price(8)), owner(:adjust(:amount(-9))), office(:adjust(:amount(9)))]
+  expect_settled(dipping, [], 17, [:won, :rejected(:below_zero), :applied(8, 17)])
+}
+
+test "no other groups are tried, though the two weaker adjustments would fit together" {
+  rules = [
+    office(:price(8)),
+    owner(:adjust(:amount(2))),
+    owner(:adjust(:amount(-3))),
+    office(:adjust(:amount(5))),
+  ]
+  expect_settled(rules, [range], 8, [
+    :won,
+    :rejected(:outside(range, 10)),
+    :rejected(:outside(range, 5)),
+    :rejected(:outside(range, 13)),
+  ])
 }
 
 test "a price can't go below zero or overflow" {
@@ -65,18 +87,25 @@ test "with no rules, or locks that contradict each other, there's no price" {
   expect_settled([office(:price(8))], [range, floor], none, [:rejected(:outside(floor, 8))])
 }
 
-test "two discounts don't bring head office's price inside a lock if neither does alone" {
-  rules = [office(:price(11)), owner(:adjust(:amount(-1))), owner(:adjust(:amount(-1)))]
-  expect_settled(rules, [range], none, [
-    :rejected(:outside(range, 11)),
+test "two discounts bring head office's price inside a lock, if together they're enough" {
+  discounts = [owner(:adjust(:amount(-1))), owner(:adjust(:amount(-1)))]
+  expect_settled([office(:price(11))] + discounts, [range], 9, [
+    :won,
+    :applied(11, 10),
+    :applied(10, 9),
+  ])
+  expect_settled([office(:price(11.01))] + discounts, [range], none, [
+    :rejected(:outside(range, 11.01)),
     :nothing_to_adjust,
     :nothing_to_adjust,
   ])
 }
 
-test "a discount that falls short doesn't stop a stronger one from bringing the price inside" {
+test "a discount that falls short doesn't stop another from bringing the price inside" {
   rules = [office(:price(11)), owner(:adjust(:amount(-1))), owner(:adjust(:amount(-2)))]
-  expect_settled(rules, [range], 9, [:won, :rejected(:outside(range, 10)), :applied(11, 9)])
+  expect_settled(rules, [range], 8, [:won, :applied(11, 10), :applied(10, 8)])
+  retried = [office(:price(11)), owner(:adjust(:amount(-2))), owner(:adjust(:amount(1)))]
+  expect_settled(retried, [range], 9, [:won, :applied(11, 9), :rejected(:outside(range, 12))])
 }
 
 type Dollars = Int where 5 <= it <= 10

@@ -43,8 +43,8 @@ grep -F '(i499)' out | grep -qF ' 58.00 '
 "$PROGRAM" explain f b0 i499 --at 18:00 > out
 test "$(grep -c ' applied ' out)" = 5000
 
-# At lunch the lock stops them at 9.00, and each of the rest is reported.
+# At lunch 200 fit with head office's -10%, which ends at 9.00, and each of the rest is reported.
 code=0
 "$PROGRAM" check f > out || code=$?
 test "$code" = 1
-test "$(grep -c '^b0: i499, 11:00-14:00: .* 9.01 is outside lock l24 ' out)" = 4900
+test "$(grep -c '^b0: i499, 11:00-14:00: .* 9.01 is outside lock l24 ' out)" = 4800
