@@ -60,7 +60,7 @@ A selector is `everything`, or any of these, which all have to match: `category 
 | Statement | Means |
 |-|-|
 | `price 9.50` | sets the price |
-| `adjust +0.50`, `adjust -10%` | changes the price that a weaker rule set |
+| `adjust +0.50`, `adjust -10%` | changes a price that it reaches (see below) |
 | `offer`, `withdraw` | puts the item on the menu, or takes it off |
 | `default` before any of those | lets more local rules override it (not for owners) |
 | `lock NAME 6.00 to 9.00`, `lock NAME at least 6.00`, `lock NAME at most 9.00` | limits the price (head office only) |
@@ -79,9 +79,14 @@ the nearest limit. Head office's own price may start outside a lock if its adjus
 inside.
 
 ## Which adjustments apply
-An adjustment reaches a price that it outranks. Those that reach the winner add up, from the weakest
-to the strongest, and locks only judge where the price ends. A group of them *fits* if no step is
-below zero or too large, and the result is inside every lock.
+An adjustment reaches a price that it outranks. It also reaches one with the same authority (the
+same author, with both rules defaults or neither) if it's for fewer minutes of the day. So an
+owner's `tag alcohol during happy { adjust -25% }` reaches her `item beer { price 6.00 }`, but her
+`everything { adjust +5% }` doesn't. It keeps its rank, so `explain` may list it below the winner.
+
+Those that reach the winner add up, from the weakest to the strongest, and locks only judge where
+the price ends. A group of them *fits* if no step is below zero or too large, and the result is
+inside every lock.
 1. If they all fit together, they all apply.
 2. Otherwise the weakest is set aside, then the next weakest, until the rest fit or none is left.
 3. Each that was set aside is tried again, strongest first. It's kept if it fits together with those

@@ -44,6 +44,15 @@ pub fn settle(rules: [Rule], branch: Branch, item: Item, minute: Minute) -> Outc
   claim (result.price is none) == (result.pricing.winner is none)
   claim result.price == adjusted_price(result.pricing.rules, result.pricing.winner, locks)
 
+  // Only its own author's timed rule ever changes a price from below.
+  claim every at, rule in result.pricing.rules {
+    if result.pricing.verdicts[at] is :applied(_, _)
+        and result.pricing.winner is some(winner)
+        and outranks(result.pricing.rules[winner], rule) {
+      rule.author == result.pricing.rules[winner].author and not rule.selector.window.is_all_day()
+    }
+  }
+
   // No weaker adjustment knocks out stronger ones that fit together.
   claim strongest_all_apply(result.pricing, locks)
 

@@ -1,5 +1,6 @@
-import ./rules { Lock, Selector }
-import ./samples { burgers, camden, classic, food, lunch, noon }
+import ./hours { Window }
+import ./rules { Author, Lock, Selector }
+import ./samples { burgers, camden, classic, classic_node, food, lunch, noon }
 
 const list_price = Rule { author: :head_office, effect: :price(8), is_default: true }
 
@@ -54,4 +55,42 @@ test "each of an author's many adjustments applies once" {
   })
 
   expect settle(rises + [list_price], camden, classic, noon).price == 11
+}
+
+const item_price = Rule { ..list_price, selector: Selector { node: classic_node } }
+
+const lunch_offer = Rule {
+  ..list_price,
+  selector: Selector { window: lunch },
+  effect: :adjust(:amount(-1)),
+}
+
+test "a timed adjustment only reaches a stronger price that has the same authority" {
+  authorities: [(Author, Bool)] = [
+    (:head_office, true),
+    (:region("london"), true),
+    (:owner("ana"), false),
+    (:region("london"), false),
+    (:head_office, false),
+  ]
+  (pricer, adjuster) = (each(0..authorities.size), each(0..authorities.size))
+  rules = [
+    Rule { ..item_price, author: authorities[pricer].0, is_default: authorities[pricer].1 },
+    Rule { ..lunch_offer, author: authorities[adjuster].0, is_default: authorities[adjuster].1 },
+  ]
+  expect settle(rules, camden, classic, noon).price == if adjuster >= pricer { 7 } else { 8 }
+}
+
+test "shorter hours are fewer minutes, even if they aren't within the price's" {
+  length = each(179, 180, 181)
+  selector = Selector { node: classic_node, window: Window { start: noon, length } }
+  expect settle([Rule { ..item_price, selector }, lunch_offer], camden, classic, noon).price
+    == if length == 181 { 7 } else { 8 }
+}
+
+test "a timed adjustment below the winner is set aside before one above it" {
+  floor = Rule { author: :head_office, effect: :lock(Lock { name: "floor", low: 6 }) }
+  hers = Rule { author: :owner("ana"), effect: :adjust(:amount(-1.50)) }
+  outcome = settle([item_price, lunch_offer, floor, hers], camden, classic, noon)
+  expect outcome.pricing.verdicts is [:rejected(:outside(_, 5.50)), :won, :applied(8, 6.50)]
 }

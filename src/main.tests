@@ -585,3 +585,64 @@ test "the weaker discount gives way if together they would go below zero" with s
       """)
   })
 }
+
+test "a timed adjustment reaches its author's price for longer hours" with scenarios {
+  items = """
+    category bar "Bar" tag alcohol \{
+      item beer "Beer"
+      item cider "Cider"
+      item wine "Wine"
+      item gin "Gin"
+      item rum "Rum"
+    }
+    """
+  office = """
+    category bar \{ default price 4.00 }
+    item gin \{ price 7.00 }
+    """
+  owner = """
+    item beer \{ price 6.00 }
+    item cider during happy \{ price 5.00 }
+    item wine during 16:00-23:00 \{ price 8.00 }
+    everything \{ adjust +5% }
+    tag alcohol during happy \{ adjust -25% }
+    """
+  with_rules(items, office, "", owner, () => {
+    expect run_command("menu f camden --at happy") == printed("""
+      Camden, 17:00-19:00
+
+      Bar
+        Beer (beer)    4.50  owner ana, adjusted by owner ana
+        Cider (cider)  5.00  owner ana
+        Wine (wine)    6.00  owner ana, adjusted by owner ana
+        Gin (gin)      7.00  head office
+        Rum (rum)      3.15  head office (default), adjusted by owner ana
+      """)
+  })
+}
+
+test "a timed adjustment keeps its rank below the price that it reaches" with scenarios {
+  office = """
+    item classic \{ default price 10.00 }
+    during lunch \{ default adjust -20%; lock cap at most 9.00 }
+    everything \{ default adjust +1.00 }
+    """
+  with_rules(one_burger, office, "", `everything { adjust +0.50 }`, () => {
+    expect run_command("explain f camden classic --at lunch") == printed("""
+      Classic burger at Camden, strongest rules first
+
+      11:00-14:00
+        Price: 8.50
+          applied   owners/ana.rules:1   everything \{ adjust +0.50 }
+                                         8.00 becomes 8.50
+          won       head-office.rules:1  item classic \{ default price 10.00 }
+          applied   head-office.rules:2  during lunch \{ default adjust -20% }
+                                         10.00 becomes 8.00
+          beaten    head-office.rules:3  everything \{ default adjust +1.00 }
+                                         head-office.rules:1 is more specific
+        Locks
+          in force  head-office.rules:2  during lunch \{ lock cap at most 9.00 }
+        Offered: yes, as no rule withdraws it
+      """)
+  })
+}

@@ -188,6 +188,11 @@ fn Draft.score(self) -> List<Int> {
   ]
 }
 
+fn Draft.is_shorter_peer_of(self, other: Draft) -> Bool {
+  (mine, theirs) = (@hours.stretch(), other.hours.stretch())
+  @score()[0] == other.score()[0] and mine.end - mine.start < theirs.end - theirs.start
+}
+
 // Strongest first.
 fn ranked(drafts: [Draft], indexes: [Int]) -> List<Int> {
   var order = List<Int>()
@@ -262,6 +267,7 @@ pub fn answer(drafts: [Draft], shop: Shop, dish: Dish, minute: Int) -> Answer {
   var cents: Int? = none, winner: Int? = none, rulings = Map<Int, Ruling>()
   for at, index in prices {
     draft = drafts[index]
+    if rulings.has(index) { continue }  // It reached the winner from below.
     rulings[index] = if winner is some(stronger) {
       beaten(drafts, index, stronger)
     } else {
@@ -276,7 +282,10 @@ pub fn answer(drafts: [Draft], shop: Shop, dish: Dish, minute: Int) -> Answer {
 
     if winner is none and (reason is none or draft.writer == :office) {
       var trial = copy rulings
-      reaching = prices[..at].reversed().filter(other => drafts[other].statement is not :price(_))
+      reaching = prices.reversed().filter(
+        other => drafts[other].statement is not :price(_)
+          and (prices[..at].has(other) or drafts[other].is_shorter_peer_of(draft))
+      )
       final = adjust(dollars * 100, reaching, drafts, locks, edit trial)
       if complaint(final, drafts, locks) is none {
         cents = final

@@ -43,22 +43,44 @@ spec fn names_broken_lock(objection: Objection, price: Price, locks: [Lock]) -> 
     and not lock.permits(price)
 }
 
+// An adjustment reaches a price that it outranks, or one with the same authority and longer hours.
+spec fn reaches(rules: [Rule], at: Int, price_at: Int) -> Bool {
+  rule = rules.get(at) else return false
+  price = rules.get(price_at) else return false
+  at > price_at
+    or (rule.author == price.author
+      and rule.is_default == price.is_default
+      and rule.selector.window.length < price.selector.window.length)
+}
+
 // The group of all the adjustments that reach the price at this position.
 pub spec fn reaching(rules: [Rule], price_at: Int) -> [Adjustment?] {
-  range_list(0, rules.size).map(at => if at > price_at and rules[at].effect is :adjust(adjustment) {
-    some(adjustment)
-  } else {
-    none
-  })
+  range_list(0, rules.size)
+    .map(at => if rules[at].effect is :adjust(adjustment) and reaches(rules, at, price_at) {
+      some(adjustment)
+    } else {
+      none
+    })
+}
+
+fn is_timed_offer_on(rule: Rule, price: Rule) -> Bool {
+  rule.selector.window.length < price.selector.window.length
+    and rule.author == price.author
+    and rule.is_default == price.is_default
 }
 
 fn adjustments_for(rules: [Rule], price_at: Size) -> List<Adjustment?> {
+  require price_at < rules.size
+
   claim result == reaching(rules, price_at)
 
-  List.filled_by(rules.size, at => if at > price_at and rules[at].effect is :adjust(adjustment) {
-    some(adjustment)
-  } else {
-    none
+  List.filled_by(rules.size, at => {
+    :adjust(adjustment) = rules[at].effect else return none
+    if at > price_at or is_timed_offer_on(rules[at], rules[price_at]) {
+      some(adjustment)
+    } else {
+      none
+    }
   })
 }
 

@@ -28,7 +28,7 @@ test "$(grep -c ' 7.20 ' out)" = 481
 test "$(grep -c ' 6.30 ' out)" = 19
 
 "$PROGRAM" explain f b299 i5 --at 18:00 > out
-grep -qF 'Price: 7.00' out
+grep -qF 'Price: 7.25' out
 
 code=0
 "$PROGRAM" check f > out || code=$?
