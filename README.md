@@ -75,8 +75,8 @@ A selector is `everything`, or any of these, which all have to match: `category 
 The strongest `offer` or `withdraw` wins, and with neither the item is offered.
 
 The strongest price that every lock permits wins. One that breaks a lock is rejected, not moved to
-the nearest limit. Head office's own price may start outside a lock if its adjustments bring it
-inside.
+the nearest limit, and a rejection names every lock that's broken. Head office's own price may start
+outside a lock if the adjustments that apply bring it inside.
 
 ## Which adjustments apply
 An adjustment reaches a price that it outranks. It also reaches one with the same authority (the

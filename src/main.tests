@@ -646,3 +646,24 @@ test "a timed adjustment keeps its rank below the price that it reaches" with sc
       """)
   })
 }
+
+test "check names every lock that a price or an adjustment breaks" with scenarios {
+  office = """
+    everything \{ default price 8.00; lock cap at most 20.00 }
+    during lunch \{ lock floor at least 5.00; lock midday 6.00 to 9.00 }
+    """
+  owner = """
+    item classic \{ price 25.00 }
+    item classic during lunch \{ adjust -50% }
+    """
+  with_rules(one_burger, office, "", owner, () => {
+    expect run_command("check f") == printed(
+      """
+        camden: classic, 00:00-11:00, 14:00-24:00: owners/ana.rules:1 is rejected: 25.00 is outside lock cap (at most 20.00)
+        camden: classic, 11:00-14:00: owners/ana.rules:1 is rejected: 25.00 is outside lock cap (at most 20.00) and lock midday (6.00 to 9.00)
+        camden: classic, 11:00-14:00: owners/ana.rules:2 is rejected: 4.00 is outside lock floor (at least 5.00) and lock midday (6.00 to 9.00)
+        """,
+      exit_code: 1,
+    )
+  })
+}

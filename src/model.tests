@@ -209,6 +209,7 @@ pub fn money(cents: Int) -> Text { "{cents / 100}.{(cents % 100).zero_pad(2)}" }
 // Why this price isn't allowed, if it isn't.
 fn complaint(cents: Int, drafts: [Draft], locks: [Int]) -> Text? {
   if cents < 0 { return "the price would be below zero" }
+  var text = ""
   for index in locks {
     (low, high): (Int, Int?) = match drafts[index].statement {
       :lock(:within(a, b)) => (min(a, b), max(a, b))
@@ -224,10 +225,11 @@ fn complaint(cents: Int, drafts: [Draft], locks: [Int]) -> Text? {
       some(top) => "{low}.00 to {top}.00"
     }
 
-    return "{money(cents)} is outside lock l{index} ({range})"
+    text.add(if text.is_empty() { "{money(cents)} is outside" } else { " and" })
+    text.add(" lock l{index} ({range})")
   }
 
-  none
+  if text.is_empty() { none } else { text }
 }
 
 // What became of the draft with this index.

@@ -6,11 +6,14 @@ import ./fitting { Ending, choose, ending, ends_inside, fits, follow, kept, step
 import ./money { Adjustment, Money, Price }
 import ./rules { Lock, Rule, is_permitted }
 
-pub type Objection = outside(lock: Lock, price: Price) | below_zero | too_large
+pub type Objection = outside(broken: List<Lock>, price: Price) | below_zero | too_large
 
 pub fn Objection.text(self) -> Text {
   match self {
-    :outside(lock, price) => "{price} is outside lock {lock.name} ({lock.range_text()})"
+    :outside(broken, price) => {
+      names = broken.map(lock => "lock {lock.name} ({lock.range_text()})")
+      "{price} is outside {names.join(" and ")}"
+    }
     :below_zero => "the price would be below zero"
     :too_large => "the price would be too large"
   }
@@ -31,16 +34,19 @@ pub data Pricing { price: Price?, contest: Contest }
 
 fn objection(price: Price, locks: [Lock]) -> Objection? {
   claim (result is none) == is_permitted(price, locks)
-  claim if result is some(found) { names_broken_lock(found, price, locks) }
+  claim if result is some(found) { names_broken_locks(found, price, locks) }
 
-  :outside(try locks.first_where(lock => not lock.permits(price)), price)
+  broken = locks.filter(lock => not lock.permits(price))
+  if broken.is_empty() { none } else { :outside(broken, price) }
 }
 
-spec fn names_broken_lock(objection: Objection, price: Price, locks: [Lock]) -> Bool {
-  objection is :outside(lock, named)
+// It names every lock that the price breaks, in their order, and no other.
+spec fn names_broken_locks(objection: Objection, price: Price, locks: [Lock]) -> Bool {
+  objection is :outside(broken, named)
     and named == price
-    and locks.has(lock)
-    and not lock.permits(price)
+    and not broken.is_empty()
+    and broken
+      == locks.filter(lock => price < lock.low or (lock.high is some(high) and price > high))
 }
 
 // An adjustment reaches a price that it outranks, or one with the same authority and longer hours.
@@ -163,15 +169,15 @@ fn why_left_out(
 
 spec fn is_true_of_try(objection: Objection, tried: Ending, locks: [Lock]) -> Bool {
   match tried {
-    :price(end) => names_broken_lock(objection, end, locks)
+    :price(end) => names_broken_locks(objection, end, locks)
     :below_zero => objection is :below_zero
     :too_large => objection is :too_large
   }
 }
 
 // What the author of a price can count on. If the locks permit it, it wins or a stronger one does.
-// If they don't, it's rejected in the name of a lock that it breaks, unless it's head office's and
-// either wins or is outranked by the winner.
+// If they don't, it's rejected in the name of the locks that it breaks, unless it's head office's
+// and either wins or is outranked by the winner.
 spec fn is_fair_to_price(
   verdict: Verdict,
   rule: Rule,
@@ -186,7 +192,7 @@ spec fn is_fair_to_price(
       or (rule.author is :head_office and at < (winner else -1)) {
     verdict is :beaten and at < (winner else -1)
   } else {
-    verdict is :rejected(reason) and names_broken_lock(reason, entered, locks)
+    verdict is :rejected(reason) and names_broken_locks(reason, entered, locks)
   }
 }
 

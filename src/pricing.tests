@@ -26,11 +26,22 @@ test "the strongest price wins, and only stronger adjustments apply to it" {
 test "a local price outside a lock is rejected, and the next one wins" {
   wide = Lock { name: "wide", high: 20 }
   rules = [office(:price(8)), owner(:price(9.01))]
-  expect_settled(rules, [wide, range], 8, [:won, :rejected(:outside(range, 9.01))])
+  expect_settled(rules, [wide, range], 8, [:won, :rejected(:outside([range], 9.01))])
+}
+
+test "a rejection names each lock that's broken, in their order, and no other" {
+  cap = Lock { name: "cap", high: 20 }
+  floor = Lock { name: "floor", low: 5 }
+  expect_settled([owner(:price(25))], [range, floor, cap], none, [
+    :rejected(:outside([range, cap], 25)),
+  ])
+  expect Objection.outside([cap, range, Lock { name: "top", high: 24 }], 25).text()
+    == "25.00 is outside lock cap (at most 20.00) and lock range (6.00 to 9.00) "
+      + "and lock top (at most 24.00)"
 }
 
 test "it's rejected even if it's outranked, or a discount would bring it inside" {
-  rejected: Verdict = :rejected(:outside(range, 10))
+  rejected: Verdict = :rejected(:outside([range], 10))
   expect_settled([owner(:price(10)), office(:price(8))], [range], 8, [rejected, :won])
   rules = [owner(:price(10)), office(:adjust(:percent(-20)))]
   expect_settled(rules, [range], none, [rejected, :nothing_to_adjust])
@@ -41,13 +52,13 @@ test "head office's price may start outside a lock, but not end there" {
   expect_settled(rules, [range], 8, [:won, :applied(10, 8)])
   expect_settled([owner(:price(7)), office(:price(10))], [range], 7, [
     :won,
-    :rejected(:outside(range, 10)),
+    :rejected(:outside([range], 10)),
   ])
 }
 
 test "an adjustment that would end outside a lock is left out, and stronger ones still apply" {
   rules = [office(:price(8)), owner(:adjust(:amount(3))), office(:adjust(:amount(-1)))]
-  expect_settled(rules, [range], 7, [:won, :rejected(:outside(range, 10)), :applied(8, 7)])
+  expect_settled(rules, [range], 7, [:won, :rejected(:outside([range], 10)), :applied(8, 7)])
 }
 
 test "a step may lie outside a lock, but not below zero" {
@@ -66,9 +77,9 @@ test "no other groups are tried, though the two weaker adjustments would fit tog
   ]
   expect_settled(rules, [range], 8, [
     :won,
-    :rejected(:outside(range, 10)),
-    :rejected(:outside(range, 5)),
-    :rejected(:outside(range, 13)),
+    :rejected(:outside([range], 10)),
+    :rejected(:outside([range], 5)),
+    :rejected(:outside([range], 13)),
   ])
 }
 
@@ -84,7 +95,7 @@ test "a price can't go below zero or overflow" {
 test "with no rules, or locks that contradict each other, there's no price" {
   expect_settled([], [range], none, [])
   floor = Lock { name: "floor", low: 10 }
-  expect_settled([office(:price(8))], [range, floor], none, [:rejected(:outside(floor, 8))])
+  expect_settled([office(:price(8))], [range, floor], none, [:rejected(:outside([floor], 8))])
 }
 
 test "two discounts bring head office's price inside a lock, if together they're enough" {
@@ -95,7 +106,7 @@ test "two discounts bring head office's price inside a lock, if together they're
     :applied(10, 9),
   ])
   expect_settled([office(:price(11.01))] + discounts, [range], none, [
-    :rejected(:outside(range, 11.01)),
+    :rejected(:outside([range], 11.01)),
     :nothing_to_adjust,
     :nothing_to_adjust,
   ])
@@ -105,7 +116,7 @@ test "a discount that falls short doesn't stop another from bringing the price i
   rules = [office(:price(11)), owner(:adjust(:amount(-1))), owner(:adjust(:amount(-2)))]
   expect_settled(rules, [range], 8, [:won, :applied(11, 10), :applied(10, 8)])
   retried = [office(:price(11)), owner(:adjust(:amount(-2))), owner(:adjust(:amount(1)))]
-  expect_settled(retried, [range], 9, [:won, :applied(11, 9), :rejected(:outside(range, 12))])
+  expect_settled(retried, [range], 9, [:won, :applied(11, 9), :rejected(:outside([range], 12))])
 }
 
 type Dollars = Int where 5 <= it <= 10
