@@ -2,6 +2,8 @@
 //
 // A group runs from the weakest to the strongest. Each adjustment has its rule's position in the
 // contest, so there's a gap for each rule that isn't in the group.
+part proofs/fitting
+
 import ./money { Adjustment, Price }
 import ./rules { Lock, is_permitted }
 
@@ -24,6 +26,12 @@ pub spec fn fits(start: Price, group: [Adjustment?], locks: [Lock]) -> Bool {
 // The adjustments that apply, out of all that reach a price. If they don't fit together, the
 // weakest is set aside, and only comes back if it fits with the stronger ones that are kept.
 pub spec fn kept(start: Price, all: [Adjustment?], locks: [Lock]) -> [Adjustment?] {
+  claim result.size == all.size
+  claim every at, entry in result { entry is none or entry == all[at] }
+
+  // A price that starts inside the locks stays there.
+  claim if is_permitted(start, locks) { fits(start, result, locks) }
+
   if all.is_empty() or fits(start, all, locks) { return all }
   stronger = kept(start, all[1..], locks)
   if fits(start, [all[0]] + stronger, locks) { [all[0]] + stronger } else { [none] + stronger }
@@ -38,7 +46,9 @@ pub fn follow(start: Price, group: [Adjustment?]) -> Ending {
   claim result == ending(start, group)
 
   var price = start
-  for entry in group {
+  for at, entry in group {
+    invariant ending(price, group[at..]) == ending(start, group)
+
     adjustment = entry else continue
     match step(price, adjustment) {
       :price(after) => price = after
@@ -57,6 +67,9 @@ pub fn ends_inside(start: Price, group: [Adjustment?], locks: [Lock]) -> Bool {
 
 // The position from which the rest fit together, or the end if none is left.
 fn first_that_fit(start: Price, all: [Adjustment?], locks: [Lock]) -> Size {
+  claim result == all.size or (result < all.size and fits(start, all[result..], locks))
+  claim every at in 0..result { all[at] is none or not fits(start, all[at..], locks) }
+
   for at, entry in all {
     if entry is not none and ends_inside(start, all[at..], locks) { return at }
   }
@@ -71,6 +84,9 @@ pub fn choose(start: Price, all: [Adjustment?], locks: [Lock]) -> List<Adjustmen
 
   var chosen = copy all
   for at in reverse 0..first_that_fit(start, all, locks) {
+    invariant chosen.size == all.size and chosen[..at] == all[..at]
+    invariant chosen[at..] == kept(start, all[at..], locks)
+
     if all[at] is not none and not ends_inside(start, chosen[at..], locks) { chosen[at] = none }
   }
 

@@ -2,7 +2,10 @@
 //
 // The strongest price that the locks permit wins. The adjustments that reach it are then applied,
 // from the weakest to the strongest. If they don't fit together, the weaker ones give way.
-import ./fitting { Ending, choose, ending, ends_inside, fits, follow, kept, step }
+import ./fitting {
+  Ending, choose, ending, ends_inside, fits, follow, kept, left_out_does_not_fit, step,
+  strongest_are_kept,
+}
 import ./money { Adjustment, Money, Price }
 import ./rules { Lock, Rule, is_permitted }
 
@@ -300,22 +303,33 @@ pub fn settle_price(take rules: List<Rule>, locks: [Lock]) -> Pricing {
   :price(entered) = rules[winner].effect else panic("only a price can win")
   all = adjustments_for(rules, winner)
   chosen = choose(entered, all, locks)
+  prove fits(entered, chosen, locks)
   var price = entered, verdicts = List<Verdict>()
   for at, rule in rules {
     invariant every done in 0..at { is_fair(verdicts[done], rules, done, winner, locks) }
     invariant price == price_as_explained(entered, verdicts)
+    invariant ending(price, chosen[at..]) == ending(entered, chosen)
 
     if chosen[at] is some(adjustment) {
       :price(after) = step(price, adjustment) else panic("the chosen adjustments fit")
       verdicts.push(:applied(price, after))
       price = after
     } else if all[at] is some(adjustment) {
+      proof left_out_does_not_fit(entered, all, at, locks)
       verdicts.push(:rejected(why_left_out(entered, adjustment, chosen[at + 1..], locks)))
     } else if at < winner {
       verdicts.push(judge_weaker(rule, locks))
     } else {
       verdicts.push(if at == winner { :won } else { judge_stronger(rule, locks) })
     }
+  }
+
+  prove every weakest in 0..all.size {
+    if fits(entered, all[weakest..], locks) {
+      every at in weakest..all.size { chosen[at] == all[at] }
+    }
+  } by {
+    strongest_are_kept(entered, all, weakest, locks)
   }
 
   Pricing { price, contest: Contest { rules, verdicts, winner } }
