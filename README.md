@@ -101,15 +101,22 @@ inside every lock.
   No selector lets a rule past a higher authority, and a default gives way to a more local rule.
 - A settled price is never outside a lock that's in force.
 - The strongest price that the locks permit wins, unless a stronger one of head office's does from
-  outside a lock. That one can win just if a single adjustment above it brings it inside them all.
-- A price that the locks permit is never rejected. Any other is rejected in the name of a lock that
-  it breaks, except one of head office's that wins or that the winner outranks.
-- The price is the winner's, after exactly one turn for each adjustment above it. A percentage is
-  rounded to the nearest cent, with half a cent going up.
-- An adjustment that has a turn is applied, with the true prices before and after, unless its result
-  would break a lock, which is then named, or be below zero or too large. Only a price or an amount
-  above a billion, or a rise above a million percent, can be too large. Followed from the winner up,
-  these verdicts arrive at the settled price.
+  outside a lock. That one can win just if the strongest few adjustments that reach it fit together,
+  or if any one of them fits alone.
+- A price that the locks permit is never rejected. Any other is rejected, except one of head
+  office's that wins or that the winner outranks.
+- A rejection by locks lists exactly the locks in force that are broken, in their rules' order.
+- Adjustments reach the winner, and are kept or set aside, as "Which adjustments apply" says. One
+  that doesn't reach it is beaten. One that the winner outranks only applies if it's timed and has
+  the same author.
+- If the strongest adjustments that reach the winner fit together, they all apply, whatever the
+  weaker ones say.
+- The price is the winner's, after exactly one step for each adjustment that's kept. A percentage is
+  rounded to the nearest cent, with half a cent going up. Followed from the winner's price, weakest
+  first, the steps in the verdicts are true and arrive at the settled price.
+- An adjustment that reaches the winner and isn't kept is rejected for how its try ended: outside a
+  lock, at the price that's given, or below zero or too large. Only a price or an amount above a
+  billion, or a rise above a million percent, can be too large.
 - The strongest rule about offering decides whether an item is offered, and with none it is.
 - Another owner's rule changes nothing in how a branch's items are settled.
 
@@ -131,7 +138,7 @@ So these are only tested:
 - which file's name belongs to which author. It's only proved that no two authors share a file.
 - reading `--at`, and that each command settles and prints every item, stretch of the day and note
 - all of `check`'s own work: loading every file, visiting every branch, and its other findings
-- all wording, including that a rejection's text shows the lock's name, and the exit codes
+- all wording, including that a rejection's text shows each lock's name, and the exit codes
 
 A separate, plain model says what `menu`, `explain` and `check` should print, apart from how columns
 line up. They're compared with it on generated rules, for three branches and three items: all day,

@@ -142,7 +142,7 @@ fn judge_weaker(rule: Rule, locks: [Lock]) -> Verdict {
   }
 }
 
-// The verdict on any other rule that doesn't win, and that has no winner to adjust.
+// The verdict on a price that outranks the winner, or on any rule if there's no winner.
 fn judge_stronger(rule: Rule, locks: [Lock]) -> Verdict {
   match rule.effect {
     :price(entered) => :rejected(objection(entered, locks) else panic("this price would have won"))
@@ -289,6 +289,7 @@ pub fn settle_price(take rules: List<Rule>, locks: [Lock]) -> Pricing {
     is_fair(verdict, old rules, at, result.contest.winner, locks)
   }
 
+  // No weaker adjustment knocks out stronger ones that fit together.
   claim strongest_all_apply(result.contest, locks)
 
   // The verdicts lead to the price.

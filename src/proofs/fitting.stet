@@ -24,3 +24,32 @@ pub proof fn left_out_does_not_fit(start: Price, all: [Adjustment?], at: Int, lo
     prove kept(start, all, locks)[1..] == kept(start, all[1..], locks)
   }
 }
+
+// A price ends inside the locks just if it starts there, or if some of the strongest adjustments
+// bring it there together, or if any one does alone.
+pub proof fn what_brings_a_price_inside(start: Price, all: [Adjustment?], locks: [Lock]) {
+  claim fits(start, kept(start, all, locks), locks)
+    == (is_permitted(start, locks)
+      or any at, entry in all { fits(start, all[at..], locks) or fits(start, [entry], locks) })
+
+  // If it doesn't, what's kept changes nothing, so each try was of one adjustment alone.
+  claim fits(start, kept(start, all, locks), locks)
+    or every price: Price { ending(price, kept(start, all, locks)) == :price(price) }
+
+  if not all.is_empty() {
+    what_brings_a_price_inside(start, all[1..], locks)
+    prove every at in 1..all.size {
+      all[1..][at - 1..] == all[at..] and all[1..][at - 1] == all[at]
+    }
+
+    prove every at in 0..all.size - 1 {
+      all[1..][at..] == all[at + 1..] and all[1..][at] == all[at + 1]
+    }
+
+    spec stronger = kept(start, all[1..], locks)
+    prove ([all[0]] + stronger)[1..] == stronger
+    prove if not fits(start, stronger, locks) {
+      ending(start, [all[0]] + stronger) == ending(start, [all[0]])
+    }
+  }
+}
