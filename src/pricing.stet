@@ -304,7 +304,6 @@ pub fn settle_price(take rules: List<Rule>, locks: [Lock]) -> Pricing {
   :price(entered) = rules[winner].effect else panic("only a price can win")
   all = adjustments_for(rules, winner)
   chosen = choose(entered, all, locks)
-  prove fits(entered, chosen, locks)
   var price = entered, verdicts = List<Verdict>()
   for at, rule in rules {
     invariant every done in 0..at { is_fair(verdicts[done], rules, done, winner, locks) }

@@ -6,10 +6,7 @@ pub proof fn strongest_are_kept(start: Price, all: [Adjustment?], weakest: Int, 
 
   claim every at in weakest..all.size { kept(start, all, locks)[at] == all[at] }
 
-  if weakest > 0 {
-    prove all[1..][weakest - 1..] == all[weakest..]
-    strongest_are_kept(start, all[1..], weakest - 1, locks)
-  }
+  if weakest > 0 { strongest_are_kept(start, all[1..], weakest - 1, locks) }
 }
 
 pub proof fn left_out_does_not_fit(start: Price, all: [Adjustment?], at: Int, locks: [Lock]) {
@@ -17,12 +14,7 @@ pub proof fn left_out_does_not_fit(start: Price, all: [Adjustment?], at: Int, lo
 
   claim not fits(start, [all[at]] + kept(start, all, locks)[at + 1..], locks)
 
-  if at > 0 {
-    left_out_does_not_fit(start, all[1..], at - 1, locks)
-    prove kept(start, all, locks)[at + 1..] == kept(start, all[1..], locks)[at..]
-  } else {
-    prove kept(start, all, locks)[1..] == kept(start, all[1..], locks)
-  }
+  if at > 0 { left_out_does_not_fit(start, all[1..], at - 1, locks) }
 }
 
 // A price ends inside the locks just if it starts there, or if some of the strongest adjustments
@@ -38,16 +30,8 @@ pub proof fn what_brings_a_price_inside(start: Price, all: [Adjustment?], locks:
 
   if not all.is_empty() {
     what_brings_a_price_inside(start, all[1..], locks)
-    prove every at in 1..all.size {
-      all[1..][at - 1..] == all[at..] and all[1..][at - 1] == all[at]
-    }
-
-    prove every at in 0..all.size - 1 {
-      all[1..][at..] == all[at + 1..] and all[1..][at] == all[at + 1]
-    }
 
     spec stronger = kept(start, all[1..], locks)
-    prove ([all[0]] + stronger)[1..] == stronger
     prove if not fits(start, stronger, locks) {
       ending(start, [all[0]] + stronger) == ending(start, [all[0]])
     }
