@@ -5,21 +5,27 @@ None.
 
 ## Rules that must always hold
 1. The rule that wins is the one with the most authority, then the most specific, then the latest.
-2. My menu never shows a price outside a range that head office has locked, or below zero.
+2. My menu never shows a price outside a lock that's in force at that date and minute, or below
+   zero.
 3. A rejection by locks names exactly those that are broken. A price that the locks allow is never
    rejected.
 4. An adjustment changes a price at most once, however many ways it reaches the item.
-5. Nothing that another owner writes changes my branch's menu, not even a mistake.
+5. Nothing that another owner writes changes my branch's menu or makes me give a date, not even a
+   mistake.
 6. The explanation lists every rule that competed, and its steps arrive at the price on my menu.
 7. If the strongest adjustments that reach the winning price fit together, they all apply, whatever
    the weaker ones say.
+8. A dated rule changes no price or offering outside its own days and hours.
+9. `check --from` lists a branch's problem just if `menu --on` would note it on that date or a later
+   one, and gives the first such date.
 
 ## Other rules that a user would notice
 - Head office beats a region, and a region beats an owner. A `default` gives way to more local
   rules.
 - Only head office sets locks, and they bind it too. An item that no rule can price has no price.
-- An adjustment reaches a price that it outranks. It also reaches one by the same author if it has
-  fewer minutes of the day, and both are defaults or neither is. It keeps its rank either way.
+- An adjustment reaches a price that it outranks. It also reaches one by the same author, if both
+  are defaults or neither is, and it's ahead on any one of the five steps about time, even if it's
+  behind on another. It keeps its rank either way.
 - A rejection lists its broken locks in the order of head office's file, joined by " and ".
 - Names use a-z, 0-9, `-` and `_`, and don't begin with `-`. Two things of one kind can't share a
   name, even in different categories, and nor can two locks.
@@ -32,7 +38,17 @@ None.
 - A line ends with LF, CR LF, CR or any other of Unicode's line breaks. That ends a comment, and a
   title can't contain one.
 - No link inside the folder is followed.
-- Hours include their start and not their end, and every day is the same. The clock is never read.
+- Hours include their start and not their end. Those that pass midnight belong to the day on which
+  they start. The clock is never read.
+- A rule with `on`, `from` or `until` is dated even if that leaves out no date, as with
+  `on mon-sun`. Like `during`, they can't follow `everything`.
+- A rule's weekdays are counted as `on` lists them, even if `from` and `until` leave some out.
+- Only dates from 2000-01-01 to 2999-12-31 count in asking whether any date matches a selector, and
+  `check --from` stops at the last. Hours that pass midnight still run into the first and out of
+  the last.
+- `menu` and `explain` need `--on` if any rule for the branch is dated, whichever items it selects.
+  `check` needs `--from` if any is, but a file that has a mistake has no rules that count.
+- `--on` and `--from` may be given when no rule is dated, and the date is then printed as usual.
 - A price, an amount or a percentage is written with up to two decimal places, so `1.500` is a
   mistake. There's no currency. A percentage is -100% or more, and is rounded each time one applies.
 - A tag that's repeated in a selector counts once.
