@@ -1,5 +1,6 @@
 // Why an item has its price and is or isn't offered: the rule that won, and the ones that it beat.
 import unicode
+import ./calendar { Date, date_suffix }
 import ./cascade { Outcome }
 import ./day { Spell, rules_for, settle_during }
 import ./franchise { Branch, Item }
@@ -11,14 +12,22 @@ import ./rules { Rule }
 // What happened to one rule, and why.
 data Entry { label: Text, rule: Rule, reason: Text? = none }
 
-pub fn explanation_lines(rules: [Rule], branch: Branch, item: Item, hours: Window) -> List<Text> {
+pub fn explanation_lines(
+  rules: [Rule],
+  branch: Branch,
+  item: Item,
+  date: Date?,
+  hours: Window,
+) -> List<Text> {
   relevant = rules_for(rules, branch, item)
   var accounts = Map<List<Text>, List<Window>>()
   for spell in settle_during(relevant, branch, item, hours) {
     accounts.get_or_insert(account(spell, relevant, hours), []).push(spell.window)
   }
 
-  var lines: List<Text> = ["{item.title} at {branch.title}, strongest rules first"]
+  var lines: List<Text> = [
+    "{item.title} at {branch.title}{date_suffix(date)}, strongest rules first",
+  ]
   for account_lines, windows in accounts {
     lines.append(["", describe_hours(windows)] + account_lines)
   }

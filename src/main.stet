@@ -4,6 +4,7 @@ import io
 import printf
 import system
 import ./audit { audit }
+import ./calendar { Date, date_wanted, parse_date }
 import ./explanation { explanation_lines }
 import ./files { BadFile, load_branch_rules, load_franchise }
 import ./franchise { Branch, Franchise, Item }
@@ -21,13 +22,19 @@ type Command =
 
 data When {
   at: Text?,  // a time (12:30), hours (11:00-14:00) or a period (lunch); all day if left out
+  on: Text?,  // a date (2027-03-06)
 }
 
 Options is cli.Cli { command as "COMMAND" }
-When is cli.Cli { at as "--at WHEN" }
+When is cli.Cli { at as "--at WHEN", on as "--on DATE" }
 
-// The command line names something that the franchise doesn't have.
+// The command line has a bad date, or names something that the franchise doesn't have.
 type BadArgument { message: Text }
+
+fn read_date(option: Str, given: Text?) -> Date? {
+  text = try given
+  parse_date(text) else fail BadArgument { message: "{option} takes {date_wanted}, not {text}" }
+}
 
 fn find_branch(franchise: Franchise, name: Str) -> Branch {
   franchise.branches.get(name) else fail BadArgument { message: "there's no branch {name}" }
@@ -47,7 +54,7 @@ fn find_item(franchise: Franchise, name: Str) -> Item {
 }
 
 // All that a question about one branch needs.
-data Query { franchise: Franchise, branch: Branch, hours: Window, rules: List<Rule> }
+data Query { franchise: Franchise, branch: Branch, date: Date?, hours: Window, rules: List<Rule> }
 
 fn load_query(path: Path, branch_name: Str, when: When) -> Query {
   // No rules are read but those of the branch that's asked about, and all of those are kept.
@@ -60,12 +67,13 @@ fn load_query(path: Path, branch_name: Str, when: When) -> Query {
     }
   }
 
+  date = read_date("--on", when.on)
   folder = io.Folder.open_to_read(path)
   franchise = load_franchise(folder)
   branch = find_branch(franchise, branch_name)
   hours = find_hours(franchise, when)
   rules = load_branch_rules(folder, franchise, branch)
-  Query { franchise, branch, hours, rules }
+  Query { franchise, branch, date, hours, rules }
 }
 
 data Report { lines: List<Text>, exit_code: u8 = 0 }
@@ -74,12 +82,13 @@ fn run(command: Command) -> Report {
   match command {
     :menu(folder, branch, when) => {
       query = load_query(folder.path(), branch, when)
-      Report { lines: menu_lines(query.franchise, query.rules, query.branch, query.hours) }
+      lines = menu_lines(query.franchise, query.rules, query.branch, query.date, query.hours)
+      Report { lines }
     }
     :explain(folder, branch, item_name, when) => {
       query = load_query(folder.path(), branch, when)
       item = find_item(query.franchise, item_name)
-      Report { lines: explanation_lines(query.rules, query.branch, item, query.hours) }
+      Report { lines: explanation_lines(query.rules, query.branch, item, query.date, query.hours) }
     }
     :check(folder) => {
       lines = audit(io.Folder.open_to_read(folder.path()))

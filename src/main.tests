@@ -667,3 +667,21 @@ test "check names every lock that a price or an adjustment breaks" with scenario
     )
   })
 }
+
+test "with no dated rules, a date only changes the first line" with scenarios {
+  with_example(() => {
+    command = each("menu f camden", "menu f camden --at 22:00-12:00", "explain f camden classic")
+    expect run_command("{command} --on 2027-03-06") == CommandResult {
+      exit_code: 0,
+      stdout: run_command(command).stdout.replace("Street,", "Street, Sat 2027-03-06,"),
+    }
+  })
+}
+
+test "a bad date on the command line exits with 2" with scenarios {
+  with_example(() => {
+    date = each("2027-02-29", "1999-12-31", "3000-01-01", "2027-3-6", "sat")
+    expect run_command("{each("menu f camden", "explain f camden cola")} --on {date}")
+      == refused(2, "--on takes a date from 2000-01-01 to 2999-12-31, not {date}")
+  })
+}

@@ -1,5 +1,6 @@
 // A branch's menu, as it's printed.
 import unicode
+import ./calendar { Date, date_suffix }
 import ./cascade { Outcome }
 import ./day { Spell, settle_during }
 import ./franchise { Branch, Franchise, Item }
@@ -11,6 +12,7 @@ pub fn menu_lines(
   franchise: Franchise,
   rules: [Rule],
   branch: Branch,
+  date: Date?,
   hours: Window,
 ) -> List<Text> {
   var rows = List<List<Text>>(), notes = List<Text>(), headings: List<Text>? = none
@@ -26,7 +28,7 @@ pub fn menu_lines(
     notes.append(problems(item, spells))
   }
 
-  var lines: List<Text> = ["{branch.title}, {describe_hours([hours])}"]
+  var lines: List<Text> = ["{branch.title}{date_suffix(date)}, {describe_hours([hours])}"]
   for line in unicode.format_table(rows, [:left, :right]).lines() { lines.push(line) }
   if not notes.is_empty() { lines.append(["", "Notes"] + notes.map(note => "  {note}")) }
   lines
