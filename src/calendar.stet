@@ -27,3 +27,47 @@ pub fn date_suffix(date: Date?) -> Text {
   day = date else return ""
   ", {weekday_titles[weekday_of(day)]} {time.Date.from_day_number(day)}"
 }
+
+// Whether each day of the week is chosen, from Monday.
+pub type Weekdays = [Bool; 7]
+
+// Reads a list such as mon,wed-fri. A range may pass Sunday, but can't end where it starts.
+pub fn parse_weekdays(text: Str) -> Weekdays? {
+  var chosen = [false; 7]
+  for entry in text.split(',') {
+    (first_name, last_name) = entry.cut('-')
+    first = try parse_weekday(first_name)
+    last = try parse_weekday(last_name else first_name)
+    if last_name is not none and last == first { return none }
+    for step in 0..=(last - first).floor_mod(7) { chosen[(first + step) % 7] = true }
+  }
+
+  chosen
+}
+
+fn parse_weekday(name: Str) -> Weekday? {
+  Weekday.of(try weekday_titles.find_where(title => title.lower_ascii() == name))
+}
+
+// A selector's `on`, `from` and `until`. Both ends are included.
+pub data Days { weekdays: Weekdays? = none, from: Date? = none, until: Date? = none }
+
+pub fn Days.is_dated(self) -> Bool { self != Days {} }
+
+pub fn Days.has(self, day: Int) -> Bool {
+  if @from is some(from) and day < from { return false }
+  if @until is some(until) and day > until { return false }
+  weekdays = @weekdays else return true
+  weekdays[weekday_of(day)]
+}
+
+pub fn Days.has_any_date(self) -> Bool {
+  claim result == any date: Date { @has(date) }
+
+  start = @from else first_date
+  for day in start..min(start + 7, last_date + 1) {
+    if @has(day) { return true }
+  }
+
+  false
+}

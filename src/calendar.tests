@@ -17,3 +17,42 @@ test date_suffix {
 test "weekdays agree with the standard library's" (date: Date) {
   expect weekday_of(date) + 1 == time.Date.from_day_number(date).weekday()
 }
+
+// The initials of the days that are chosen, with a dot for each other day.
+fn week(text: Str) -> Text? {
+  weekdays = try parse_weekdays(text)
+  List.filled_by(7, at => if weekdays[at] { "MTWTFSS"[at..at + 1] } else { "." }).join("")
+}
+
+test week {
+  "thu"         => "...T..."
+  "sat,sun"     => ".....SS"
+  "mon,wed-fri" => "M.WTF.."
+  "fri-mon"     => "M...FSS"
+  "tue-mon"     => "MTWTFSS"
+  "fri-sun,sat" => "....FSS"
+  "tue,tue"     => ".T....."
+}
+
+test "anything else isn't a list of weekdays" {
+  expect week(each("", ",", "sat,", ",sat", "sat,,sun", "Sat", "saturday", "sa", "6")) is none
+  expect week(each("-", "mon-", "-fri", "mon-mon", "sat,tue-tue", "mon-wed-fri")) is none
+}
+
+const saturday: Date = 20_883  // 2027-03-06
+
+test "days include both ends, and only their weekdays" {
+  days = Days { weekdays: parse_weekdays("sat,mon"), from: saturday, until: saturday + 7 }
+  expect List.filled_by(28, at => at - 14).filter(at => days.has(saturday + at)) == [0, 2, 7]
+}
+
+test "some days have no date" {
+  expect Days { from: saturday, until: saturday }.has_any_date()
+  expect not Days { from: saturday + 1, until: saturday }.has_any_date()
+
+  fridays = Days { weekdays: parse_weekdays("fri") }
+  expect Days { ..fridays, from: saturday, until: saturday + 6 }.has_any_date()
+  expect not Days { ..fridays, from: saturday, until: saturday + 5 }.has_any_date()
+  expect not Days { ..fridays, from: last_date }.has_any_date()
+  expect not Days { ..fridays, until: first_date }.has_any_date()
+}
