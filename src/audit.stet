@@ -1,5 +1,6 @@
 // Looks over a whole franchise for rules that don't do what their authors wrote.
 import io
+import ./calendar { any_date }
 import ./day { settle_during }
 import ./files { BadFile, authors_of, load_franchise, load_rules, stray_files }
 import ./franchise { Branch, Franchise }
@@ -64,6 +65,6 @@ fn branch_rules(rules_by_author: Map<Author, List<Rule>>, branch: Branch) -> Lis
 
 fn branch_problems(franchise: Franchise, rules: [Rule], branch: Branch) -> List<Text> {
   franchise.items
-    .flat_map(item => problems(item, settle_during(rules, branch, item, all_day)))
+    .flat_map(item => problems(item, settle_during(rules, branch, item, any_date, all_day)))
     .map(problem => "{branch.name}: {problem}")
 }

@@ -10,6 +10,9 @@ pub const last_date = 376_199  // 2999-12-31
 // A day that can be written. Hours that pass midnight reach one day further at each end.
 pub type Date = Int where first_date <= it <= last_date
 
+// Rules that aren't dated settle every date alike, so this one stands in when none is given.
+pub const any_date: Date = first_date
+
 pub const date_wanted = "a date from 2000-01-01 to 2999-12-31"
 
 // Reads a date such as 2027-03-06.

@@ -1,3 +1,5 @@
+import ./samples { saturday }
+
 test "a date is a real one from 2000 to 2999, written in full" {
   expect parse_date("2000-01-01") == first_date
   expect parse_date("2999-12-31") == last_date
@@ -38,8 +40,6 @@ test "anything else isn't a list of weekdays" {
   expect week(each("", ",", "sat,", ",sat", "sat,,sun", "Sat", "saturday", "sa", "6")) is none
   expect week(each("-", "mon-", "-fri", "mon-mon", "sat,tue-tue", "mon-wed-fri")) is none
 }
-
-const saturday: Date = 20_883  // 2027-03-06
 
 test "days include both ends, and only their weekdays" {
   days = Days { weekdays: parse_weekdays("sat,mon"), from: saturday, until: saturday + 7 }

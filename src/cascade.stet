@@ -1,4 +1,5 @@
-// Settles an item's price, and whether it's offered, at one branch and one time of day.
+// Settles an item's price, and whether it's offered, at one branch, on one day and at one time.
+import ./calendar { Day }
 import ./franchise { Branch, Item }
 import ./hours { Minute }
 import ./money { Price }
@@ -17,14 +18,14 @@ pub data Outcome {
   locks: List<Rule>,
 }
 
-pub fn settle(rules: [Rule], branch: Branch, item: Item, minute: Minute) -> Outcome {
-  spec in_force = rules.filter(rule => rule.is_in_force(branch, item, minute))
+pub fn settle(rules: [Rule], branch: Branch, item: Item, day: Day, minute: Minute) -> Outcome {
+  spec in_force = rules.filter(rule => rule.is_in_force(branch, item, day, minute))
   spec locks = in_force.filter_map(rule => if rule.effect is :lock(lock) { lock } else { none })
 
   // The price is inside every lock that's in force, and those are the locks that are listed.
   claim if result.price is some(price) {
     every rule in rules {
-      if rule.is_in_force(branch, item, minute) and rule.effect is :lock(lock) {
+      if rule.is_in_force(branch, item, day, minute) and rule.effect is :lock(lock) {
         lock.permits(price)
       }
     }
@@ -88,7 +89,7 @@ pub fn settle(rules: [Rule], branch: Branch, item: Item, minute: Minute) -> Outc
     if result.offering.winner == at { verdict is :won } else { verdict is :beaten }
   }
 
-  resolve(rules.filter(rule => rule.is_in_force(branch, item, minute)))
+  resolve(rules.filter(rule => rule.is_in_force(branch, item, day, minute)))
 }
 
 // The contest has just these rules, from the weakest to the strongest, and a verdict for each.
@@ -107,12 +108,13 @@ pub proof fn other_owners_have_no_say(
   without: [Rule],
   branch: Branch,
   item: Item,
+  day: Day,
   minute: Minute,
 ) {
   require at < rules.size and without == rules[..at] + rules[at + 1..]
   require rules[at].author is :owner(name) and name != branch.owner
 
-  claim settle(rules, branch, item, minute) == settle(without, branch, item, minute)
+  claim settle(rules, branch, item, day, minute) == settle(without, branch, item, day, minute)
 }
 
 fn resolve(in_force: [Rule]) -> Outcome {

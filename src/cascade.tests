@@ -1,6 +1,6 @@
 import ./hours { Window }
 import ./rules { Author, Lock, Selector }
-import ./samples { burgers, camden, classic, classic_node, food, lunch, noon }
+import ./samples { burgers, camden, classic, classic_node, food, lunch, noon, saturday }
 
 const list_price = Rule { author: :head_office, effect: :price(8), is_default: true }
 
@@ -14,23 +14,23 @@ test "an owner overrides a default, within the lock that's in force" {
     },
     list_price,
   ]
-  expect settle(rules, camden, classic, noon).price == 8
-  expect settle(rules, camden, classic, 18 * 60).price == 9.50
+  expect settle(rules, camden, classic, saturday, noon).price == 8
+  expect settle(rules, camden, classic, saturday, 18 * 60).price == 9.50
 }
 
 test "an adjustment applies once, though it passes down two levels and matches two tags" {
   selector = Selector { node: food, tags: ["hot", "beef"] }
   rules = [list_price, Rule { author: :owner("ana"), selector, effect: :adjust(:percent(10)) }]
-  expect settle(rules, camden, classic, noon).price == 8.80
+  expect settle(rules, camden, classic, saturday, noon).price == 8.80
 }
 
 test "an item is offered unless the strongest rule withdraws it" {
   withdrawn = Rule { author: :owner("ana"), effect: :offer(false) }
   required = Rule { author: :head_office, effect: :offer(true) }
-  expect settle([], camden, classic, noon).is_offered
-  expect not settle([withdrawn], camden, classic, noon).is_offered
+  expect settle([], camden, classic, saturday, noon).is_offered
+  expect not settle([withdrawn], camden, classic, saturday, noon).is_offered
 
-  outcome = settle([required, withdrawn], camden, classic, noon)
+  outcome = settle([required, withdrawn], camden, classic, saturday, noon)
   expect outcome.is_offered
   expect outcome.offering
     == Contest { rules: [withdrawn, required], verdicts: [:beaten, :won], winner: 1 }
@@ -43,8 +43,8 @@ test "another owner can't price a branch by naming it" {
     effect: :price(1),
   }
 
-  expect settle([list_price, theirs], camden, classic, noon)
-    == settle([list_price], camden, classic, noon)
+  expect settle([list_price, theirs], camden, classic, saturday, noon)
+    == settle([list_price], camden, classic, saturday, noon)
 }
 
 test "each of an author's many adjustments applies once" {
@@ -54,7 +54,7 @@ test "each of an author's many adjustments applies once" {
     order,
   })
 
-  expect settle(rises + [list_price], camden, classic, noon).price == 11
+  expect settle(rises + [list_price], camden, classic, saturday, noon).price == 11
 }
 
 const item_price = Rule { ..list_price, selector: Selector { node: classic_node } }
@@ -78,19 +78,25 @@ test "a timed adjustment only reaches a stronger price that has the same authori
     Rule { ..item_price, author: authorities[pricer].0, is_default: authorities[pricer].1 },
     Rule { ..lunch_offer, author: authorities[adjuster].0, is_default: authorities[adjuster].1 },
   ]
-  expect settle(rules, camden, classic, noon).price == if adjuster >= pricer { 7 } else { 8 }
+  expect settle(rules, camden, classic, saturday, noon).price
+    == if adjuster >= pricer { 7 } else { 8 }
 }
 
 test "shorter hours are fewer minutes, even if they aren't within the price's" {
   length = each(179, 180, 181)
   selector = Selector { node: classic_node, window: Window { start: noon, length } }
-  expect settle([Rule { ..item_price, selector }, lunch_offer], camden, classic, noon).price
-    == if length == 181 { 7 } else { 8 }
+  expect settle(
+    [Rule { ..item_price, selector }, lunch_offer],
+    camden,
+    classic,
+    saturday,
+    noon,
+  ).price == if length == 181 { 7 } else { 8 }
 }
 
 test "a timed adjustment below the winner is set aside before one above it" {
   floor = Rule { author: :head_office, effect: :lock(Lock { name: "floor", low: 6 }) }
   hers = Rule { author: :owner("ana"), effect: :adjust(:amount(-1.50)) }
-  outcome = settle([item_price, lunch_offer, floor, hers], camden, classic, noon)
+  outcome = settle([item_price, lunch_offer, floor, hers], camden, classic, saturday, noon)
   expect outcome.pricing.verdicts is [:rejected(:outside(_, 5.50)), :won, :applied(8, 6.50)]
 }

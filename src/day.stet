@@ -1,34 +1,49 @@
 // Settles an item over a stretch of the day.
 part proofs/day
 
+import ./calendar { Date }
 import ./cascade { Outcome, settle }
 import ./franchise { Branch, Item }
-import ./hours { Minute, Window, divides, is_cut_by }
+import ./hours { Minute, Window, all_day, divides, is_cut_by, midnight }
 import ./rules { Rule }
 
-// A stretch of time in which no rule for the item starts or ends.
+// A stretch of one day in which no rule for the item starts or ends.
 pub data Spell { window: Window, outcome: Outcome }
 
-// The rules that are in force for this item at some time of day.
+// The rules that are in force for this item at some time.
 pub fn rules_for(rules: [Rule], branch: Branch, item: Item) -> List<Rule> {
   rules.filter(rule => rule.selects(item) and rule.reaches(branch))
 }
 
-pub fn settle_during(rules: [Rule], branch: Branch, item: Item, hours: Window) -> List<Spell> {
+// The hours start on the date, and may run into the next.
+pub fn settle_during(
+  rules: [Rule],
+  branch: Branch,
+  item: Item,
+  date: Date,
+  hours: Window,
+) -> List<Spell> {
   // Each minute that's asked for is in exactly one spell.
   claim divides(result.map(spell => spell.window), hours)
 
   // A spell's outcome is right at each of its minutes, and for all of the rules.
   claim every spell in result {
     every minute: Minute {
-      if spell.window.covers(minute) { spell.outcome == settle(rules, branch, item, minute) }
+      if spell.window.covers(minute) {
+        spell.outcome == settle(rules, branch, item, hours.day_of(minute, date), minute)
+      }
     }
   }
 
-  relevant = rules_for(rules, branch, item)
-  timed = relevant.map(rule => rule.selector.window).filter(window => not window.is_all_day())
-  changes = timed.map(window => window.start) + timed.map(window => window.end())
+  relevant = rules.filter(
+    rule => rule.selects(item) and rule.reaches(branch) and rule.selector.meets(date, hours)
+  )
+  timed = relevant.map(rule => rule.selector.window).filter(window => window != all_day)
+  changes = timed.map(window => window.start) + timed.map(window => window.end()) + [midnight]
   parts = hours.split_at(changes)
-  proof uncut_parts_never_change(parts, rules, relevant, branch, item)
-  parts.map(window => Spell { window, outcome: settle(relevant, branch, item, window.start) })
+  proof uncut_parts_never_change(parts, rules, relevant, branch, item, date, hours)
+  parts.map(window => Spell {
+    window,
+    outcome: settle(relevant, branch, item, hours.day_of(window.start, date), window.start),
+  })
 }

@@ -1,8 +1,8 @@
 // Why an item has its price and is or isn't offered: the rule that won, and the ones that it beat.
 import unicode
-import ./calendar { Date, date_suffix }
+import ./calendar { Date, any_date, date_suffix }
 import ./cascade { Outcome }
-import ./day { Spell, rules_for, settle_during }
+import ./day { rules_for, settle_during }
 import ./franchise { Branch, Item }
 import ./hours { Window, describe_hours }
 import ./pricing { Contest }
@@ -20,39 +20,45 @@ pub fn explanation_lines(
   hours: Window,
 ) -> List<Text> {
   relevant = rules_for(rules, branch, item)
+  day = date else any_date
+  idle = idle_section(relevant, day, hours)
   var accounts = Map<List<Text>, List<Window>>()
-  for spell in settle_during(relevant, branch, item, hours) {
-    accounts.get_or_insert(account(spell, relevant, hours), []).push(spell.window)
+  for spell in settle_during(relevant, branch, item, day, hours) {
+    accounts.get_or_insert(account(spell.outcome), []).push(spell.window)
   }
 
   var lines: List<Text> = [
     "{item.title} at {branch.title}{date_suffix(date)}, strongest rules first",
   ]
   for account_lines, windows in accounts {
-    lines.append(["", describe_hours(windows)] + account_lines)
+    lines.append(["", describe_hours(windows)] + account_lines + idle)
   }
 
   lines
 }
 
-fn account(spell: Spell, relevant: [Rule], hours: Window) -> List<Text> {
-  outcome = spell.outcome
+fn account(outcome: Outcome) -> List<Text> {
   var lines = section(price_heading(outcome), contest_entries(outcome.pricing))
   if not outcome.locks.is_empty() {
     lines.append(section("Locks", outcome.locks.map(rule => Entry { label: "in force", rule })))
   }
 
   lines.append(section(offer_heading(outcome), contest_entries(outcome.offering)))
-
-  // A rule for the wrong hours never competes, so it would otherwise be missing without a reason.
-  idle = relevant.filter(rule => not rule.selector.window.overlaps(hours))
-  if not idle.is_empty() {
-    entries =
-      idle.map(rule => Entry { label: "idle", rule, reason: "only {rule.selector.window.text()}" })
-    lines.append(section("For other hours", entries))
-  }
-
   lines
+}
+
+// A rule for the wrong hours or days never competes, so it would otherwise be missing without a
+// reason.
+fn idle_section(relevant: [Rule], date: Date, hours: Window) -> List<Text> {
+  idle = relevant.filter(rule => not rule.selector.meets(date, hours))
+  if idle.is_empty() { return [] }
+  entries = idle.map(rule => Entry { label: "idle", rule, reason: why_idle(rule, hours) })
+  section("For other hours", entries)
+}
+
+fn why_idle(rule: Rule, hours: Window) -> Text {
+  window = rule.selector.window
+  if window.overlaps(hours) { "not on this day" } else { "only {window.text()}" }
 }
 
 fn price_heading(outcome: Outcome) -> Text {

@@ -1,10 +1,14 @@
-// Times of day. Every day is the same, so there are no dates or time zones.
+// Times of day.
 part proofs/hours
+
+import ./calendar { Date, Day }
 
 pub const minutes_in_day = 1440
 
 pub type Minute = Int where 0 <= it < minutes_in_day
 pub type Length = Int where 1 <= it <= minutes_in_day
+
+pub const midnight: Minute = 0
 
 // A stretch of the day, which may run past midnight.
 pub data Window { start: Minute, length: Length }
@@ -45,6 +49,11 @@ pub fn Window.covers(self, minute: Minute) -> Bool {
   claim result == (@start <= minute < @start + @length or minute + 1440 < @start + @length)
 
   @minutes_until(minute) < @length
+}
+
+// The day on which this minute falls, if the window starts on `start_day`.
+pub fn Window.day_of(self, minute: Minute, start_day: Date) -> Day {
+  if minute < @start { start_day + 1 } else { start_day }
 }
 
 pub fn Window.overlaps(self, other: Window) -> Bool { @covers(other.start) or other.covers(@start) }

@@ -1,6 +1,6 @@
 // A branch's menu, as it's printed.
 import unicode
-import ./calendar { Date, date_suffix }
+import ./calendar { Date, any_date, date_suffix }
 import ./cascade { Outcome }
 import ./day { Spell, settle_during }
 import ./franchise { Branch, Franchise, Item }
@@ -23,7 +23,7 @@ pub fn menu_lines(
       headings = item.headings
     }
 
-    spells = settle_during(rules, branch, item, hours)
+    spells = settle_during(rules, branch, item, date else any_date, hours)
     rows.append(item_rows(item, spells))
     notes.append(problems(item, spells))
   }

@@ -1,6 +1,7 @@
 // A rule, and where and when it's in force.
+import ./calendar { Date, Day, Days }
 import ./franchise { Branch, Item, Node }
-import ./hours { Minute, Window, all_day }
+import ./hours { Minute, Window, all_day, minutes_in_day }
 import ./money { Adjustment, Price }
 
 pub type Author = head_office | region(Text) | owner(Text)
@@ -11,6 +12,7 @@ pub data Selector {
   tags: List<Text> = [],
   branch: Text? = none,
   window: Window = all_day,
+  days: Days = Days {},
 }
 
 // The prices that head office permits, including both ends.
@@ -86,7 +88,23 @@ pub fn Rule.selects(self, item: Item) -> Bool {
   @selector.tags.all(tag => item.tags.has(tag))
 }
 
-pub fn Rule.is_in_force(self, branch: Branch, item: Item, minute: Minute) -> Bool {
+// Hours that pass midnight belong to the day on which they start.
+pub fn Selector.covers(self, day: Day, minute: Minute) -> Bool {
+  @window.covers(minute) and @days.has(if minute < @window.start { day - 1 } else { day })
+}
+
+// Whether it covers any of these hours, which start on this date.
+pub fn Selector.meets(self, date: Date, hours: Window) -> Bool {
+  for days_later in -1..=1 {
+    start = days_later * minutes_in_day + @window.start
+    overlaps = start < hours.start + hours.length and hours.start < start + @window.length
+    if overlaps and @days.has(date + days_later) { return true }
+  }
+
+  false
+}
+
+pub fn Rule.is_in_force(self, branch: Branch, item: Item, day: Day, minute: Minute) -> Bool {
   // The author has a say over the branch, and each part of the selector matches.
   claim result
     == (@author.governs(branch)
@@ -95,9 +113,9 @@ pub fn Rule.is_in_force(self, branch: Branch, item: Item, minute: Minute) -> Boo
         any id in item.lineage { id == node.id }
       })
       and (every tag in @selector.tags { item.tags.has(tag) })
-      and @selector.window.covers(minute))
+      and @selector.covers(day, minute))
 
-  @reaches(branch) and @selects(item) and @selector.window.covers(minute)
+  @reaches(branch) and @selects(item) and @selector.covers(day, minute)
 }
 
 pub fn Lock.permits(self, price: Price) -> Bool {

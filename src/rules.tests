@@ -1,7 +1,10 @@
-import ./samples { burgers, camden, classic, classic_node, drinks, food, lunch, noon }
+import ./calendar { parse_weekdays }
+import ./samples {
+  burgers, camden, classic, classic_node, drinks, food, late, lunch, noon, saturday,
+}
 
 fn is_in_force(selector: Selector, author: Author = :head_office, minute: Minute = noon) -> Bool {
-  Rule { author, selector, effect: :price(1) }.is_in_force(camden, classic, minute)
+  Rule { author, selector, effect: :price(1) }.is_in_force(camden, classic, saturday, minute)
 }
 
 test "a rule passes down the tree" {
@@ -32,4 +35,23 @@ test "a lock includes both of its ends" {
   lock = Lock { name: "range", low: 6, high: 9 }
   expect lock.permits(6) and lock.permits(9)
   expect not lock.permits(5.99) and not lock.permits(9.01)
+}
+
+test "hours that pass midnight belong to the day on which they start" {
+  friday = saturday - 1
+  days = each(Days { weekdays: parse_weekdays("fri") }, Days { from: friday, until: friday })
+  selector = Selector { window: late, days }
+  expect selector.covers(friday, 23 * 60) and selector.covers(saturday, 60)
+  expect not selector.covers(friday, 60) and not selector.covers(saturday, 23 * 60)
+}
+
+test "a selector meets some hours if it covers one of their minutes" (
+  window: Window,
+  hours: Window,
+) {
+  day = saturday + each(-2..=2)
+  selector = Selector { window, days: Days { from: day, until: day } }
+  minutes = List.filled_by(hours.length, at => hours.start + at)
+  expect selector.meets(saturday, hours)
+    == minutes.any(minute => selector.covers(saturday + minute / 1440, minute % 1440))
 }

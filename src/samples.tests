@@ -1,4 +1,5 @@
 // Values that several modules' tests share.
+import ./calendar { Date }
 import ./franchise { Branch, Item, Node, NodeId }
 import ./hours { Window }
 
@@ -17,7 +18,9 @@ pub const classic = Item {
 
 pub const camden = Branch { name: "camden", title: "Camden", region: "london", owner: "ana" }
 pub const lunch = Window { start: 11 * 60, length: 3 * 60 }
+pub const late = Window { start: 22 * 60, length: 4 * 60 }
 pub const noon = 12 * 60
+pub const saturday: Date = 20_883  // 2027-03-06
 
 // Declares all of the above, and a little more.
 pub const franchise_text = """

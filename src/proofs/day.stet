@@ -2,7 +2,7 @@
 part of day
 
 spec fn is_all_in_or_out(part: Window, window: Window) -> Bool {
-  window.is_all_day() or not (is_cut_by(part, window.start) or is_cut_by(part, window.end()))
+  window == all_day or not (is_cut_by(part, window.start) or is_cut_by(part, window.end()))
 }
 
 proof fn uncut_parts_never_change(
@@ -11,8 +11,14 @@ proof fn uncut_parts_never_change(
   relevant: [Rule],
   branch: Branch,
   item: Item,
+  date: Date,
+  hours: Window,
 ) {
-  require relevant == rules.filter(rule => rule.selects(item) and rule.reaches(branch))
+  require relevant == rules.filter(
+    rule => rule.selects(item) and rule.reaches(branch) and rule.selector.meets(date, hours)
+  )
+  require divides(parts, hours)
+  require every part in parts { not is_cut_by(part, midnight) }
   require every part in parts {
     every rule in relevant { is_all_in_or_out(part, rule.selector.window) }
   }
@@ -20,8 +26,12 @@ proof fn uncut_parts_never_change(
   claim every part in parts {
     every minute: Minute {
       if part.covers(minute) {
-        relevant.filter(rule => rule.is_in_force(branch, item, part.start))
-          == rules.filter(rule => rule.is_in_force(branch, item, minute))
+        relevant.filter(
+          rule => rule.is_in_force(branch, item, hours.day_of(part.start, date), part.start)
+        )
+          == rules.filter(
+            rule => rule.is_in_force(branch, item, hours.day_of(minute, date), minute)
+          )
       }
     }
   }
