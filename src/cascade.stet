@@ -45,12 +45,13 @@ pub fn settle(rules: [Rule], branch: Branch, item: Item, day: Day, minute: Minut
   claim (result.price is none) == (result.pricing.winner is none)
   claim result.price == adjusted_price(result.pricing.rules, result.pricing.winner, locks)
 
-  // Only its own author's timed rule ever changes a price from below.
+  // Only its own author's timed or dated rule ever changes a price from below.
   claim every at, rule in result.pricing.rules {
     if result.pricing.verdicts[at] is :applied(_, _)
         and result.pricing.winner is some(winner)
         and outranks(result.pricing.rules[winner], rule) {
-      rule.author == result.pricing.rules[winner].author and not rule.selector.window.is_all_day()
+      rule.author == result.pricing.rules[winner].author
+        and (rule.selector.days.is_dated() or not rule.selector.window.is_all_day())
     }
   }
 

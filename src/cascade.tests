@@ -1,3 +1,4 @@
+import ./calendar { Days, parse_weekdays }
 import ./hours { Window }
 import ./rules { Author, Lock, Selector }
 import ./samples { burgers, camden, classic, classic_node, food, lunch, noon, saturday }
@@ -99,4 +100,27 @@ test "a timed adjustment below the winner is set aside before one above it" {
   hers = Rule { author: :owner("ana"), effect: :adjust(:amount(-1.50)) }
   outcome = settle([item_price, lunch_offer, floor, hers], camden, classic, saturday, noon)
   expect outcome.pricing.verdicts is [:rejected(:outside(_, 5.50)), :won, :applied(8, 6.50)]
+}
+
+// Whether an adjustment on these days reaches its author's more specific price on those.
+fn reaches_from_below(adjusted: Days, priced: Days) -> Bool {
+  rules = [
+    Rule { ..item_price, selector: Selector { node: classic_node, days: priced } },
+    Rule { ..lunch_offer, selector: Selector { days: adjusted } },
+  ]
+  settle(rules, camden, classic, saturday, noon).price == 7
+}
+
+test "a rise from a date reaches its author's prices, but not one that starts then or later" {
+  rise = Days { from: saturday - 1 }
+  expect reaches_from_below(rise, each(Days {}, Days { from: saturday - 2 }))
+  expect not reaches_from_below(rise, Days { from: saturday - each(0, 1) })
+}
+
+test "an adjustment that's ahead on one step reaches a price that's ahead on the others" {
+  weekend = parse_weekdays("sat,sun")
+  priced = Days { weekdays: weekend, from: saturday - 2, until: saturday + 2 }
+  expect reaches_from_below(Days { weekdays: parse_weekdays("sat") }, priced)
+  expect reaches_from_below(each(Days { from: saturday - 1 }, Days { until: saturday + 1 }), priced)
+  expect not reaches_from_below(each(Days {}, Days { weekdays: weekend }, priced), priced)
 }

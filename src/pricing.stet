@@ -7,6 +7,7 @@ import ./fitting {
   strongest_are_kept,
 }
 import ./money { Adjustment, Money, Price }
+import ./ranking { is_ahead_in_timing, leads_on_any_step }
 import ./rules { Lock, Rule, is_permitted }
 
 pub type Objection = outside(broken: List<Lock>, price: Price) | below_zero | too_large
@@ -52,14 +53,15 @@ spec fn names_broken_locks(objection: Objection, price: Price, locks: [Lock]) ->
       == locks.filter(lock => price < lock.low or (lock.high is some(high) and price > high))
 }
 
-// An adjustment reaches a price that it outranks, or one with the same authority and longer hours.
+// An adjustment reaches a price that it outranks, or one with the same authority if it's ahead on
+// any step about time.
 spec fn reaches(rules: [Rule], at: Int, price_at: Int) -> Bool {
   rule = rules.get(at) else return false
   price = rules.get(price_at) else return false
   at > price_at
     or (rule.author == price.author
       and rule.is_default == price.is_default
-      and rule.selector.window.length < price.selector.window.length)
+      and leads_on_any_step(rule.selector, price.selector))
 }
 
 // The group of all the adjustments that reach the price at this position.
@@ -73,9 +75,9 @@ pub spec fn reaching(rules: [Rule], price_at: Int) -> [Adjustment?] {
 }
 
 fn is_timed_offer_on(rule: Rule, price: Rule) -> Bool {
-  rule.selector.window.length < price.selector.window.length
-    and rule.author == price.author
+  rule.author == price.author
     and rule.is_default == price.is_default
+    and is_ahead_in_timing(rule.selector, price.selector)
 }
 
 fn adjustments_for(rules: [Rule], price_at: Size) -> List<Adjustment?> {
