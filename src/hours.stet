@@ -37,6 +37,8 @@ pub fn parse_window(text: Str) -> Window? {
 
 pub fn Window.is_all_day(self) -> Bool { @length == minutes_in_day }
 
+pub fn Window.passes_midnight(self) -> Bool { @start + @length > minutes_in_day }
+
 // The first minute after the window.
 pub fn Window.end(self) -> Minute { (@start + @length) % minutes_in_day }
 
