@@ -1,15 +1,16 @@
 // Looks over a whole franchise for rules that don't do what their authors wrote.
 import io
-import ./calendar { any_date }
+import ./calendar { Date, any_date }
 import ./day { settle_during }
 import ./files { BadFile, authors_of, load_franchise, load_rules, stray_files }
 import ./franchise { Branch, Franchise }
 import ./hours { all_day }
 import ./menu { problems }
+import ./outlook { problems_from }
 import ./rules { Author, Rule }
 
 // Returns a line for each problem. A file that can't be used only hides the branches that need it.
-pub fn audit(folder: io.Folder) -> List<Text> {
+pub fn audit(folder: io.Folder, from: Date?) -> List<Text> {
   franchise = load_franchise(folder)
   var authors = Set<Author>()
   authors.add(:head_office)
@@ -44,7 +45,7 @@ pub fn audit(folder: io.Folder) -> List<Text> {
 
   for _, branch in franchise.branches {
     if branch_rules(rules_by_author, branch) is some(rules) {
-      findings.extend(branch_problems(franchise, rules, branch))
+      findings.extend(branch_problems(franchise, rules, branch, from))
     }
   }
 
@@ -63,8 +64,12 @@ fn branch_rules(rules_by_author: Map<Author, List<Rule>>, branch: Branch) -> Lis
   rules
 }
 
-fn branch_problems(franchise: Franchise, rules: [Rule], branch: Branch) -> List<Text> {
+fn branch_problems(franchise: Franchise, rules: [Rule], branch: Branch, from: Date?) -> List<Text> {
   franchise.items
-    .flat_map(item => problems(item, settle_during(rules, branch, item, any_date, all_day)))
+    .flat_map(item => if from is some(start) {
+      problems_from(rules, branch, item, start)
+    } else {
+      problems(item, settle_during(rules, branch, item, any_date, all_day))
+    })
     .map(problem => "{branch.name}: {problem}")
 }

@@ -18,15 +18,20 @@ data Options { command: Command }
 type Command =
   | menu(folder: cli.File, branch: Text, When)  // print a branch's menu
   | explain(folder: cli.File, branch: Text, item: Text, When)  // show the rules that won and lost
-  | check(folder: cli.File)  // list the problems in every file and at every branch
+  | check(folder: cli.File, Dates)  // list the problems in every file and at every branch
 
 data When {
   at: Text?,  // a time (12:30), hours (11:00-14:00) or a period (lunch); all day if left out
   on: Text?,  // a date (2027-03-06)
 }
 
+data Dates {
+  from: Text?,  // the first date to cover (2027-03-06)
+}
+
 Options is cli.Cli { command as "COMMAND" }
 When is cli.Cli { at as "--at WHEN", on as "--on DATE" }
+Dates is cli.Cli { from as "--from DATE" }
 
 // The command line has a bad date, or names something that the franchise doesn't have.
 type BadArgument { message: Text }
@@ -90,8 +95,9 @@ fn run(command: Command) -> Report {
       item = find_item(query.franchise, item_name)
       Report { lines: explanation_lines(query.rules, query.branch, item, query.date, query.hours) }
     }
-    :check(folder) => {
-      lines = audit(io.Folder.open_to_read(folder.path()))
+    :check(folder, dates) => {
+      from = read_date("--from", dates.from)
+      lines = audit(io.Folder.open_to_read(folder.path()), from)
       if lines.is_empty() {
         Report { lines: ["no problems"] }
       } else {

@@ -683,5 +683,22 @@ test "a bad date on the command line exits with 2" with scenarios {
     date = each("2027-02-29", "1999-12-31", "3000-01-01", "2027-3-6", "sat")
     expect run_command("{each("menu f camden", "explain f camden cola")} --on {date}")
       == refused(2, "--on takes a date from 2000-01-01 to 2999-12-31, not {date}")
+    expect run_command("check f --from {date}")
+      == refused(2, "--from takes a date from 2000-01-01 to 2999-12-31, not {date}")
+  })
+}
+
+test "check dates a branch's problems, and not its findings about files" with scenarios {
+  with_example(() => {
+    write_file("f/owners/anna.rules", "")
+    write_file("f/owners/bob.rules", `item coffee tag vegan { offer }`)
+    expect run_command("check f --from 2027-03-06") == printed(
+      """
+        owners/anna.rules: never read, as it isn't the file of any branch's region or owner
+        owners/bob.rules:1: selects no item
+        camden: classic, Sat 2027-03-06, 11:00-14:00: owners/ana.rules:1 is rejected: 9.50 is outside lock lunch-range (6.00 to 9.00)
+        """,
+      exit_code: 1,
+    )
   })
 }

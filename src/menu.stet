@@ -74,11 +74,14 @@ fn source_of(contest: Contest) -> Text {
 
 // A line for each rule that's rejected, and one if the item is offered without a price.
 pub fn problems(item: Item, spells: [Spell]) -> List<Text> {
-  hours_by_message(spells)
-    .map((message, windows) => "{item.name}, {describe_hours(windows)}: {message}")
+  hours_by_message(spells).map((message, windows) => problem_line(item, none, windows, message))
 }
 
-fn hours_by_message(spells: [Spell]) -> Map<Text, List<Window>> {
+pub fn problem_line(item: Item, date: Date?, windows: [Window], message: Str) -> Text {
+  "{item.name}{date_suffix(date)}, {describe_hours(windows)}: {message}"
+}
+
+pub fn hours_by_message(spells: [Spell]) -> Map<Text, List<Window>> {
   // A message is kept with the hours of each spell that it's about, and no others.
   claim every spell in spells {
     every message in messages_about(spell.outcome) {

@@ -1,6 +1,30 @@
 // Finds an item's problems on a date and every later one, without visiting them all.
 import ./calendar { Date, last_date }
+import ./day { rules_for, settle_during }
+import ./franchise { Branch, Item }
+import ./hours { Window, all_day }
+import ./menu { hours_by_message, problem_line }
 import ./rules { Rule }
+
+// A line for each problem, in order of its first date, and with its hours on that date.
+pub fn problems_from(rules: [Rule], branch: Branch, item: Item, start: Date) -> List<Text> {
+  first_sightings(rules, branch, item, start)
+    .map((message, first) => problem_line(item, first.date, first.hours, message))
+}
+
+data Sighting { date: Date, hours: List<Window> }
+
+fn first_sightings(rules: [Rule], branch: Branch, item: Item, start: Date) -> Map<Text, Sighting> {
+  relevant = rules_for(rules, branch, item)
+  var found = Map<Text, Sighting>()
+  for date in dates_to_try(relevant, start) {
+    for message, hours in hours_by_message(settle_during(relevant, branch, item, date, all_day)) {
+      if not found.has(message) { found[message] = Sighting { date, hours } }
+    }
+  }
+
+  found
+}
 
 // The first date of each kind from `start` on, in order. Dates of one kind have the same rules in
 // force at each minute, so no other date can show anything new.

@@ -1,10 +1,31 @@
 import ./calendar { Days, Weekdays, first_date, parse_weekdays }
-import ./hours { all_day }
-import ./rules { Selector }
-import ./samples { late, saturday }
+import ./rules { Lock, Selector }
+import ./samples { camden, classic, late, lunch, saturday }
 
 fn rule_for(selector: Selector) -> Rule {
   Rule { author: :head_office, selector, effect: :price(1) }
+}
+
+test "each problem is listed once, with its first date and its hours on that date" {
+  rules = [
+    rule_for(Selector { days: Days { until: saturday + 9 } }),
+    rule_for(Selector { days: Days { until: saturday + 9 }, window: late }),
+    Rule {
+      author: :head_office,
+      selector: Selector { days: Days { weekdays: parse_weekdays("sun") }, window: lunch },
+      effect: :lock(Lock { name: "cap", high: 5 }),
+    },
+    Rule {
+      author: :owner("ana"),
+      selector: Selector { window: lunch },
+      effect: :price(6),
+      line: 1,
+    },
+  ]
+  expect problems_from(rules, camden, classic, saturday) == [
+    "classic, Sun 2027-03-07, 11:00-14:00: owners/ana.rules:1 is rejected: 6.00 is outside lock cap (at most 5.00)",
+    "classic, Tue 2027-03-16, 02:00-11:00, 14:00-24:00: offered, but has no price",
+  ]
 }
 
 // As days after Saturday.
