@@ -9,6 +9,9 @@ import ./menu { problems }
 import ./outlook { problems_from }
 import ./rules { Author, Rule }
 
+// The rule at this location is dated, and no date was given.
+pub data NeedsDate { location: Text }
+
 // Returns a line for each problem. A file that can't be used only hides the branches that need it.
 pub fn audit(folder: io.Folder, from: Date?) -> List<Text> {
   franchise = load_franchise(folder)
@@ -35,6 +38,10 @@ pub fn audit(folder: io.Folder, from: Date?) -> List<Text> {
     }
 
     for rule in rules {
+      if from is none and rule.selector.days.is_dated() {
+        fail NeedsDate { location: rule.location() }
+      }
+
       if not franchise.items.any(item => rule.selects(item)) {
         findings.add("{rule.location()}: selects no item")
       }

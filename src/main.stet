@@ -3,14 +3,14 @@ import cli
 import io
 import printf
 import system
-import ./audit { audit }
+import ./audit { NeedsDate, audit }
 import ./calendar { Date, date_wanted, parse_date }
 import ./explanation { explanation_lines }
 import ./files { BadFile, load_branch_rules, load_franchise }
 import ./franchise { Branch, Franchise, Item }
 import ./hours { Window, all_day, parse_minute }
 import ./menu { menu_lines }
-import ./rules { Rule }
+import ./rules { Rule, first_dated }
 
 // Settles each franchise branch's menu from the rules in FOLDER.
 data Options { command: Command }
@@ -22,18 +22,18 @@ type Command =
 
 data When {
   at: Text?,  // a time (12:30), hours (11:00-14:00) or a period (lunch); all day if left out
-  on: Text?,  // a date (2027-03-06)
+  on: Text?,  // a date (2027-03-06); needed if any of the branch's rules is dated
 }
 
 data Dates {
-  from: Text?,  // the first date to cover (2027-03-06)
+  from: Text?,  // the first date to cover (2027-03-06); needed if any rule is dated
 }
 
 Options is cli.Cli { command as "COMMAND" }
 When is cli.Cli { at as "--at WHEN", on as "--on DATE" }
 Dates is cli.Cli { from as "--from DATE" }
 
-// The command line has a bad date, or names something that the franchise doesn't have.
+// The command line lacks a good date, or names something that the franchise doesn't have.
 type BadArgument { message: Text }
 
 fn read_date(option: Str, given: Text?) -> Date? {
@@ -78,6 +78,10 @@ fn load_query(path: Path, branch_name: Str, when: When) -> Query {
   branch = find_branch(franchise, branch_name)
   hours = find_hours(franchise, when)
   rules = load_branch_rules(folder, franchise, branch)
+  if date is none and first_dated(rules, branch) is some(rule) {
+    fail BadArgument { message: "{rule.location()} is dated, so give a date with --on" }
+  }
+
   Query { franchise, branch, date, hours, rules }
 }
 
@@ -122,6 +126,7 @@ fn main() -> u8 {
     return match e {
       BadFile(bad) => report_error(1, bad.message())
       BadArgument(bad) => report_error(2, bad.message)
+      NeedsDate(dated) => report_error(2, "{dated.location} is dated, so give a date with --from")
       io.Error(failure) => report_error(2, failure.unquoted())
     }
   }

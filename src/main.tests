@@ -702,3 +702,43 @@ test "check dates a branch's problems, and not its findings about files" with sc
     )
   })
 }
+
+test "menu and explain ask for a date if any rule for the branch is dated" with scenarios {
+  with_example(() => {
+    selector = each("on sun", "on mon-sun", "from 2000-01-01", "item cola until 2999-12-31")
+    write_file("f/regions/london.rules", "{selector} \{ adjust +0.50 }")
+    expect run_command(each("menu f camden", "explain f camden classic --at lunch"))
+      == refused(2, "regions/london.rules:1 is dated, so give a date with --on")
+  })
+}
+
+test "dated rules for other branches need no date, except in check" with scenarios {
+  with_example(() => {
+    write_file("f/owners/ana.rules", "")
+    before = run_command("menu f camden")
+    expect before.exit_code == 0
+
+    (file, text) = each(
+      ("owners/ana.rules", `branch leeds on sun { withdraw }`),
+      ("owners/bob.rules", `from 2027-03-01 { price 9.00 }`),
+      ("regions/north.rules", `on sat { adjust +1.00 }`),
+    )
+    write_file("f/{file}", text)
+    expect run_command("menu f camden") == before
+    expect run_command("check f") == refused(2, "{file}:1 is dated, so give a date with --from")
+  })
+}
+
+test "check needs no date for a file that it doesn't read, or can't use" with scenarios {
+  with_example(() => {
+    write_file("f/owners/anna.rules", `on sat { price 1 }`)
+    write_file("f/owners/ana.rules", "on sat \{ price 1 }\non sat-sat \{ price 2 }")
+    expect run_command("check f") == printed(
+      """
+        owners/anna.rules: never read, as it isn't the file of any branch's region or owner
+        owners/ana.rules:2: expected days such as sat,sun or mon-fri, but found `sat-sat`
+        """,
+      exit_code: 1,
+    )
+  })
+}

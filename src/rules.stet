@@ -82,6 +82,11 @@ pub fn Rule.reaches(self, branch: Branch) -> Bool {
   @author.governs(branch) and (@selector.branch is none or @selector.branch == branch.name)
 }
 
+// A rule that stops the branch's menu from being settled without a date.
+pub fn first_dated(rules: [Rule], branch: Branch) -> Rule? {
+  rules.first_where(rule => rule.selector.days.is_dated() and rule.reaches(branch))
+}
+
 // A rule for a category is inherited by every item below it.
 pub fn Rule.selects(self, item: Item) -> Bool {
   if @selector.node is some(node) and not item.lineage.has(node.id) { return false }

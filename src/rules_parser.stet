@@ -1,5 +1,6 @@
 // Reads one author's file of rules. Who the author is comes from where the file is kept, so nothing
 // in it can claim more authority.
+import ./calendar { Days, date_wanted, parse_date, parse_weekdays }
 import ./franchise { Franchise, Node }
 import ./hours { Window, all_day }
 import ./money { Price, parse_adjustment, parse_price }
@@ -50,6 +51,7 @@ fn parse_selector(edit tokens: Tokens, author: Author, franchise: Franchise) -> 
 
   start = tokens.position
   var node: Node? = none, tags = List<Text>(), branch: Text? = none, window: Window? = none
+  var days = Days {}
   loop {
     if tokens.eat("category") {
       refuse_second(tokens, node, "category or item")
@@ -69,10 +71,22 @@ fn parse_selector(edit tokens: Tokens, author: Author, franchise: Franchise) -> 
     } else if tokens.eat("during") {
       refuse_second(tokens, window, "`during`")
       window = tokens.value("a period or hours such as 11:00-14:00", word => franchise.window(word))
+    } else if tokens.eat("on") {
+      refuse_second(tokens, days.weekdays, "`on`")
+      days.weekdays = tokens.value("days such as sat,sun or mon-fri", parse_weekdays)
+    } else if tokens.eat("from") {
+      refuse_second(tokens, days.from, "`from`")
+      days.from = tokens.value(date_wanted, parse_date)
+    } else if tokens.eat("until") {
+      refuse_second(tokens, days.until, "`until`")
+      days.until = tokens.value(date_wanted, parse_date)
     } else if tokens.position == start {
-      fail tokens.expected("`everything`, `category`, `item`, `tag`, `branch` or `during`")
+      fail tokens.expected(
+        "`everything`, `category`, `item`, `tag`, `branch`, `during`, `on`, `from` or `until`"
+      )
     } else {
-      return Selector { node, tags, branch, window: window else all_day }
+      if not days.has_any_date() { fail tokens.mistake("no date matches this selector") }
+      return Selector { node, tags, branch, window: window else all_day, days }
     }
   }
 }

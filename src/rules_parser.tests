@@ -1,5 +1,5 @@
 import ./franchise_parser { parse_franchise }
-import ./samples { burgers, franchise_text, lunch }
+import ./samples { burgers, franchise_text, lunch, saturday }
 
 fn parse(text: Str, author: Author = :head_office) -> List<Rule> {
   parse_rules(text, author, parse_franchise(franchise_text))
@@ -74,8 +74,40 @@ test "a selector has at least one part, and only tags may be several" {
   expect mistake_in(`during 00:00-24:00 during lunch {}`) == "a selector can only have one `during`"
 }
 
+const dated = `until 2027-03-19 during lunch on sat,mon-tue from 2027-03-06 { lock a 6 to 9 }`
+
+test "days and dates go anywhere in a selector" {
+  weekdays = [true, true, false, false, false, true, false]
+  days = Days { weekdays, from: saturday, until: saturday + 13 }
+  expect parse(dated).map(rule => rule.selector) == [Selector { window: lunch, days }]
+}
+
+test "a selector has one each of `on`, `from` and `until`, with days or a date after it" {
+  expect mistake_in(`on sat on sun {}`) == "a selector can only have one `on`"
+  expect mistake_in(`on sat, sun {}`)
+    == "expected days such as sat,sun or mon-fri, but found `sat,`"
+  expect mistake_in(`everything on sat {}`) == "expected `\{`, but found `on`"
+
+  word = each("from", "until")
+  expect mistake_in("{word} 2027-03-06 {word} 2027-03-06 \{}")
+    == "a selector can only have one `{word}`"
+  expect mistake_in("{word} 2027-02-29 \{}")
+    == "expected a date from 2000-01-01 to 2999-12-31, but found `2027-02-29`"
+}
+
+test "a selector that no date matches is a mistake" {
+  selector = each(
+    "from 2027-03-07 until 2027-03-06",
+    "on mon-fri from 2027-03-06 until 2027-03-07",
+    "on sun from 2027-03-06 until 2027-03-06 during 22:00-02:00",
+    "on wed from 2999-12-31",
+    "on fri until 2000-01-01",
+  )
+  expect mistake_in("{selector} \{ offer }") == "no date matches this selector"
+}
+
 test "a damaged file is read or refused, without a crash" (position: u16, new_byte: u8?) {
-  var bytes = copy every_statement.bytes
+  var bytes = copy each(every_statement, dated).bytes
   at = Int(position) % bytes.size
   if new_byte is some(byte) { bytes[at] = byte } else { bytes.truncate(at) }
   _ = mistake_in(bytes.utf8_lossy())
