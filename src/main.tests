@@ -742,3 +742,217 @@ test "check needs no date for a file that it doesn't read, or can't use" with sc
     )
   })
 }
+
+const three_branches = """
+  period lunch 11:00-14:00
+  period late 22:00-02:00
+  branch camden "Camden High Street" region london owner ana
+  branch leeds "Leeds Station" region north owner ana
+  branch soho "Soho Square" region london owner bob
+  """
+
+// Three branches, with these items, and rules from head office and Ana.
+fn with_branches(items: Str, office: Str, ana: Str, scene: fn()) {
+  scenarios.run(main, autostart: false, () => {
+    write_file("f/franchise.menu", "{three_branches}\n{items}")
+    write_file("f/head-office.rules", office)
+    write_file("f/owners/ana.rules", ana)
+    scene()
+  })
+}
+
+test "dated rules rank by span, weekdays, hours, start and end" with scenarios {
+  items = """
+    item classic "Classic burger"
+    item garden "Garden burger"
+    item fries "Fries"
+    item cola "Cola"
+    item soup "Soup"
+    """
+  office = """
+    item classic from 2027-03-06 until 2027-03-19 \{ default price 6.00 }
+    item classic on sat \{ default price 9.00 }
+    item garden on fri-sun,sat \{ default price 9.00 }
+    item garden on thu-sun \{ default price 8.50 }
+    item garden during lunch \{ default price 7.00 }
+    item fries during lunch \{ default price 2.00 }
+    item fries from 2027-03-01 \{ default price 3.20 }
+    item fries from 2027-01-01 \{ default price 3.00 }
+    item fries from 2027-03-07 \{ default price 3.40 }
+    item cola until 2027-03-06 \{ default price 1.50 }
+    item cola until 2027-06-30 \{ default price 2.00 }
+    item cola until 2027-03-05 \{ default price 1.00 }
+    item soup on sat,sun \{ withdraw }
+    item soup \{ default price 4.00; offer }
+    """
+  with_branches(items, office, "", () => {
+    expect run_command("menu f camden --on 2027-03-06") == printed("""
+      Camden High Street, Sat 2027-03-06, all day
+
+        Classic burger (classic)         6.00  head office (default)
+        Garden burger (garden)           9.00  head office (default)
+        Fries (fries)                    3.20  00:00-11:00, 14:00-24:00: head office (default)
+                                         2.00  11:00-14:00: head office (default)
+        Cola (cola)                      1.50  head office (default)
+        Soup (soup)               not offered  head office
+      """)
+  })
+}
+
+test "a dated rise reaches its author's prices that started earlier" with scenarios {
+  items = """
+    category drinks "Drinks" \{
+      item beer "Beer"
+      item wine "Wine"
+      item cider "Cider"
+    }
+    """
+  ana = """
+    from 2028-02-01 \{ adjust +5% }
+    during 17:00-19:00 \{ adjust -25% }
+    item beer \{ price 6.00 }
+    item wine from 2028-02-01 \{ price 8.00 }
+    item cider on tue \{ price 4.00 }
+    """
+  with_branches(items, "", ana, () => {
+    expect run_command("menu f camden --on 2028-02-29") == printed("""
+      Camden High Street, Tue 2028-02-29, all day
+
+      Drinks
+        Beer (beer)    6.30  00:00-17:00, 19:00-24:00: owner ana, adjusted by owner ana
+                       4.73  17:00-19:00: owner ana, adjusted by owner ana
+        Wine (wine)    8.00  00:00-17:00, 19:00-24:00: owner ana
+                       6.00  17:00-19:00: owner ana, adjusted by owner ana
+        Cider (cider)  4.20  00:00-17:00, 19:00-24:00: owner ana, adjusted by owner ana
+                       3.15  17:00-19:00: owner ana, adjusted by owner ana
+      """)
+  })
+}
+
+test "late hours belong to the day on which they start, and --at runs into the next"
+    with scenarios {
+  office = """
+    item classic \{ default price 8.00 }
+    on fri during late \{ adjust +1.00 }
+    on sat during late until 2027-03-06 \{ adjust +2.00 }
+    from 2027-03-07 \{ lock spring at most 9.50 }
+    """
+  with_branches(one_burger, office, "", () => {
+    expect run_command("menu f camden --on 2027-03-06") == printed("""
+      Camden High Street, Sat 2027-03-06, all day
+
+        Classic burger (classic)   9.00  00:00-02:00: head office (default), adjusted by head office
+                                   8.00  02:00-22:00: head office (default)
+                                  10.00  22:00-24:00: head office (default), adjusted by head office
+      """)
+    expect run_command("menu f camden --at late --on 2027-03-06") == printed("""
+      Camden High Street, Sat 2027-03-06, 22:00-02:00
+
+        Classic burger (classic)  10.00  22:00-24:00: head office (default), adjusted by head office
+                                   8.00  00:00-02:00: head office (default)
+
+      Notes
+        classic, 00:00-02:00: head-office.rules:3 is rejected: 10.00 is outside lock spring (at most 9.50)
+      """)
+  })
+}
+
+test "an explanation lists the rules for other days as idle" with scenarios {
+  office = """
+    item classic \{ default price 8.00 }
+    from 2027-03-01 \{ default adjust +5% }
+    on sat,sun during lunch \{ lock weekend 6.00 to 9.00 }
+    on mon-fri during lunch \{ adjust -20% }
+    on sat during late \{ adjust +1.00 }
+    """
+  ana = """
+    item classic \{ price 9.50 }
+    item classic until 2027-02-28 \{ price 7.00 }
+    """
+  with_branches(one_burger, office, ana, () => {
+    expect run_command("explain f camden classic --on 2027-03-06 --at lunch") == printed("""
+      Classic burger at Camden High Street, Sat 2027-03-06, strongest rules first
+
+      11:00-14:00
+        Price: 8.40
+          rejected  owners/ana.rules:1   item classic \{ price 9.50 }
+                                         9.50 is outside lock weekend (6.00 to 9.00)
+          won       head-office.rules:1  item classic \{ default price 8.00 }
+          applied   head-office.rules:2  from 2027-03-01 \{ default adjust +5% }
+                                         8.00 becomes 8.40
+        Locks
+          in force  head-office.rules:3  on sat,sun during lunch \{ lock weekend 6.00 to 9.00 }
+        Offered: yes, as no rule withdraws it
+        For other hours
+          idle      head-office.rules:4  on mon-fri during lunch \{ adjust -20% }
+                                         not on this day
+          idle      head-office.rules:5  on sat during late \{ adjust +1.00 }
+                                         only 22:00-02:00
+          idle      owners/ana.rules:2   item classic until 2027-02-28 \{ price 7.00 }
+                                         not on this day
+      """)
+  })
+}
+
+test "check lists each problem at its first date, however far off" with scenarios {
+  items = """
+    item classic "Classic burger"
+    item pie "Pie"
+    """
+  office = """
+    item classic \{ default price 8.00 }
+    item classic from 2900-01-01 on wed \{ lock far at least 8.50 }
+    item classic on sat,sun during lunch \{ lock weekend 6.00 to 9.00 }
+    item classic until 2027-03-02 \{ lock past at most 8.00 }
+    item pie until 2027-12-31 \{ default price 5.00 }
+    item pie until 2027-12-31 during late \{ default price 4.00 }
+    """
+  ana = """
+    item classic branch camden \{ price 9.50 }
+    item classic branch leeds \{ price 8.75 }
+    """
+  with_branches(items, office, ana, () => {
+    expect run_command("check f --from 2027-03-03") == printed(
+      """
+        camden: classic, Sat 2027-03-06, 11:00-14:00: owners/ana.rules:1 is rejected: 9.50 is outside lock weekend (6.00 to 9.00)
+        camden: pie, Sat 2028-01-01, 02:00-24:00: offered, but has no price
+        leeds: pie, Sat 2028-01-01, 02:00-24:00: offered, but has no price
+        soho: classic, Wed 2900-01-06, all day: head-office.rules:1 is rejected: 8.00 is outside lock far (at least 8.50)
+        soho: classic, Wed 2900-01-06, all day: offered, but has no price
+        soho: pie, Sat 2028-01-01, 02:00-24:00: offered, but has no price
+        """,
+      exit_code: 1,
+    )
+  })
+}
+
+test "a region's dated rule needs a date, and other branches' rules don't" with scenarios {
+  office = `item classic { default price 8.00 }`
+  with_branches(one_burger, office, `branch leeds on sun { withdraw }`, () => {
+    write_file("f/owners/bob.rules", `from 2027-03-01 { price 9.00 }`)
+    write_file("f/regions/north.rules", `on sat { adjust +1.00 }`)
+    expect run_command("menu f camden") == printed("""
+      Camden High Street, all day
+
+        Classic burger (classic)  8.00  head office (default)
+      """)
+
+    write_file("f/regions/london.rules", `on sun { adjust +0.50 }`)
+    expect run_command("menu f camden")
+      == refused(2, "regions/london.rules:1 is dated, so give a date with --on")
+  })
+}
+
+test "late hours run into the first date and out of the last, where check stops" with scenarios {
+  office = """
+    until 2999-12-31 \{ price 8.00 }
+    on fri during late \{ adjust +1.00 }
+    """
+  with_branches(one_burger, office, "", () => {
+    expect run_command("menu f soho --on 2000-01-01 --at 01:00").stdout.contains(" 9.00 ")
+    expect run_command("menu f soho --on 2999-12-31 --at late").stdout
+      .ends_with("classic, 00:00-02:00: offered, but has no price\n")
+    expect run_command("check f --from {each("2000-01-01", "2999-12-31")}")
+      == printed("no problems")
+  })
+}
