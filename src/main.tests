@@ -3,8 +3,8 @@ import random
 import server/scenarios { CommandResult, main_host, read_file, run_command, write_file }
 import ./hours { Minute }
 import ./model {
-  Dish, Draft, Hours, Place, Shop, Statement, Stretch, Writer, clock, file_text, franchise_text,
-  marks,
+  Dates, Dish, Draft, EarlyDate, Hours, Place, Shop, Statement, Stretch, Week, Writer, clock,
+  date_option, file_text, dated_location, franchise_text, marks,
 }
 import ./model_output { expected_check, expected_explanation, expected_menu }
 
@@ -271,46 +271,80 @@ fn expect_lines(command: Str, expected: [Text], exit_code: u8 = 0) {
   expect (lines.size, result.stderr, result.exit_code) == (expected.size, "", exit_code)
 }
 
-fn expect_menus_and_explanations(drafts: [Draft], option: Str, hours: Stretch) {
+fn expect_menus_and_explanations(drafts: [Draft], date: Int?, at: Str, hours: Stretch) {
+  options = "{date_option("--on", date)}{at}"
   for shop in Shop.all {
-    expect_lines("menu f {shop.name}{option}", expected_menu(drafts, shop, hours))
+    expect_lines("menu f {shop.name}{options}", expected_menu(drafts, shop, date, hours))
     for dish in Dish.all {
       expect_lines(
-        "explain f {shop.name} {dish.name}{option}",
-        expected_explanation(drafts, shop, dish, hours),
+        "explain f {shop.name} {dish.name}{options}",
+        expected_explanation(drafts, shop, dish, date, hours),
       )
     }
   }
 }
 
-fn expect_whole_day(drafts: [Draft]) {
+fn expect_whole_day(drafts: [Draft], date: Int? = none) {
   with_drafts(drafts, () => {
-    expect_menus_and_explanations(drafts, "", Hours.always.stretch())
-    findings = expected_check(drafts)
-    expect_lines("check f", findings, if findings == ["no problems"] { 0 } else { 1 })
+    expect_menus_and_explanations(drafts, date, "", Hours.always.stretch())
+    findings = expected_check(drafts, date)
+    exit_code: u8 = if findings == ["no problems"] { 0 } else { 1 }
+    expect_lines("check f{date_option("--from", date)}", findings, exit_code)
   })
 }
 
-test "all day, each command prints what a plain model says" (drafts: [Draft; 30]) with scenarios {
-  expect_whole_day(drafts)
+fn expect_hours(drafts: [Draft], date: Int?, at: Str, hours: Stretch) {
+  with_drafts(drafts, () => expect_menus_and_explanations(drafts, date, " --at {at}", hours))
+}
+
+// If no date is to be given, no draft is dated.
+fn suited_to(date: Int?, drafts: [Draft]) -> List<Draft> {
+  drafts.map(draft => if date is none { Draft { ..draft, dates: Dates {} } } else { draft })
+}
+
+test "all day, each command prints what a plain model says" (drafts: [Draft; 30], early: EarlyDate)
+    with scenarios {
+  date: Int? = each(none, early)
+  expect_whole_day(suited_to(date, drafts), date)
 }
 
 test "for some hours, menus and explanations agree with the model" (
   drafts: [Draft; 30],
+  early: EarlyDate,
   hours: Hours,
 ) with scenarios {
-  with_drafts(
-    drafts,
-    () => expect_menus_and_explanations(drafts, " --at {hours.text()}", hours.stretch()),
-  )
+  date: Int? = each(none, early)
+  expect_hours(suited_to(date, drafts), date, hours.text(), hours.stretch())
 }
 
 test "at one minute, menus and explanations agree with the model" (
   drafts: [Draft; 30],
+  early: EarlyDate,
   minute: Minute,
 ) with scenarios {
+  date: Int? = each(none, early)
   hours = Stretch { start: minute, end: minute + 1 }
-  with_drafts(drafts, () => expect_menus_and_explanations(drafts, " --at {clock(minute)}", hours))
+  expect_hours(suited_to(date, drafts), date, clock(minute), hours)
+}
+
+test "a date is asked for just when the model says" (drafts: [Draft; 3]) with scenarios {
+  with_drafts(drafts, () => {
+    for shop in Shop.all {
+      if dated_location(drafts, [:office, shop.region, shop.owner], [shop]) is some(location) {
+        expect run_command("menu f {shop.name}")
+          == refused(2, "{location} is dated, so give a date with --on")
+      } else {
+        expect_lines(
+          "menu f {shop.name}",
+          expected_menu(drafts, shop, none, Hours.always.stretch()),
+        )
+      }
+    }
+
+    if dated_location(drafts, Writer.all, Shop.all) is some(location) {
+      expect run_command("check f") == refused(2, "{location} is dated, so give a date with --from")
+    }
+  })
 }
 
 fn pick<T: Copy>(edit rng: random.Rng, choices: [T]) -> T { choices[rng.below(choices.size)] }
@@ -345,6 +379,26 @@ fn long_files(seed: u64) -> List<Draft> {
 
 test "long files agree with the model too" with scenarios {
   expect_whole_day(long_files(each(1, 2, 3)))
+}
+
+// A quarter of a long file's drafts, with days and dates that often overlap, and often tie.
+fn dated_files(seed: u64) -> List<Draft> {
+  var rng = random.new(seed)
+  long_files(seed)[..100].map(draft => Draft {
+    ..draft,
+    dates: Dates {
+      week: if rng.chance(0.5) { :unsaid } else { pick(edit rng, Week.all) },
+      from: pick<EarlyDate?>(edit rng, [none, none, 2, 5, 6]),
+      wanted_until: pick<EarlyDate?>(edit rng, [none, none, 5, 8, 9]),
+    },
+  })
+}
+
+test "files with many dated rules agree with the model, through the night too" with scenarios {
+  (seed, date) = each((1, 1), (2, 5), (3, 6), (4, 8))
+  drafts = dated_files(u64(seed))
+  expect_whole_day(drafts, date)
+  expect_hours(drafts, date, "17:00-12:00", Stretch { start: 17 * 60, end: 36 * 60 })
 }
 
 test "a rejected price is noted while its item is withdrawn, up to the day's last minute"

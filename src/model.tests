@@ -1,5 +1,5 @@
 // A slow, plain model of the language, which shares no code with the program. It settles any item
-// at any branch and minute, in a small franchise of its own.
+// at any branch, date and minute, in a small franchise of its own.
 
 pub const franchise_text = """
   period lunch 11:00-14:00
@@ -94,6 +94,55 @@ pub fn Hours.text(self) -> Text {
   if self is :lunch { "lunch" } else { @stretch().text() }
 }
 
+// A date is a day of March 2027, which starts on a Monday.
+fn day_name(date: Int) -> Str { ["Sun", "Mon", "Tue", "Wed", "Thu", "Fri", "Sat"][date % 7] }
+
+fn written(date: Int) -> Text { "2027-03-{date.zero_pad(2)}" }
+
+// Rules start and end early in the month, so its last weeks show all that later dates can.
+pub type EarlyDate = Int where 1 <= it <= 14
+pub const end_of_month = 31
+
+pub fn date_option(name: Str, date: Int?) -> Text {
+  if date is some(day) { " {name} {written(day)}" } else { "" }
+}
+
+pub fn date_label(date: Int?) -> Text {
+  if date is some(day) { ", {day_name(day)} {written(day)}" } else { "" }
+}
+
+pub table Week | text: Str         | names: Str {
+  unsaid       | ""                | "Mon Tue Wed Thu Fri Sat Sun"
+  whole        | "on tue-mon "     | "Mon Tue Wed Thu Fri Sat Sun"
+  monday       | "on mon "         | "Mon"
+  friday       | "on fri "         | "Fri"
+  weekend      | "on sat,sun "     | "Sat Sun"
+  long_weekend | "on fri-mon,sat " | "Fri Sat Sun Mon"
+  scattered    | "on mon,wed-fri " | "Mon Wed Thu Fri"
+}
+
+pub data Dates { week: Week = :unsaid, from: EarlyDate? = none, wanted_until: EarlyDate? = none }
+
+// It's left out if no date would match.
+fn Dates.until(self) -> Int? {
+  until = try @wanted_until
+  for date in (@from else 0)..=until {
+    if @week.names.contains(day_name(date)) { return until }
+  }
+
+  if @from is none { until } else { none }
+}
+
+fn Dates.has(self, date: Int) -> Bool {
+  @week.names.contains(day_name(date)) and date >= (@from else 0) and date <= (@until() else 99)
+}
+
+fn Dates.text(self) -> Text {
+  from = if @from is some(date) { "from {written(date)} " } else { "" }
+  until = if @until() is some(date) { "until {written(date)} " } else { "" }
+  "{until}{@week.text}{from}"
+}
+
 pub type Dollars = Int where 0 <= it <= 12
 pub type Steps = Int where -4 <= it <= 4
 pub type Range = within(Dollars, Dollars) | at_least(Dollars) | at_most(Dollars)
@@ -106,6 +155,7 @@ pub data Draft {
   tags: Tags = :untagged,
   wanted_shop: Shop? = none,
   hours: Hours = :always,
+  dates: Dates = Dates {},
   wants_default: Bool = false,
   statement: Statement,
 }
@@ -131,7 +181,7 @@ fn signed(number: Int) -> Text {
 pub fn Draft.text(self, index: Int) -> Text {
   during = if @hours is :always { "" } else { "during {@hours.text()} " }
   branch = if @shop() is some(shop) { "branch {shop.name} " } else { "" }
-  selector = "{@place.text}{@tags.text}{during}{branch}"
+  selector = "{@place.text}{@tags.text}{during}{@dates.text()}{branch}"
   statement = match @statement {
     :price(dollars) => "price {dollars}"
     :add(count) => "adjust {signed(count)}"
@@ -163,7 +213,29 @@ pub fn Draft.matches(self, dish: Dish) -> Bool {
   @place.dishes.contains(dish.name) and @tags.dishes.contains(dish.name)
 }
 
-// The indexes of the drafts that apply at some time of day.
+// The minute is counted from the start of the date, and so may be on the next.
+pub fn Draft.is_active(self, date: Int, minute: Int) -> Bool {
+  hours = @hours.stretch()
+  [date - 1, date, date + 1].any(
+    day => hours.start <= (date - day) * 1440 + minute < hours.end and @dates.has(day)
+  )
+}
+
+// The location of the first dated draft that these writers have for any of these shops.
+pub fn dated_location(drafts: [Draft], writers: [Writer], shops: [Shop]) -> Text? {
+  for writer in writers {
+    for index, draft in drafts {
+      is_for_shops = shops.any(shop => (draft.shop() else shop) == shop)
+      if draft.author() == writer and is_for_shops and not draft.dates.text().is_empty() {
+        return location(drafts, index)
+      }
+    }
+  }
+
+  none
+}
+
+// The indexes of the drafts that apply at some time.
 pub fn indexes_for(drafts: [Draft], shop: Shop, dish: Dish) -> List<Int> {
   var indexes = List<Int>()
   for index, draft in drafts {
@@ -178,19 +250,23 @@ pub fn indexes_for(drafts: [Draft], shop: Shop, dish: Dish) -> List<Int> {
 // The authority, and then the parts of the specificity.
 fn Draft.score(self) -> List<Int> {
   authority = if @is_default() and @writer.default_rank is some(rank) { rank } else { @writer.rank }
+  [authority, @place.depth, @tags.count, if @shop() is none { 0 } else { 1 }] + @five_steps()
+}
+
+fn Draft.five_steps(self) -> List<Int> {
   hours = @hours.stretch()
   [
-    authority,
-    @place.depth,
-    @tags.count,
-    if @shop() is none { 0 } else { 1 },
+    if @dates.from is some(from) and @dates.until() is some(until) { from - until } else { -99 },
+    -@dates.week.names.words().count(),
     hours.start - hours.end,
+    @dates.from else 0,
+    -(@dates.until() else 99),
   ]
 }
 
-fn Draft.is_shorter_peer_of(self, other: Draft) -> Bool {
-  (mine, theirs) = (@hours.stretch(), other.hours.stretch())
-  @score()[0] == other.score()[0] and mine.end - mine.start < theirs.end - theirs.start
+fn Draft.is_peer_ahead_of(self, other: Draft) -> Bool {
+  @score()[0] == other.score()[0]
+    and [0, 1, 2, 3, 4].any(step => @five_steps()[step] > other.five_steps()[step])
 }
 
 // Strongest first.
@@ -259,9 +335,8 @@ fn beaten(drafts: [Draft], index: Int, winner: Int) -> Ruling {
   Ruling { index, word: "beaten", reason }
 }
 
-pub fn answer(drafts: [Draft], shop: Shop, dish: Dish, minute: Int) -> Answer {
-  active =
-    indexes_for(drafts, shop, dish).filter(index => drafts[index].hours.stretch().has(minute))
+pub fn answer(drafts: [Draft], shop: Shop, dish: Dish, date: Int, minute: Int) -> Answer {
+  active = indexes_for(drafts, shop, dish).filter(index => drafts[index].is_active(date, minute))
   locks = active.filter(index => drafts[index].statement is :lock(_))
   offers = ranked(drafts, active.filter(index => drafts[index].statement is :offer(_)))
   prices = ranked(drafts, active.filter(index => not locks.has(index) and not offers.has(index)))
@@ -286,7 +361,7 @@ pub fn answer(drafts: [Draft], shop: Shop, dish: Dish, minute: Int) -> Answer {
       var trial = copy rulings
       reaching = prices.reversed().filter(
         other => drafts[other].statement is not :price(_)
-          and (prices[..at].has(other) or drafts[other].is_shorter_peer_of(draft))
+          and (prices[..at].has(other) or drafts[other].is_peer_ahead_of(draft))
       )
       final = adjust(dollars * 100, reaching, drafts, locks, edit trial)
       if complaint(final, drafts, locks) is none {

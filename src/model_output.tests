@@ -1,8 +1,11 @@
 // What each command should print, by the model. Columns aren't lined up, and are one space apart.
 import ./model {
-  Answer, Dish, Draft, Ruling, Shop, Stretch, Writer, answer, clock, indexes_for, location, marks,
-  money,
+  Answer, Dish, Draft, Ruling, Shop, Stretch, Writer, answer, clock, date_label, end_of_month,
+  indexes_for, location, marks, money,
 }
+
+// Drafts that aren't dated are the same on any date.
+const some_date = 20
 
 // The pieces that the marks cut these hours into, whether or not any rule starts or ends there.
 fn pieces(hours: Stretch) -> List<Stretch> {
@@ -30,12 +33,13 @@ fn gather(
   drafts: [Draft],
   shop: Shop,
   dish: Dish,
+  date: Int?,
   hours: Stretch,
   say: fn(Answer) -> List<Text>,
 ) -> List<(Text, Text)> {
   var said = Map<Text, List<Stretch>>()
   for piece in pieces(hours) {
-    for saying in say(answer(drafts, shop, dish, piece.start)) {
+    for saying in say(answer(drafts, shop, dish, date else some_date, piece.start)) {
       edit stretches = said.get_or_insert(saying, [])
       if edit stretches.last() is some(last) and last.end == piece.start {
         last.end = piece.end
@@ -48,16 +52,30 @@ fn gather(
   said.map((saying, stretches) => (saying, stretches.map(stretch => describe(stretch)).join(", ")))
 }
 
-fn notes(drafts: [Draft], shop: Shop, hours: Stretch) -> List<Text> {
-  var lines = List<Text>()
+// Each of a dish's problems, at the first of these dates that has it.
+fn notes(drafts: [Draft], shop: Shop, dates: [Int?], hours: Stretch) -> List<Note> {
+  var found = List<Note>()
   for dish in Dish.all {
-    for (note, when) in gather(drafts, shop, dish, hours, found => complaints(drafts, found)) {
-      lines.push("{dish.name}, {when}: {note}")
+    for date in dates {
+      for (words, when) in gather(
+        drafts,
+        shop,
+        dish,
+        date,
+        hours,
+        said => complaints(drafts, said),
+      ) {
+        if not found.any(note => note.dish == dish and note.words == words) {
+          found.push(Note { dish, date, when, words })
+        }
+      }
     }
   }
 
-  lines
+  found
 }
+
+data Note { dish: Dish, date: Int?, when: Text, words: Text }
 
 fn complaints(drafts: [Draft], found: Answer) -> List<Text> {
   var lines = found.prices.reversed()
@@ -87,22 +105,23 @@ fn source(drafts: [Draft], rulings: [Ruling]) -> Text {
   if adjusters.is_empty() { setter } else { "{setter}, adjusted by {adjusters.join(", ")}" }
 }
 
-pub fn expected_menu(drafts: [Draft], shop: Shop, hours: Stretch) -> List<Text> {
-  var lines: List<Text> = ["{shop.title}, {describe(hours)}"]
+pub fn expected_menu(drafts: [Draft], shop: Shop, date: Int?, hours: Stretch) -> List<Text> {
+  var lines: List<Text> = ["{shop.title}{date_label(date)}, {describe(hours)}"]
   for dish in Dish.all {
     lines.append(["", dish.heading])
-    ways = gather(drafts, shop, dish, hours, found => [value_and_source(drafts, found)])
+    ways = gather(drafts, shop, dish, date, hours, found => [value_and_source(drafts, found)])
     for at, (way, when) in ways {
       label = if at == 0 { "{dish.title} ({dish.name}) " } else { "" }
       lines.push(label + way.replace("|", if ways.size == 1 { " " } else { " {when}: " }))
     }
   }
 
-  noted = notes(drafts, shop, hours)
+  noted =
+    notes(drafts, shop, [date], hours).map(note => "{note.dish.name}, {note.when}: {note.words}")
   if noted.is_empty() { lines } else { lines + ["", "Notes"] + noted }
 }
 
-pub fn expected_check(drafts: [Draft]) -> List<Text> {
+pub fn expected_check(drafts: [Draft], from: Int?) -> List<Text> {
   var lines = List<Text>()
   for writer in Writer.all {
     for index, draft in drafts {
@@ -112,27 +131,45 @@ pub fn expected_check(drafts: [Draft]) -> List<Text> {
     }
   }
 
+  var dates: List<Int?> = [from]
+  if from is some(first) {
+    for date in first + 1..=end_of_month { dates.push(date) }
+  }
+
   for shop in Shop.all {
-    for note in notes(drafts, shop, Stretch { start: 0, end: 1440 }) {
-      lines.push("{shop.name}: {note}")
+    for note in notes(drafts, shop, dates, Stretch { start: 0, end: 1440 }) {
+      lines.push("{shop.name}: {note.dish.name}{date_label(note.date)}, {note.when}: {note.words}")
     }
   }
 
   if lines.is_empty() { ["no problems"] } else { lines }
 }
 
-pub fn expected_explanation(drafts: [Draft], shop: Shop, dish: Dish, hours: Stretch) -> List<Text> {
+pub fn expected_explanation(
+  drafts: [Draft],
+  shop: Shop,
+  dish: Dish,
+  date: Int?,
+  hours: Stretch,
+) -> List<Text> {
   idle = indexes_for(drafts, shop, dish)
-    .filter(index => not pieces(hours).any(piece => drafts[index].hours.stretch().has(piece.start)))
+    .filter(
+      index => not pieces(hours)
+        .any(piece => drafts[index].is_active(date else some_date, piece.start))
+    )
     .sorted_by(index => -drafts[index].author().rank)
     .map(index => Ruling {
       index,
       word: "idle",
-      reason: "only {drafts[index].hours.stretch().text()}",
+      reason: if pieces(hours).any(piece => drafts[index].hours.stretch().has(piece.start)) {
+        "not on this day"
+      } else {
+        "only {drafts[index].hours.stretch().text()}"
+      },
     })
 
-  var text = "{dish.title} at {shop.title}, strongest rules first\n"
-  for (lines, when) in gather(drafts, shop, dish, hours, found => [account(drafts, found)]) {
+  var text = "{dish.title} at {shop.title}{date_label(date)}, strongest rules first\n"
+  for (lines, when) in gather(drafts, shop, dish, date, hours, found => [account(drafts, found)]) {
     text.add("\n{when}\n{lines}")
     if not idle.is_empty() { text.add(section("For other hours", drafts, idle)) }
   }
