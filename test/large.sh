@@ -48,3 +48,30 @@ code=0
 "$PROGRAM" check f > out || code=$?
 test "$code" = 1
 test "$(grep -c '^b0: i499, 11:00-14:00: .* 9.01 is outside lock l24 ' out)" = 4800
+
+# Dates that are centuries away cost no more than near ones. Here every owner's 7.00 breaks a lock.
+rm f/owners/o0.rules
+echo 'item i1 from 2900-01-01 on wed { lock far at least 7.10 }' >> f/head-office.rules
+echo 'until 2999-12-30 { default offer }' >> f/head-office.rules
+code=0
+"$PROGRAM" check f --from 2000-01-01 > out || code=$?
+test "$code" = 1
+test "$(grep -c ': i0, Sat 2000-01-01, 11:00-14:00: .* outside lock l0 ' out)" = 299
+test "$(grep -c ': i1, Wed 2900-01-06, all day: .* outside lock far ' out)" = 299
+test "$(grep -c '' out)" = 598
+
+# One item with 5,000 one-day rises over eight centuries, each of which is reported on its day.
+awk 'BEGIN {
+  for (n = 0; n < 5000; n++) {
+    date = sprintf("%d-%02d-15", 2100 + n / 6, n % 6 * 2 + 1)
+    printf "item i499 from %s until %s { adjust +3 }\n", date, date
+  }
+}' > f/owners/o0.rules
+"$PROGRAM" menu f b0 --on 2933-03-15 --at 18:00 > out
+grep -F '(i499)' out | grep -qF ' 11.00 '
+"$PROGRAM" explain f b0 i499 --on 2933-03-15 > out
+test "$(grep -c 'not on this day' out)" = $((2 * 4999))
+code=0
+"$PROGRAM" check f --from 2000-01-01 > out || code=$?
+test "$code" = 1
+test "$(grep -c '^b0: i499, ... 2...-..-15, 11:00-14:00: .* 9.90 is outside lock l24 ' out)" = 5000
