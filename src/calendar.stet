@@ -57,7 +57,16 @@ pub data Days { weekdays: Weekdays? = none, from: Date? = none, until: Date? = n
 
 pub fn Days.is_dated(self) -> Bool { self != Days {} }
 
+// Day 4 was a Monday.
+pub spec fn is_among(day: Int, days: Days) -> Bool {
+  (if days.from is some(from) { from <= day })
+    and (if days.until is some(until) { day <= until })
+    and (if days.weekdays is some(weekdays) { weekdays[(day - 4).floor_mod(7)] })
+}
+
 pub fn Days.has(self, day: Int) -> Bool {
+  claim result == is_among(day, self)
+
   if @from is some(from) and day < from { return false }
   if @until is some(until) and day > until { return false }
   weekdays = @weekdays else return true
@@ -68,6 +77,10 @@ pub fn Days.has_any_date(self) -> Bool {
   claim result == any date: Date { @has(date) }
 
   start = @from else first_date
+  prove every date: Date {
+    if @has(date) { start <= date and @has(start + (date - start) % 7) }
+  }
+
   for day in start..min(start + 7, last_date + 1) {
     if @has(day) { return true }
   }

@@ -8,7 +8,7 @@ import ./pricing {
   strongest_all_apply, winning_price,
 }
 import ./ranking { outranks, weakest_first }
-import ./rules { Rule, is_permitted }
+import ./rules { Rule, first_dated, is_in_hours_of, is_permitted }
 
 pub data Outcome {
   price: Price?,
@@ -116,6 +116,40 @@ pub proof fn other_owners_have_no_say(
   require rules[at].author is :owner(name) and name != branch.owner
 
   claim settle(rules, branch, item, day, minute) == settle(without, branch, item, day, minute)
+}
+
+// A rule changes nothing outside its own days and hours, whatever it says.
+pub proof fn rules_keep_to_their_days(
+  rules: [Rule],
+  at: Size,
+  without: [Rule],
+  branch: Branch,
+  item: Item,
+  day: Day,
+  minute: Minute,
+) {
+  require at < rules.size and without == rules[..at] + rules[at + 1..]
+  require not any own_day: Int { is_in_hours_of(own_day, rules[at].selector, day, minute) }
+
+  claim settle(rules, branch, item, day, minute) == settle(without, branch, item, day, minute)
+
+  prove not rules[at].selector.covers(day, minute)
+  prove rules.filter(rule => rule.is_in_force(branch, item, day, minute))
+    == without.filter(rule => rule.is_in_force(branch, item, day, minute))
+}
+
+// If no date is asked for, every day is the same.
+pub proof fn undated_days_are_alike(
+  rules: [Rule],
+  branch: Branch,
+  item: Item,
+  day: Day,
+  other_day: Day,
+  minute: Minute,
+) {
+  require first_dated(rules, branch) is none
+
+  claim settle(rules, branch, item, day, minute) == settle(rules, branch, item, other_day, minute)
 }
 
 fn resolve(in_force: [Rule]) -> Outcome {

@@ -55,6 +55,10 @@ pub fn Window.covers(self, minute: Minute) -> Bool {
 
 // The day on which this minute falls, if the window starts on `start_day`.
 pub fn Window.day_of(self, minute: Minute, start_day: Date) -> Day {
+  claim if @covers(minute) {
+    @start <= (result - start_day) * 1440 + minute < @start + @length
+  }
+
   if minute < @start { start_day + 1 } else { start_day }
 }
 
@@ -82,7 +86,7 @@ pub spec fn is_cut_by(part: Window, cut: Minute) -> Bool { part.covers(cut) and 
 pub fn Window.split_at(self, cuts: [Minute]) -> List<Window> {
   claim divides(result, self)
   claim every part in result {
-    every cut in cuts { not is_cut_by(part, cut) }
+    not is_cut_by(part, @start) and every cut in cuts { not is_cut_by(part, cut) }
   }
 
   var offsets = cuts.map(cut => Int(@minutes_until(cut))).filter(offset => offset < @length)

@@ -72,6 +72,9 @@ fn load_query(path: Path, branch_name: Str, when: When) -> Query {
     }
   }
 
+  // A date is only left out if it can't matter.
+  claim if succeeds and result.date is none { first_dated(result.rules, result.branch) is none }
+
   date = read_date("--on", when.on)
   folder = io.Folder.open_to_read(path)
   franchise = load_franchise(folder)

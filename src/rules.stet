@@ -1,5 +1,5 @@
 // A rule, and where and when it's in force.
-import ./calendar { Date, Day, Days }
+import ./calendar { Date, Day, Days, is_among }
 import ./franchise { Branch, Item, Node }
 import ./hours { Minute, Window, all_day, minutes_in_day }
 import ./money { Adjustment, Price }
@@ -84,6 +84,13 @@ pub fn Rule.reaches(self, branch: Branch) -> Bool {
 
 // A rule that stops the branch's menu from being settled without a date.
 pub fn first_dated(rules: [Rule], branch: Branch) -> Rule? {
+  claim (result is none) == every rule in rules {
+    if rule.reaches(branch) { rule.selector.days == Days {} }
+  }
+
+  // Another owner's rule never makes her give a date.
+  claim if result is some(rule) and rule.author is :owner(name) { name == branch.owner }
+
   rules.first_where(rule => rule.selector.days.is_dated() and rule.reaches(branch))
 }
 
@@ -93,13 +100,26 @@ pub fn Rule.selects(self, item: Item) -> Bool {
   @selector.tags.all(tag => item.tags.has(tag))
 }
 
+// The selector names `own_day`, and the minute is within the hours that start then.
+pub spec fn is_in_hours_of(own_day: Int, selector: Selector, day: Int, minute: Int) -> Bool {
+  start = own_day * 1440 + selector.window.start
+  is_among(own_day, selector.days) and start <= day * 1440 + minute < start + selector.window.length
+}
+
 // Hours that pass midnight belong to the day on which they start.
 pub fn Selector.covers(self, day: Day, minute: Minute) -> Bool {
+  claim result
+    == (is_in_hours_of(day, self, day, minute) or is_in_hours_of(day - 1, self, day, minute))
+
   @window.covers(minute) and @days.has(if minute < @window.start { day - 1 } else { day })
 }
 
 // Whether it covers any of these hours, which start on this date.
 pub fn Selector.meets(self, date: Date, hours: Window) -> Bool {
+  claim result == any minute: Minute {
+    hours.covers(minute) and @covers(hours.day_of(minute, date), minute)
+  }
+
   for days_later in -1..=1 {
     start = days_later * minutes_in_day + @window.start
     overlaps = start < hours.start + hours.length and hours.start < start + @window.length
