@@ -97,6 +97,8 @@ pub fn hours_by_message(spells: [Spell]) -> Map<Text, List<Window>> {
     }
   }
 
+  claim every _, windows in result { not windows.is_empty() }
+
   var found = Map<Text, List<Window>>()
   for spell in spells {
     for message in messages_about(spell.outcome) {
@@ -113,7 +115,7 @@ fn rejection(rule: Rule, objection: Objection) -> Text {
   "{rule.location()} is rejected: {objection.text()}"
 }
 
-fn messages_about(outcome: Outcome) -> Set<Text> {
+pub fn messages_about(outcome: Outcome) -> Set<Text> {
   spec pricing = outcome.pricing
 
   // Each rejection has its message, whether or not the item is offered.

@@ -1,9 +1,12 @@
 // Finds an item's problems on a date and every later one, without visiting them all.
-import ./calendar { Date, last_date }
+part proofs/outlook
+
+import ./calendar { Date, first_date, is_among, last_date }
+import ./cascade { settle }
 import ./day { rules_for, settle_during }
 import ./franchise { Branch, Item }
-import ./hours { Window, all_day }
-import ./menu { hours_by_message, problem_line }
+import ./hours { Minute, Window, all_day }
+import ./menu { hours_by_message, messages_about, problem_line }
 import ./rules { Rule }
 
 // A line for each problem, in order of its first date, and with its hours on that date.
@@ -14,25 +17,162 @@ pub fn problems_from(rules: [Rule], branch: Branch, item: Item, start: Date) -> 
 
 data Sighting { date: Date, hours: List<Window> }
 
+// It's on an earlier date, or on this one with this minute among its hours.
+spec fn Sighting.is_by(self, date: Date, minute: Minute) -> Bool {
+  @date < date or (@date == date and any window in @hours { window.covers(minute) })
+}
+
 fn first_sightings(rules: [Rule], branch: Branch, item: Item, start: Date) -> Map<Text, Sighting> {
-  relevant = rules_for(rules, branch, item)
-  var found = Map<Text, Sighting>()
-  for date in dates_to_try(relevant, start) {
-    for message, hours in hours_by_message(settle_during(relevant, branch, item, date, all_day)) {
-      if not found.has(message) { found[message] = Sighting { date, hours } }
+  // Each problem that a menu would note from the start on is found, and no later than that.
+  claim every date: Date, minute: Minute {
+    if date >= start {
+      every message in messages_about(settle(rules, branch, item, date, minute)) {
+        result.get(message) is some(first) and first.is_by(date, minute)
+      }
     }
+  }
+
+  // Each that's found is there on its date, all through the hours that are given.
+  claim every message, first in result {
+    first.date >= start and not first.hours.is_empty() and every minute: Minute {
+      if first.hours.any(window => window.covers(minute)) {
+        messages_about(settle(rules, branch, item, first.date, minute)).has(message)
+      }
+    }
+  }
+
+  relevant = rules_for(rules, branch, item)
+  dates = dates_to_try(relevant, start)
+  found = sightings_among(dates, relevant, branch, item)
+
+  prove every date: Date, minute: Minute {
+    if date >= start {
+      any tried in dates {
+        tried <= date
+          and settle(relevant, branch, item, tried, minute)
+            == settle(rules, branch, item, date, minute)
+      }
+    }
+  } by {
+    if date >= start {
+      spec tried = stand_in(date, dates, relevant)
+      like_dates_settle_alike(rules, relevant, branch, item, tried, date, minute)
+    }
+  }
+
+  prove every date: Date, minute: Minute {
+    settle(relevant, branch, item, date, minute) == settle(rules, branch, item, date, minute)
+  } by {
+    like_dates_settle_alike(rules, relevant, branch, item, date, date, minute)
   }
 
   found
 }
 
+fn sightings_among(
+  dates: [Date],
+  rules: [Rule],
+  branch: Branch,
+  item: Item,
+) -> Map<Text, Sighting> {
+  proved require is_rising_from(first_date, dates)
+
+  claim every date in dates {
+    every minute: Minute {
+      every message in messages_about(settle(rules, branch, item, date, minute)) {
+        result.get(message) is some(first) and first.is_by(date, minute)
+      }
+    }
+  }
+
+  claim every message, first in result {
+    dates.has(first.date) and not first.hours.is_empty() and every minute: Minute {
+      if first.hours.any(window => window.covers(minute)) {
+        messages_about(settle(rules, branch, item, first.date, minute)).has(message)
+      }
+    }
+  }
+
+  var found = Map<Text, Sighting>()
+  for at, date in dates {
+    invariant every done in dates[..at] {
+      every minute: Minute {
+        every message in messages_about(settle(rules, branch, item, done, minute)) {
+          found.get(message) is some(first) and first.is_by(done, minute)
+        }
+      }
+    }
+
+    invariant every message, first in found {
+      dates[..at].has(first.date) and not first.hours.is_empty() and every minute: Minute {
+        if first.hours.any(window => window.covers(minute)) {
+          messages_about(settle(rules, branch, item, first.date, minute)).has(message)
+        }
+      }
+    }
+
+    add_new(edit found, problems_on(rules, branch, item, date), date)
+  }
+
+  found
+}
+
+fn add_new(edit found: Map<Text, Sighting>, problems: Map<Text, List<Window>>, date: Date) {
+  claim every message: Text {
+    found.get(message)
+      == ((old found).get(message)
+        else problems.get(message).map(hours => Sighting { date, hours }))
+  }
+
+  for message, hours in problems {
+    if not found.has(message) { found[message] = Sighting { date, hours } }
+  }
+}
+
+fn problems_on(rules: [Rule], branch: Branch, item: Item, date: Date) -> Map<Text, List<Window>> {
+  claim every minute: Minute {
+    every message in messages_about(settle(rules, branch, item, date, minute)) {
+      result.get(message) is some(hours) and hours.any(window => window.covers(minute))
+    }
+  }
+
+  claim every message, hours in result {
+    not hours.is_empty() and every minute: Minute {
+      if hours.any(window => window.covers(minute)) {
+        messages_about(settle(rules, branch, item, date, minute)).has(message)
+      }
+    }
+  }
+
+  spells = settle_during(rules, branch, item, date, all_day)
+  prove every minute: Minute {
+    any spell in spells {
+      spell.window.covers(minute) and spell.outcome == settle(rules, branch, item, date, minute)
+    }
+  }
+
+  hours_by_message(spells)
+}
+
 // The first date of each kind from `start` on, in order. Dates of one kind have the same rules in
 // force at each minute, so no other date can show anything new.
 fn dates_to_try(rules: [Rule], start: Date) -> List<Date> {
+  claim is_rising_from(start, result) and stand_for_all(result, rules, start)
+
   if not rules.any(rule => rule.selector.days.is_dated()) { return [start] }
 
   var seen = Set<Kind>(), dates = List<Date>()
-  for date in dates_near_changes(rules, start) {
+  near = dates_near_changes(rules, start)
+  for at, date in near {
+    invariant is_rising_from(start, dates) and every tried in dates { near[..at].has(tried) }
+    invariant every kind in seen {
+      any tried in dates { kind_of(tried, rules) == kind }
+    }
+
+    invariant every done in near[..at] {
+      any tried in dates { tried <= done and are_alike(tried, done, rules) }
+    }
+
     kind = kind_of(date, rules)
     if not seen.has(kind) {
       seen.add(kind)
@@ -40,6 +180,7 @@ fn dates_to_try(rules: [Rule], start: Date) -> List<Date> {
     }
   }
 
+  proof dates_near_changes_are_enough(dates, near, rules, start)
   dates
 }
 
@@ -47,6 +188,15 @@ fn dates_to_try(rules: [Rule], start: Date) -> List<Date> {
 type Kind = List<(Bool, Bool)>
 
 fn kind_of(date: Date, rules: [Rule]) -> Kind {
+  claim result.size == rules.size
+  claim every at, rule in rules {
+    result[at]
+      == (
+        is_among(date, rule.selector.days),
+        rule.selector.window.passes_midnight() and is_among(date - 1, rule.selector.days),
+      )
+  }
+
   rules.map(
     rule => (
       rule.selector.days.has(date),
@@ -58,18 +208,56 @@ fn kind_of(date: Date, rules: [Rule]) -> Kind {
 // Until a rule's dates start or end, each week repeats the last. So it's enough to take the day of
 // each change, when hours from before it may still be running, and the seven after that.
 fn dates_near_changes(rules: [Rule], start: Date) -> List<Date> {
+  claim is_rising_from(start, result)
+  claim every date: Date {
+    if date >= start and is_near_change(date, rules, start) { result.has(date) }
+  }
+
   var changes: List<Int> = [start]
-  for rule in rules {
+  for at, rule in rules {
+    invariant changes.has(start)
+    invariant every done in rules[..at] {
+      (if done.selector.days.from is some(from) { changes.has(from) })
+        and (if done.selector.days.until is some(until) { changes.has(until + 1) })
+    }
+
     if rule.selector.days.from is some(from) { changes.push(from) }
     if rule.selector.days.until is some(until) { changes.push(until + 1) }
   }
 
   var dates = List<Date>()
-  for change in changes {
-    for day in max(change, start)..min(change + 8, last_date + 1) { dates.push(day) }
+  for at, change in changes {
+    invariant every date in dates { date >= start }
+    invariant every done in changes[..at] {
+      every date: Date {
+        if date >= start and done <= date < done + 8 { dates.has(date) }
+      }
+    }
+
+    dates.append(dates_between(max(change, start), change + 8))
+  }
+
+  prove every date: Date {
+    if date >= start and is_near_change(date, rules, start) { dates.has(date) }
   }
 
   dates.sort()
   dates.dedup()
+  dates
+}
+
+// The end isn't included.
+fn dates_between(start: Int, end: Int) -> List<Date> {
+  require start >= first_date
+
+  claim every date: Date { result.has(date) == (start <= date < end) }
+
+  var dates = List<Date>()
+  for day in start..min(end, last_date + 1) {
+    invariant every date: Date { dates.has(date) == (start <= date < day) }
+
+    dates.push(day)
+  }
+
   dates
 }
