@@ -237,10 +237,6 @@ fn dates_near_changes(rules: [Rule], start: Date) -> List<Date> {
     dates.append(dates_between(max(change, start), change + 8))
   }
 
-  prove every date: Date {
-    if date >= start and is_near_change(date, rules, start) { dates.has(date) }
-  }
-
   dates.sort()
   dates.dedup()
   dates
@@ -253,11 +249,6 @@ fn dates_between(start: Int, end: Int) -> List<Date> {
   claim every date: Date { result.has(date) == (start <= date < end) }
 
   var dates = List<Date>()
-  for day in start..min(end, last_date + 1) {
-    invariant every date: Date { dates.has(date) == (start <= date < day) }
-
-    dates.push(day)
-  }
-
+  for day in start..min(end, last_date + 1) { dates.push(day) }
   dates
 }

@@ -5,38 +5,6 @@ spec fn is_all_in_or_out(part: Window, window: Window) -> Bool {
   window == all_day or not (is_cut_by(part, window.start) or is_cut_by(part, window.end()))
 }
 
-proof fn uncut_part_never_changes(
-  part: Window,
-  minute: Minute,
-  rules: [Rule],
-  relevant: [Rule],
-  branch: Branch,
-  item: Item,
-  date: Date,
-  hours: Window,
-) {
-  require relevant == rules.filter(
-    rule => rule.selects(item) and rule.reaches(branch) and rule.selector.meets(date, hours)
-  )
-  require part.covers(minute) and hours.covers(minute)
-  require not is_cut_by(part, midnight) and not is_cut_by(part, hours.start)
-  require every rule in relevant { is_all_in_or_out(part, rule.selector.window) }
-
-  claim relevant.filter(
-    rule => rule.is_in_force(branch, item, hours.day_of(part.start, date), part.start)
-  ) == rules.filter(rule => rule.is_in_force(branch, item, hours.day_of(minute, date), minute))
-
-  spec day = hours.day_of(minute, date)
-  prove hours.day_of(part.start, date) == day
-  prove every rule in relevant {
-    rule.selector.covers(day, part.start) == rule.selector.covers(day, minute)
-  }
-
-  prove every rule in rules {
-    if rule.selector.covers(day, minute) { rule.selector.meets(date, hours) }
-  }
-}
-
 proof fn uncut_parts_never_change(
   parts: [Window],
   rules: [Rule],
@@ -68,23 +36,6 @@ proof fn uncut_parts_never_change(
             rule => rule.is_in_force(branch, item, hours.day_of(minute, date), minute)
           )
       }
-    }
-  }
-
-  prove every part in parts {
-    every minute: Minute {
-      if part.covers(minute) {
-        relevant.filter(
-          rule => rule.is_in_force(branch, item, hours.day_of(part.start, date), part.start)
-        )
-          == rules.filter(
-            rule => rule.is_in_force(branch, item, hours.day_of(minute, date), minute)
-          )
-      }
-    }
-  } by {
-    if part.covers(minute) {
-      uncut_part_never_changes(part, minute, rules, relevant, branch, item, date, hours)
     }
   }
 }

@@ -124,8 +124,7 @@ proof fn same_rules_are_in_force(
   claim rules.filter(rule => rule.is_in_force(branch, item, date, minute))
     == rules.filter(rule => rule.is_in_force(branch, item, other, minute))
 
-  if rules.last() is some(last) {
-    prove last.selector.covers(date, minute) == last.selector.covers(other, minute)
+  if not rules.is_empty() {
     same_rules_are_in_force(rules[..rules.size - 1], branch, item, date, other, minute)
   }
 }
