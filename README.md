@@ -8,6 +8,8 @@ Below, that program is called `cascade`.
     cascade menu example camden --at 12:30            # or at a time, for hours or for a period
     cascade explain example camden classic --at lunch
     cascade check example                             # problems in every file and at every branch
+    cascade menu example camden --on 2027-03-06       # on a date, and explain takes one too
+    cascade check example --from 2027-03-06           # on that date and every later one
 
 Ana entered 9.50 for the classic burger. The third command tells her why it's 8.40 at lunch:
 
@@ -54,8 +56,9 @@ A file of rules has selectors, each with a block of statements:
     everything { adjust +5% }
 
 A selector is `everything`, or any of these, which all have to match: `category NAME` or
-`item NAME`, any number of `tag NAME`, `branch NAME`, and `during` a period or hours such as
-`22:00-02:00`. A rule for a category passes down to every item below it, and competes there.
+`item NAME`, any number of `tag NAME`, `branch NAME`, `during` a period or hours such as
+`22:00-02:00`, `on DAYS`, `from DATE` and `until DATE`. A rule for a category passes down to every
+item below it, and competes there.
 
 | Statement | Means |
 |-|-|
@@ -65,11 +68,38 @@ A selector is `everything`, or any of these, which all have to match: `category 
 | `default` before any of those | lets more local rules override it (not for owners) |
 | `lock NAME 6.00 to 9.00`, `lock NAME at least 6.00`, `lock NAME at most 9.00` | limits the price (head office only) |
 
+## Weekdays and dates
+    item classic on sat,sun { price 9.00 }
+    tag vegan on mon,wed-fri from 2027-03-01 until 2027-03-31 { adjust -10% }
+
+A rule with `on`, `from` or `until` is *dated*. `on` takes one word that lists days, or ranges
+between two different days, such as `fri-mon`. `from` and `until` are both included, and take a date
+from 2000-01-01 to 2999-12-31. A selector that no date matches is a mistake. Hours that pass
+midnight belong to the day on which they start, so `on fri during 22:00-02:00` covers 01:00 on
+Saturday, and not 01:00 on Friday.
+
+`menu` and `explain` cover the date that `--on` gives, or the part of it that `--at` gives, which
+may run into the next date. `explain` lists a rule that's never in force in that time as idle.
+
+`check --from` lists each problem once, with the first date that has it and its hours on that date.
+It settles an item once for each different set of rules that a date can have, so its time grows with
+the number of those, and not with how far off they are.
+
+    camden: classic, Sat 2027-03-06, 11:00-14:00: offered, but has no price
+
+The clock is never read. So `menu` and `explain` ask for `--on` if any rule for the branch is dated,
+and `check` asks for `--from` if it reads any dated rule. They then exit with 2.
+
 ## Which rule wins
 1. **Authority:** head office, then the region, then the owner, then the region's defaults, then
    head office's defaults.
 2. **Specificity:** an item, then a deeper category, then a shallower one, then none. If that's a
-   tie, more tags, then a named branch, then shorter hours.
+   tie, more tags, then a named branch, and then the first of five steps about time that differs:
+   1. a shorter span between `from` and `until` (endless if either is missing)
+   2. fewer weekdays (seven without `on`)
+   3. shorter hours
+   4. a later `from` (none is earliest)
+   5. an earlier `until` (none is latest)
 3. **Order:** the later rule.
 
 The strongest `offer` or `withdraw` wins, and with neither the item is offered.
@@ -80,9 +110,11 @@ outside a lock if the adjustments that apply bring it inside.
 
 ## Which adjustments apply
 An adjustment reaches a price that it outranks. It also reaches one with the same authority (the
-same author, with both rules defaults or neither) if it's for fewer minutes of the day. So an
-owner's `tag alcohol during happy { adjust -25% }` reaches her `item beer { price 6.00 }`, but her
-`everything { adjust +5% }` doesn't. It keeps its rank, so `explain` may list it below the winner.
+same author, with both rules defaults or neither) if it's ahead on any one of those five steps. So
+an owner's `tag alcohol during happy { adjust -25% }` reaches her `item beer { price 6.00 }`, but
+her `everything { adjust +5% }` doesn't. Her `from 2027-03-01 { adjust +5% }` reaches it too, but
+not an item's price that starts on that date or later. An adjustment keeps its rank, so `explain`
+may list it below the winner.
 
 Those that reach the winner add up, from the weakest to the strongest, and locks only judge where
 the price ends. A group of them *fits* if no step is below zero or too large, and the result is
@@ -93,9 +125,11 @@ inside every lock.
    kept so far, and otherwise rejected with the price at which that try ended.
 
 ## What's proved, and what's tested
-**Proved, of how an item is settled,** for any rules, branch, item and hours:
-- Each minute that's asked about is settled once, from just the rules in force at that minute.
-  Those are the ones whose author has a say over the branch, and whose whole selector matches.
+**Proved, of how an item is settled,** for any rules, branch, item, date and hours:
+- Each minute that's asked about is settled once, from just the rules in force at that date and
+  minute. Those are the ones whose author has a say over the branch, and whose whole selector
+  matches, with hours that pass midnight counted to the day on which they start.
+- A rule changes nothing outside its own days and hours.
 - Each price, adjustment, `offer` and `withdraw` in force competes once. They rank as "Which rule
   wins" says, and the ground on which one beats another is the first thing that tells them apart.
   No selector lets a rule past a higher authority, and a default gives way to a more local rule.
@@ -107,8 +141,8 @@ inside every lock.
   office's that wins or that the winner outranks.
 - A rejection by locks lists exactly the locks in force that are broken, in their rules' order.
 - Adjustments reach the winner, and are kept or set aside, as "Which adjustments apply" says. One
-  that doesn't reach it is beaten. One that the winner outranks only applies if it's timed and has
-  the same author.
+  that doesn't reach it is beaten. One that the winner outranks only applies if it's timed or
+  dated, and has the same author.
 - If the strongest adjustments that reach the winner fit together, they all apply, whatever the
   weaker ones say.
 - The price is the winner's, after exactly one step for each adjustment that's kept. A percentage is
@@ -127,6 +161,10 @@ inside every lock.
   author, and a later one comes later in order.
 - The notes that are gathered for an item have each rejection, even while the item is withdrawn,
   and each time that it's offered with no price. Each has its hours, and there are no others.
+- `menu` and `explain` only go on without a date if no rule for the branch is dated, and then every
+  date would settle alike. The rule for which they ask for one is never another owner's.
+- The problems that are gathered for an item from a date on are just those that it has at some
+  minute of that date or a later one. Each has the first such date, and just its hours on that date.
 
 **Kept by types,** which are checked at run time wherever the compiler can't prove them: no price is
 below zero, and only head office has locks.
@@ -134,15 +172,20 @@ below zero, and only head office has locks.
 **Only tested.** The proofs start from what the parsers return, and stop before anything is worded.
 So these are only tested:
 - reading the files' words, which includes each item's categories and tags, and the depths that
-  make an item more specific than its categories. A lock that's misread is outside every proof.
+  make an item more specific than its categories, and each rule's days and dates.
+  A lock that's misread is outside every proof.
 - which file's name belongs to which author. It's only proved that no two authors share a file.
-- reading `--at`, and that each command settles and prints every item, stretch of the day and note
-- all of `check`'s own work: loading every file, visiting every branch, and its other findings
-- all wording, including that a rejection's text shows each lock's name, and the exit codes
+- reading `--at`, `--on` and `--from`, and that each command settles and prints every item, stretch
+  of the day and note
+- the rest of `check`'s work: loading every file, asking for a date, visiting every branch, the
+  order of its problems, and its other findings
+- all wording, including that a rejection's text shows each lock's name, how a date is shown, which
+  rules `explain` lists as idle, and the exit codes
 
 A separate, plain model says what `menu`, `explain` and `check` should print, apart from how columns
 line up. They're compared with it on generated rules, for three branches and three items: all day,
-for some hours and at one minute, and all day with files of about 80 rules each. Menu trees of any
-shape are generated too, as are numbers and files with every kind of line break. `check` is tried
-with misplaced files, and with files and folders that can't be read. A script runs the built program
-on 300 branches with 500 items, and with 5,000 adjustments from one owner.
+for some hours and at one minute, each with and without dates, and all day with files of about 80
+rules each. The model's `check` walks through every date of a month. Menu trees of any shape are
+generated too, as are numbers and files with every kind of line break. `check` is tried with
+misplaced files, and with files and folders that can't be read. A script runs the built program on
+300 branches with 500 items, with 5,000 adjustments from one owner, and with dates centuries away.
