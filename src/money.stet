@@ -7,6 +7,9 @@ pub type Percent = Hundredths where it >= -100
 
 pub type Adjustment = amount(Money) | percent(Percent)
 
+// How a price ends.
+pub type Cents = Int where 0 <= it <= 99
+
 // Reads digits with an optional fraction, such as 9 or 9.50, but no sign or exponent.
 fn parse_unsigned<D: Decimal>(text: Str) -> D? {
   (whole, fraction) = text.cut('.')
@@ -39,6 +42,19 @@ pub fn parse_adjustment(text: Str) -> Adjustment? {
   } else {
     :amount(try parse_signed<Money>(text))
   }
+}
+
+// Reads endings such as .49,.99, or `none` as no endings.
+pub fn parse_endings(text: Str) -> List<Cents>? {
+  var endings = List<Cents>()
+  if text == "none" { return endings }
+  for ending in text.split(',') {
+    digits = try ending.strip_prefix(".")
+    if digits.size != 2 { return none }
+    endings.push_unique(try Cents.of(try digits.parse_digits(10)))
+  }
+
+  endings.sorted()
 }
 
 // Returns the changed amount, which may be negative, or none if it's too large to hold.

@@ -41,6 +41,20 @@ test "an adjustment needs its sign, and can't take off more than everything" {
   expect parse_adjustment(each("", "5", "5%", "+", "+%", "+-5", "+5%%", "-100.01%")) is none
 }
 
+test "endings come in any order, and a repeated one counts once" {
+  expect parse_endings(each(".49,.99", ".99,.49,.99")) == [49, 99]
+  expect parse_endings("none")?.size == 0
+
+  cents: Cents = each(0..100)
+  expect parse_endings(".{cents.zero_pad(2)}") == [cents]
+}
+
+test "an ending is a point and two digits, and nothing else" {
+  bad = each("", ".", ".5", ".490", ".049", "49", "0.49", ".+9", ".-0", ".4_", ".4a", ".é", "None")
+  expect parse_endings(each(bad, ".49,{bad}", "{bad},.49")) is none
+  expect parse_endings(each("none,.49", ".49,none", "none,none", ".49.99")) is none
+}
+
 test "a percentage is rounded to the cent" {
   expect adjust(9.50, "-10%") == 8.55
   expect adjust(0.05, "-10%") == 0.05
