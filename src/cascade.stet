@@ -4,15 +4,18 @@ import ./franchise { Branch, Item }
 import ./hours { Minute }
 import ./money { Price }
 import ./pricing {
-  Contest, Verdict, adjusted_price, is_fair, is_right_winner, price_as_explained, settle_price,
-  strongest_all_apply, winning_price,
+  Contest, Pricing, Verdict, adjusted_price, is_fair, is_right_winner, price_as_explained,
+  settle_price, strongest_all_apply, winning_price,
 }
 import ./ranking { outranks, weakest_first }
-import ./rules { Rule, first_dated, is_in_hours_of, is_permitted }
+import ./rounding { Rounded, distance, is_right_rounding, round_to }
+import ./rules { Lock, Rule, first_dated, is_in_hours_of, is_permitted }
 
 pub data Outcome {
   price: Price?,
   pricing: Contest,
+  rounded: Rounded,
+  rounding: Contest,
   is_offered: Bool,
   offering: Contest,
   locks: List<Rule>,
@@ -38,12 +41,13 @@ pub fn settle(rules: [Rule], branch: Branch, item: Item, day: Day, minute: Minut
     result.pricing,
     in_force.filter(rule => rule.effect is :price(_) | :adjust(_)),
   )
+  claim is_contest_of(result.rounding, in_force.filter(rule => rule.effect is :round(_)))
   claim is_contest_of(result.offering, in_force.filter(rule => rule.effect is :offer(_)))
 
   // The strongest eligible price wins, and then each adjustment that's kept applies once.
   claim is_right_winner(result.pricing.winner, result.pricing.rules, locks)
   claim (result.price is none) == (result.pricing.winner is none)
-  claim result.price == adjusted_price(result.pricing.rules, result.pricing.winner, locks)
+  claim result.unrounded() == adjusted_price(result.pricing.rules, result.pricing.winner, locks)
 
   // Only its own author's timed or dated rule ever changes a price from below.
   claim every at, rule in result.pricing.rules {
@@ -70,10 +74,42 @@ pub fn settle(rules: [Rule], branch: Branch, item: Item, day: Day, minute: Minut
     is_fair(verdict, result.pricing.rules, at, result.pricing.winner, locks)
   }
 
-  claim result.price == price_as_explained(
+  claim result.unrounded() == price_as_explained(
     winning_price(result.pricing.rules, result.pricing.winner),
     result.pricing.verdicts,
   )
+
+  // The strongest `round` wins, and beats the rest.
+  claim if result.rounding.winner is some(at) {
+    in_force.has(result.rounding.rules[at]) and every rule in in_force {
+      if rule.effect is :round(_) { not outranks(rule, result.rounding.rules[at]) }
+    }
+  } else {
+    not in_force.any(rule => rule.effect is :round(_))
+  }
+
+  claim every at, verdict in result.rounding.verdicts {
+    if result.rounding.winner == at { verdict is :won } else { verdict is :beaten }
+  }
+
+  // It rounds once, after every adjustment, and only if one applies.
+  claim if result.rounding.winner is some(at)
+      and result.pricing.verdicts.any(verdict => verdict is :applied(_, _)) {
+    result.unrounded() is some(adjusted)
+      and result.rounding.rules[at].effect is :round(endings)
+      and is_right_rounding(result.rounded, adjusted, endings, locks)
+  } else {
+    result.rounded is :unchanged
+  }
+
+  claim if result.rounded is :moved(before, after) {
+    result.price == after and 0 < distance(before, after) < 100
+  }
+
+  // A price that no adjustment applies to stays as it was written.
+  claim if not result.pricing.verdicts.any(verdict => verdict is :applied(_, _)) {
+    result.price == winning_price(result.pricing.rules, result.pricing.winner)
+  }
 
   // The strongest rule about offering decides, and beats the rest. With none, the item is offered.
   claim if result.offering.winner is some(at) {
@@ -91,6 +127,10 @@ pub fn settle(rules: [Rule], branch: Branch, item: Item, day: Day, minute: Minut
   }
 
   resolve(rules.filter(rule => rule.is_in_force(branch, item, day, minute)))
+}
+
+spec fn Outcome.unrounded(self) -> Price? {
+  if @rounded is :moved(before, _) { before } else { @price }
 }
 
 // The contest has just these rules, from the weakest to the strongest, and a verdict for each.
@@ -152,17 +192,47 @@ pub proof fn undated_days_are_alike(
   claim settle(rules, branch, item, day, minute) == settle(rules, branch, item, other_day, minute)
 }
 
+// A `round` changes neither which price wins nor which adjustments apply, nor what's offered.
+pub proof fn rounding_changes_no_verdict(
+  rules: [Rule],
+  at: Size,
+  without: [Rule],
+  branch: Branch,
+  item: Item,
+  day: Day,
+  minute: Minute,
+) {
+  require at < rules.size and without == rules[..at] + rules[at + 1..]
+  require rules[at].effect is :round(_)
+
+  claim settle(rules, branch, item, day, minute).pricing
+    == settle(without, branch, item, day, minute).pricing
+  claim settle(rules, branch, item, day, minute).offering
+    == settle(without, branch, item, day, minute).offering
+}
+
 fn resolve(in_force: [Rule]) -> Outcome {
   locks = in_force.filter_map(rule => rule.lock())
   priced = settle_price(weakest_first(in_force.filter(rule => rule.is_about_price())), locks)
+  rounding = strongest_wins(weakest_first(in_force.filter(rule => rule.effect is :round(_))))
+  rounded = round_if_adjusted(priced, rounding, locks)
   offering = strongest_wins(weakest_first(in_force.filter(rule => rule.is_about_offer())))
   Outcome {
-    price: priced.price,
+    price: if rounded is :moved(_, after) { after } else { priced.price },
     pricing: priced.contest,
+    rounded,
+    rounding,
     is_offered: offering.rules.last()?.effect != :offer(false),
     offering,
     locks: in_force.filter(rule => rule.effect is :lock(_)),
   }
+}
+
+fn round_if_adjusted(priced: Pricing, rounding: Contest, locks: [Lock]) -> Rounded {
+  winner = rounding.rules.last() else return :unchanged
+  if not priced.contest.verdicts.any(verdict => verdict is :applied(_, _)) { return :unchanged }
+  :round(endings) = winner.effect else panic("only a `round` competes to round")
+  round_to(priced.price else panic("an adjustment only applies to a price"), endings, locks)
 }
 
 fn strongest_wins(take rules: List<Rule>) -> Contest {

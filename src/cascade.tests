@@ -1,6 +1,7 @@
 import ./calendar { Days, parse_weekdays }
 import ./hours { Window }
-import ./rules { Author, Lock, Selector }
+import ./money { Money }
+import ./rules { Author, Selector }
 import ./samples { burgers, camden, classic, classic_node, food, lunch, noon, saturday }
 
 const list_price = Rule { author: :head_office, effect: :price(8), is_default: true }
@@ -123,4 +124,39 @@ test "an adjustment that's ahead on one step reaches a price that's ahead on the
   expect reaches_from_below(Days { weekdays: parse_weekdays("sat") }, priced)
   expect reaches_from_below(each(Days { from: saturday - 1 }, Days { until: saturday + 1 }), priced)
   expect not reaches_from_below(each(Days {}, Days { weekdays: weekend }, priced), priced)
+}
+
+const house_endings = Rule { ..list_price, effect: :round([49, 99]) }
+
+fn her_change(amount: Money) -> Rule {
+  Rule { author: :owner("ana"), effect: :adjust(:amount(amount)) }
+}
+
+fn price_at_noon(rules: [Rule]) -> Price? { settle(rules, camden, classic, saturday, noon).price }
+
+test "the strongest round wins, though the price and its adjustment outrank it" {
+  rules = [item_price, her_change(-0.44), house_endings]
+  hers = Rule { author: :owner("ana"), effect: :round([0]) }
+  expect price_at_noon(rules) == 7.49
+  expect price_at_noon([hers] + rules) == 8
+  expect price_at_noon([Rule { ..hers, effect: :round([]) }] + rules) == 7.56
+}
+
+test "a price is rounded once, after all its adjustments, even if they add up to nothing" {
+  expect price_at_noon([list_price, house_endings, her_change(0.20), her_change(0.20)]) == 8.49
+  expect price_at_noon([list_price, house_endings, her_change(1), her_change(-1)]) == 7.99
+}
+
+test "a price isn't rounded if its adjustments are beaten or rejected" {
+  fixed = Rule { author: :head_office, effect: :price(8) }
+  expect price_at_noon([fixed, house_endings, her_change(0.40)]) == 8
+  expect price_at_noon([list_price, house_endings, her_change(-9)]) == 8
+  expect price_at_noon([house_endings, her_change(0.40)]) is none
+}
+
+test "rounding takes no price outside a lock, and brings none inside" {
+  cap = Rule { author: :head_office, effect: :lock(Lock { name: "cap", high: 8.99 }) }
+  hers = Rule { author: :owner("ana"), effect: :round([0]) }
+  expect price_at_noon([list_price, house_endings, cap, hers, her_change(0.80)]) == 8.80
+  expect price_at_noon([list_price, house_endings, cap, her_change(1.05)]) == 8
 }

@@ -36,7 +36,7 @@ pub data Contest { rules: List<Rule>, verdicts: List<Verdict>, winner: Size? }
 
 pub data Pricing { price: Price?, contest: Contest }
 
-fn objection(price: Price, locks: [Lock]) -> Objection? {
+pub fn objection(price: Price, locks: [Lock]) -> Objection? {
   claim (result is none) == is_permitted(price, locks)
   claim if result is some(found) { names_broken_locks(found, price, locks) }
 
@@ -45,7 +45,7 @@ fn objection(price: Price, locks: [Lock]) -> Objection? {
 }
 
 // It names every lock that the price breaks, in their order, and no other.
-spec fn names_broken_locks(objection: Objection, price: Price, locks: [Lock]) -> Bool {
+pub spec fn names_broken_locks(objection: Objection, price: Price, locks: [Lock]) -> Bool {
   objection is :outside(broken, named)
     and named == price
     and not broken.is_empty()
@@ -149,7 +149,7 @@ fn judge_stronger(rule: Rule, locks: [Lock]) -> Verdict {
   match rule.effect {
     :price(entered) => :rejected(objection(entered, locks) else panic("this price would have won"))
     :adjust(_) => :nothing_to_adjust
-    :offer(_) | :lock(_) => panic("only prices and adjustments compete for a price")
+    :round(_) | :offer(_) | :lock(_) => panic("only prices and adjustments compete for a price")
   }
 }
 

@@ -1,11 +1,16 @@
 // Moves an adjusted price to the nearest one that ends as a rule says.
 import ./money { Cents, Money, Price }
+import ./pricing { Objection, names_broken_locks, objection }
+import ./rules { Lock, is_permitted }
+
+// What rounding did. It's blocked if the nearest price is outside a lock, and the price then stays.
+pub type Rounded = unchanged | moved(before: Price, after: Price) | blocked(Objection)
 
 spec fn has_ending(price: Price, endings: [Cents]) -> Bool {
   any cents in endings { price.units % 100 == cents }
 }
 
-spec fn distance(price: Price, other: Price) -> Int {
+pub spec fn distance(price: Price, other: Price) -> Int {
   if price < other { other.units - price.units } else { price.units - other.units }
 }
 
@@ -37,4 +42,31 @@ fn nearest(start: Price, endings: [Cents]) -> Price {
   }
 
   panic("each ending comes once in every hundred cents")
+}
+
+pub spec fn is_right_rounding(
+  rounded: Rounded,
+  start: Price,
+  endings: [Cents],
+  locks: [Lock],
+) -> Bool {
+  if start == 0 or endings.is_empty() or has_ending(start, endings) { return rounded is :unchanged }
+  match rounded {
+    :unchanged => false
+    :moved(before, after) =>
+      before == start and is_nearest(after, start, endings) and is_permitted(after, locks)
+    :blocked(reason) => reason is :outside(_, barred)
+      and is_nearest(barred, start, endings)
+      and names_broken_locks(reason, barred, locks)
+  }
+}
+
+pub fn round_to(start: Price, endings: [Cents], locks: [Lock]) -> Rounded {
+  claim is_right_rounding(result, start, endings, locks)
+  claim if result is :moved(_, after) { 0 < distance(start, after) < 100 }
+
+  if start == 0 or endings.is_empty() { return :unchanged }
+  end = nearest(start, endings)
+  if end == start { return :unchanged }
+  if objection(end, locks) is some(reason) { :blocked(reason) } else { :moved(start, end) }
 }

@@ -12,3 +12,17 @@ test "the nearest price is never below zero or too large" {
   expect nearest(largest, [8]) == 92_233_720_368_547_757.08
   expect nearest(largest, [7]) == largest
 }
+
+test "nothing moves if it's free, has an ending already, or there are no endings" {
+  expect round_to(each(0, 7.99), [99], []) is :unchanged
+  expect round_to(7.56, [], []) is :unchanged
+}
+
+test "rounding may reach a lock's limit, but not pass it" {
+  range = Lock { name: "range", low: 6, high: 8.90 }
+  floor = Lock { name: "floor", low: 5 }
+  expect round_to(6.10, [0], [range]) == :moved(6.10, 6)
+  expect round_to(8.80, [90], [range]) == :moved(8.80, 8.90)
+  expect round_to(6.10, [49, 99], [floor, range]) == :blocked(:outside([range], 5.99))
+  expect round_to(8.80, [49, 99], [floor, range]) == :blocked(:outside([range], 8.99))
+}

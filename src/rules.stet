@@ -2,7 +2,7 @@
 import ./calendar { Date, Day, Days, is_among }
 import ./franchise { Branch, Item, Node }
 import ./hours { Minute, Window, all_day, minutes_in_day }
-import ./money { Adjustment, Price }
+import ./money { Adjustment, Cents, Price }
 
 pub type Author = head_office | region(Text) | owner(Text)
 
@@ -18,7 +18,12 @@ pub data Selector {
 // The prices that head office permits, including both ends.
 pub data Lock { name: Text, low: Price = 0, high: Price? = none }
 
-pub type Effect = price(Price) | adjust(Adjustment) | offer(Bool) | lock(Lock)
+pub type Effect =
+  | price(Price)
+  | adjust(Adjustment)
+  | round(endings: List<Cents>)  // `round none` has no endings.
+  | offer(Bool)
+  | lock(Lock)
 
 pub data Rule {
   author: Author,
