@@ -1010,3 +1010,127 @@ test "late hours run into the first date and out of the last, where check stops"
       == printed("no problems")
   })
 }
+
+test "a menu shows each adjusted price at its nearest ending, and who rounded it" with scenarios {
+  items = """
+    item written "Written"
+    item down "Down"
+    item across "Across"
+    item tie "Tie"
+    item near "Near"
+    item exact "Exact"
+    item free "Free"
+    """
+  office = """
+    everything \{ default price 8.00; default round .99,.49,.99 }
+    item down \{ adjust -0.44 }
+    item across \{ adjust -10% }
+    item tie \{ adjust -0.26 }
+    item near \{ adjust -0.27 }
+    item exact \{ adjust -0.01 }
+    item free \{ adjust -100% }
+    """
+  with_branches(items, office, "", () => {
+    expect run_command("menu f camden") == printed("""
+      Camden High Street, all day
+
+        Written (written)  8.00  head office (default)
+        Down (down)        7.49  head office (default), adjusted by head office, rounded by head office
+        Across (across)    6.99  head office (default), adjusted by head office, rounded by head office
+        Tie (tie)          7.99  head office (default), adjusted by head office, rounded by head office
+        Near (near)        7.49  head office (default), adjusted by head office, rounded by head office
+        Exact (exact)      7.99  head office (default), adjusted by head office
+        Free (free)        0.00  head office (default), adjusted by head office
+      """)
+  })
+}
+
+const food_and_drinks = """
+  category food "Food" \{
+    item classic "Classic burger"
+    item garden "Garden burger" tag vegan
+  }
+  category drinks "Drinks" \{
+    item coffee "Coffee"
+    item cola "Cola"
+  }
+  """
+
+const house_rules = """
+  category food \{ default price 8.00 }
+  category drinks \{ default price 2.50 }
+  everything \{ default round .49,.99 }
+  tag vegan during lunch \{ adjust -10% }
+  """
+
+// Head office rounds by default and has one more rule, and London adds 5% by default.
+fn with_rounding(more: Str, ana: Str, scene: fn()) {
+  with_branches(food_and_drinks, "{house_rules}\n{more}", ana, () => {
+    write_file("f/regions/london.rules", `everything { default adjust +5% }`)
+    scene()
+  })
+}
+
+const anas_rounds = """
+  everything \{ round .00,.50 }
+  item cola \{ round none }
+  item garden \{ round none }
+  """
+
+test "the strongest round wins, and another owner's has no say" with scenarios {
+  with_rounding(`item garden { round .95 }`, anas_rounds, () => {
+    write_file("f/owners/bob.rules", `everything { round .25 }`)
+    expect run_command("menu f camden") == printed("""
+      Camden High Street, all day
+
+      Food
+        Classic burger (classic)  8.50  head office (default), adjusted by region london, rounded by owner ana
+        Garden burger (garden)    7.95  00:00-11:00, 14:00-24:00: head office (default), adjusted by region london, rounded by head office
+                                  7.95  11:00-14:00: head office (default), adjusted by region london, head office, rounded by head office
+
+      Drinks
+        Coffee (coffee)           2.50  head office (default), adjusted by region london, rounded by owner ana
+        Cola (cola)               2.63  head office (default), adjusted by region london
+      """)
+  })
+}
+
+const late_round = `category drinks on fri during 22:00-02:00 { round .00 }`
+
+test "a dated round keeps to its days and hours, and needs a date" with scenarios {
+  with_rounding("", late_round, () => {
+    expect run_command("menu f camden --on 2027-03-06") == printed("""
+      Camden High Street, Sat 2027-03-06, all day
+
+      Food
+        Classic burger (classic)  8.49  head office (default), adjusted by region london, rounded by head office
+        Garden burger (garden)    8.49  00:00-11:00, 14:00-24:00: head office (default), adjusted by region london, rounded by head office
+                                  7.49  11:00-14:00: head office (default), adjusted by region london, head office, rounded by head office
+
+      Drinks
+        Coffee (coffee)           3.00  00:00-02:00: head office (default), adjusted by region london, rounded by owner ana
+                                  2.49  02:00-24:00: head office (default), adjusted by region london, rounded by head office
+        Cola (cola)               3.00  00:00-02:00: head office (default), adjusted by region london, rounded by owner ana
+                                  2.49  02:00-24:00: head office (default), adjusted by region london, rounded by head office
+      """)
+    expect run_command("menu f camden")
+      == refused(2, "owners/ana.rules:1 is dated, so give a date with --on")
+    expect run_command("check f")
+      == refused(2, "owners/ana.rules:1 is dated, so give a date with --from")
+  })
+}
+
+test "check reports a round that selects no item" with scenarios {
+  with_rounding(`category drinks tag vegan { round .95 }`, "", () => {
+    expect run_command("check f") == printed("head-office.rules:5: selects no item", exit_code: 1)
+  })
+}
+
+test "a bad ending is a mistake in its file" with scenarios {
+  with_rounding("", "item cola \{ price 2.80 }\neverything \{ round .49,.5 }", () => {
+    expect run_command("menu f camden") == refused(
+      1,
+      "owners/ana.rules:2: expected `none` or endings such as .49,.99, but found `.49,.5`",
+    )
+  })
+}

@@ -57,12 +57,18 @@ fn item_rows(item: Item, spells: [Spell]) -> List<List<Text>> {
 fn value_and_source(outcome: Outcome) -> (Text, Text) {
   if not outcome.is_offered { return ("not offered", source_of(outcome.offering)) }
   price = outcome.price else return ("no price", "see the notes")
-  ("{price}", source_of(outcome.pricing))
+  source = source_of(outcome.pricing)
+  if outcome.rounded is not :moved(_, _) { return ("{price}", source) }
+  ("{price}", "{source}, rounded by {winner_of(outcome.rounding).author.text()}")
+}
+
+fn winner_of(contest: Contest) -> read Rule {
+  contest.rules[contest.winner else panic("a value is set by a rule")]
 }
 
 // Says who set a value, and who adjusted it.
 fn source_of(contest: Contest) -> Text {
-  winner = contest.rules[contest.winner else panic("a value is set by a rule")]
+  winner = winner_of(contest)
   var adjusters = List<Text>()
   for at, verdict in contest.verdicts {
     if verdict is :applied(_, _) { adjusters.push_unique(contest.rules[at].author.text()) }

@@ -3,7 +3,7 @@
 import ./calendar { Days, date_wanted, parse_date, parse_weekdays }
 import ./franchise { Franchise, Node }
 import ./hours { Window, all_day }
-import ./money { Price, parse_adjustment, parse_price }
+import ./money { Price, parse_adjustment, parse_endings, parse_price }
 import ./rules { Author, Effect, Lock, Rule, Selector }
 import ./tokens { Tokens }
 
@@ -124,6 +124,8 @@ fn parse_effect(edit tokens: Tokens) -> Effect {
     :price(parse_amount(edit tokens))
   } else if tokens.eat("adjust") {
     :adjust(tokens.value("a change such as +0.50 or -10%", parse_adjustment))
+  } else if tokens.eat("round") {
+    :round(tokens.value("`none` or endings such as .49,.99", parse_endings))
   } else if tokens.eat("offer") {
     :offer(true)
   } else if tokens.eat("withdraw") {
@@ -131,7 +133,7 @@ fn parse_effect(edit tokens: Tokens) -> Effect {
   } else if tokens.eat("lock") {
     :lock(parse_lock(edit tokens))
   } else {
-    fail tokens.expected("`price`, `adjust`, `offer`, `withdraw`, `lock` or `}`")
+    fail tokens.expected("`price`, `adjust`, `round`, `offer`, `withdraw`, `lock` or `}`")
   }
 }
 

@@ -106,8 +106,22 @@ test "a selector that no date matches is a mistake" {
   expect mistake_in("{selector} \{ offer }") == "no date matches this selector"
 }
 
+const rounds = `everything { default round .99,.49; round none }`
+
+test "`round` takes one word, and may be a default just as a price may" {
+  expect parse(rounds).map(rule => (rule.effect, rule.is_default))
+    == [(Effect.round([49, 99]), true), (Effect.round([]), false)]
+  expect mistake_in(rounds, :owner("bob")) == "only head office and regions can set a default"
+  expect mistake_in(`everything { round }`)
+    == "expected `none` or endings such as .49,.99, but found `}`"
+  expect mistake_in(`everything { round .49, .99 }`)
+    == "expected `none` or endings such as .49,.99, but found `.49,`"
+  expect mistake_in(`everything { round .49 .99 }`)
+    == "expected `price`, `adjust`, `round`, `offer`, `withdraw`, `lock` or `}`, but found `.99`"
+}
+
 test "a damaged file is read or refused, without a crash" (position: u16, new_byte: u8?) {
-  var bytes = copy each(every_statement, dated).bytes
+  var bytes = copy each(every_statement, dated, rounds).bytes
   at = Int(position) % bytes.size
   if new_byte is some(byte) { bytes[at] = byte } else { bytes.truncate(at) }
   _ = mistake_in(bytes.utf8_lossy())
