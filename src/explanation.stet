@@ -7,6 +7,7 @@ import ./franchise { Branch, Item }
 import ./hours { Window, describe_hours }
 import ./pricing { Contest }
 import ./ranking { deciding_ground }
+import ./rounding { Rounded }
 import ./rules { Rule }
 
 // What happened to one rule, and why.
@@ -39,6 +40,10 @@ pub fn explanation_lines(
 
 fn account(outcome: Outcome) -> List<Text> {
   var lines = section(price_heading(outcome), contest_entries(outcome.pricing))
+  if outcome.rounding.winner is not none {
+    lines.append(section("Rounding", rounding_entries(outcome.rounding, outcome.rounded)))
+  }
+
   if not outcome.locks.is_empty() {
     lines.append(section("Locks", outcome.locks.map(rule => Entry { label: "in force", rule })))
   }
@@ -77,6 +82,18 @@ fn offer_heading(outcome: Outcome) -> Text {
 
 fn contest_entries(contest: Contest) -> List<Entry> {
   List.filled_by(contest.rules.size, at => entry(contest, at)).reversed()
+}
+
+// The winner is the strongest, so it comes first.
+fn rounding_entries(contest: Contest, rounded: Rounded) -> List<Entry> {
+  var entries = contest_entries(contest)
+  entries[0].reason = match rounded {
+    :unchanged => none
+    :moved(before, after) => "{before} becomes {after}"
+    :blocked(objection) => "not rounded, as {objection.text()}"
+  }
+
+  entries
 }
 
 fn entry(contest: Contest, at: Int) -> Entry {

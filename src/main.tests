@@ -1134,3 +1134,96 @@ test "a bad ending is a mistake in its file" with scenarios {
     )
   })
 }
+
+test "an explanation shows the rounding after the price" with scenarios {
+  with_rounding("", "", () => {
+    expect run_command("explain f camden garden --at lunch") == printed("""
+      Garden burger at Camden High Street, strongest rules first
+
+      11:00-14:00
+        Price: 7.49
+          applied   head-office.rules:4     tag vegan during lunch \{ adjust -10% }
+                                            8.40 becomes 7.56
+          applied   regions/london.rules:1  everything \{ default adjust +5% }
+                                            8.00 becomes 8.40
+          won       head-office.rules:1     category food \{ default price 8.00 }
+        Rounding
+          won       head-office.rules:3  everything \{ default round .49,.99 }
+                                         7.56 becomes 7.49
+        Offered: yes, as no rule withdraws it
+      """)
+  })
+}
+
+test "an explanation says why each other round is beaten" with scenarios {
+  with_rounding(`item garden { round .95 }`, anas_rounds, () => {
+    write_file("f/owners/bob.rules", `everything { round .25 }`)
+    expect run_command("explain f camden garden --at 09:00") == printed("""
+      Garden burger at Camden High Street, strongest rules first
+
+      09:00
+        Price: 7.95
+          applied   regions/london.rules:1  everything \{ default adjust +5% }
+                                            8.00 becomes 8.40
+          won       head-office.rules:1     category food \{ default price 8.00 }
+        Rounding
+          won       head-office.rules:5  item garden \{ round .95 }
+                                         8.40 becomes 7.95
+          beaten    owners/ana.rules:3   item garden \{ round none }
+                                         head office has more authority than owner ana
+          beaten    owners/ana.rules:1   everything \{ round .00,.50 }
+                                         head office has more authority than owner ana
+          beaten    head-office.rules:3  everything \{ default round .49,.99 }
+                                         a default gives way to head-office.rules:5
+        Offered: yes, as no rule withdraws it
+        For other hours
+          idle      head-office.rules:4  tag vegan during lunch \{ adjust -10% }
+                                         only 11:00-14:00
+      """)
+  })
+}
+
+test "a round may win and change nothing, or be idle" with scenarios {
+  with_branches(food_and_drinks, house_rules, late_round, () => {
+    expect run_command("explain f camden coffee --on 2027-03-07 --at 01:00") == printed("""
+      Coffee at Camden High Street, Sun 2027-03-07, strongest rules first
+
+      01:00
+        Price: 2.50
+          won       head-office.rules:2  category drinks \{ default price 2.50 }
+        Rounding
+          won       head-office.rules:3  everything \{ default round .49,.99 }
+        Offered: yes, as no rule withdraws it
+        For other hours
+          idle      owners/ana.rules:1  category drinks on fri during 22:00-02:00 \{ round .00 }
+                                        not on this day
+      """)
+  })
+}
+
+test "a price stays unrounded if its nearest ending is outside a lock" with scenarios {
+  office = `item classic { default price 8.00; round .49,.99; lock range 6.00 to 9.00 }`
+  with_branches(one_burger, office, `everything { adjust -1.90 }`, () => {
+    expect run_command("menu f camden") == printed("""
+      Camden High Street, all day
+
+        Classic burger (classic)  6.10  head office (default), adjusted by owner ana
+      """)
+    expect run_command("explain f camden classic") == printed("""
+      Classic burger at Camden High Street, strongest rules first
+
+      all day
+        Price: 6.10
+          applied   owners/ana.rules:1   everything \{ adjust -1.90 }
+                                         8.00 becomes 6.10
+          won       head-office.rules:1  item classic \{ default price 8.00 }
+        Rounding
+          won       head-office.rules:1  item classic \{ round .49,.99 }
+                                         not rounded, as 5.99 is outside lock range (6.00 to 9.00)
+        Locks
+          in force  head-office.rules:1  item classic \{ lock range 6.00 to 9.00 }
+        Offered: yes, as no rule withdraws it
+      """)
+    expect run_command("check f") == printed("no problems")
+  })
+}
