@@ -3,8 +3,8 @@ import random
 import server/scenarios { CommandResult, main_host, read_file, run_command, write_file }
 import ./hours { Minute }
 import ./model {
-  Dates, Dish, Draft, EarlyDate, Hours, Place, Shop, Statement, Stretch, Week, Writer, clock,
-  date_option, file_text, dated_location, franchise_text, marks,
+  Dates, Dish, Draft, EarlyDate, Endings, Hours, Place, Shop, Statement, Stretch, Week, Writer,
+  clock, date_option, file_text, dated_location, franchise_text, marks,
 }
 import ./model_output { expected_check, expected_explanation, expected_menu }
 
@@ -399,6 +399,25 @@ test "files with many dated rules agree with the model, through the night too" w
   drafts = dated_files(u64(seed))
   expect_whole_day(drafts, date)
   expect_hours(drafts, date, "17:00-12:00", Stretch { start: 17 * 60, end: 36 * 60 })
+}
+
+// Dated files with a `round` for every fifth draft's selector, and a lock that's tighter at lunch.
+fn rounded_files(seed: u64) -> List<Draft> {
+  var rng = random.new(seed), drafts = dated_files(seed)
+  for at in 0..100 by 5 {
+    drafts.push(Draft { ..drafts[at], statement: :round(pick(edit rng, Endings.all)) })
+  }
+
+  drafts + [
+    Draft { writer: :office, wants_default: true, statement: :price(8) },
+    Draft { writer: :office, wants_default: true, statement: :round(:nines) },
+    Draft { writer: :office, hours: :lunch, statement: :lock(:within(7, 9)) },
+  ]
+}
+
+test "files with many rounds agree with the model" with scenarios {
+  (seed, date) = each((1, 1), (2, 5), (3, 6), (4, 8))
+  expect_whole_day(rounded_files(u64(seed)), date)
 }
 
 test "a rejected price is noted while its item is withdrawn, up to the day's last minute"

@@ -147,7 +147,23 @@ pub type Dollars = Int where 0 <= it <= 12
 pub type Steps = Int where -4 <= it <= 4
 pub type Range = within(Dollars, Dollars) | at_least(Dollars) | at_most(Dollars)
 
-pub type Statement = price(Dollars) | add(Steps) | scale(Steps) | offer(Bool) | lock(Range)
+// Adjusted prices often end with .00, .25, .50 or .75, so several of these give ties.
+pub table Endings | text: Str {
+  unrounded       | "none"
+  whole           | ".00"
+  halves          | ".50,.00"
+  nines           | ".99"
+  house           | ".99,.49,.99"
+  odd             | ".05,.75,.45"
+}
+
+pub type Statement =
+  | price(Dollars)
+  | add(Steps)
+  | scale(Steps)
+  | round(Endings)
+  | offer(Bool)
+  | lock(Range)
 
 pub data Draft {
   writer: Writer,
@@ -186,6 +202,7 @@ pub fn Draft.text(self, index: Int) -> Text {
     :price(dollars) => "price {dollars}"
     :add(count) => "adjust {signed(count)}"
     :scale(count) => "adjust {signed(count * 25)}%"
+    :round(endings) => "round {endings.text}"
     :offer(is_offered) => if is_offered { "offer" } else { "withdraw" }
     :lock(:within(a, b)) => "lock l{index} {min(a, b)} to {max(a, b)}"
     :lock(:at_least(low)) => "lock l{index} at least {low}"
@@ -316,6 +333,8 @@ pub data Answer {
   cents: Int?,
   is_offered: Bool,
   prices: List<Ruling>,
+  rounds: List<Ruling>,
+  rounder: Writer?,
   offers: List<Ruling>,
   locks: List<Int>,
 }
@@ -339,7 +358,8 @@ pub fn answer(drafts: [Draft], shop: Shop, dish: Dish, date: Int, minute: Int) -
   active = indexes_for(drafts, shop, dish).filter(index => drafts[index].is_active(date, minute))
   locks = active.filter(index => drafts[index].statement is :lock(_))
   offers = ranked(drafts, active.filter(index => drafts[index].statement is :offer(_)))
-  prices = ranked(drafts, active.filter(index => not locks.has(index) and not offers.has(index)))
+  rounds = ranked(drafts, active.filter(index => drafts[index].statement is :round(_)))
+  prices = ranked(drafts, active.filter(index => not (locks + offers + rounds).has(index)))
 
   var cents: Int? = none, winner: Int? = none, rulings = Map<Int, Ruling>()
   for at, index in prices {
@@ -373,10 +393,32 @@ pub fn answer(drafts: [Draft], shop: Shop, dish: Dish, date: Int, minute: Int) -
     }
   }
 
+  var rounder: Writer? = none, rounding: Text? = none
+  if rounds.first() is some(index)
+      and drafts[index].statement is :round(endings)
+      and rulings.values().any(ruling => ruling.word == "applied")
+      and cents is some(adjusted)
+      and tidied(adjusted, endings) != adjusted {
+    tidy = tidied(adjusted, endings)
+    if complaint(tidy, drafts, locks) is some(reason) {
+      rounding = "not rounded, as {reason}"
+    } else {
+      rounding = "{money(adjusted)} becomes {money(tidy)}"
+      rounder = drafts[index].writer
+      cents = tidy
+    }
+  }
+
   Answer {
     cents,
     is_offered: offers.is_empty() or drafts[offers[0]].statement == :offer(true),
     prices: prices.map(index => rulings[index]),
+    rounds: rounds.map(index => if index == rounds[0] {
+      Ruling { index, word: "won", reason: rounding }
+    } else {
+      beaten(drafts, index, rounds[0])
+    }),
+    rounder,
     offers: offers.map(index => if index == offers[0] {
       Ruling { index, word: "won" }
     } else {
@@ -384,6 +426,19 @@ pub fn answer(drafts: [Draft], shop: Shop, dish: Dish, date: Int, minute: Int) -
     }),
     locks,
   }
+}
+
+// Writes out the prices around this one with each ending, and takes the best.
+fn tidied(cents: Int, endings: Endings) -> Int {
+  if cents == 0 or endings is :unrounded { return cents }
+  var prices = List<Int>()
+  for dollars in max(cents / 100 - 2, 0)..=cents / 100 + 2 {
+    for ending in endings.text.split(',') {
+      prices.push("{dollars}{ending[1..]}".to_int() else panic("these are digits"))
+    }
+  }
+
+  prices.sorted_by(price => ((price - cents).abs(), -price))[0]
 }
 
 // The price after each of these adjustments in turn. It stops at one that's below zero.

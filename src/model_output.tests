@@ -89,7 +89,8 @@ fn complaints(drafts: [Draft], found: Answer) -> List<Text> {
 fn value_and_source(drafts: [Draft], found: Answer) -> Text {
   if not found.is_offered { return "not offered|{source(drafts, found.offers)}" }
   cents = found.cents else return "no price|see the notes"
-  "{money(cents)}|{source(drafts, found.prices)}"
+  rounded = if found.rounder is some(writer) { ", rounded by {writer.title}" } else { "" }
+  "{money(cents)}|{source(drafts, found.prices)}{rounded}"
 }
 
 fn source(drafts: [Draft], rulings: [Ruling]) -> Text {
@@ -194,6 +195,7 @@ fn account(drafts: [Draft], found: Answer) -> Text {
   }
 
   section("Price: {price}", drafts, found.prices)
+    + (if found.rounds.is_empty() { "" } else { section("Rounding", drafts, found.rounds) })
     + (if locks.is_empty() { "" } else { section("Locks", drafts, locks) })
     + section("Offered: {offered}", drafts, found.offers)
 }
