@@ -75,3 +75,20 @@ code=0
 "$PROGRAM" check f --from 2000-01-01 > out || code=$?
 test "$code" = 1
 test "$(grep -c '^b0: i499, ... 2...-..-15, 11:00-14:00: .* 9.90 is outside lock l24 ' out)" = 5000
+
+# Every adjusted price is rounded, and one owner has 5,000 rounds that each list every ending.
+echo 'everything { default round .49,.99 }' >> f/head-office.rules
+awk 'BEGIN {
+  for (cents = 1; cents < 100; cents++) endings = endings sprintf(",.%02d", cents)
+  for (n = 0; n < 5000; n++) print "item i499 { round .00" endings " }"
+  print "item i499 { round .00 }"
+}' > f/owners/o0.rules
+"$PROGRAM" menu f b0 --on 2027-03-06 --at 12:00 > out
+test "$(grep -c ' 6.99 .* rounded by head office$' out)" = 499
+grep -F '(i499)' out | grep -q ' 7.00 .* rounded by owner o0$'
+"$PROGRAM" explain f b0 i499 --on 2027-03-06 --at 12:00 > out
+test "$(grep -c ' beaten .* round ' out)" = 5001
+code=0
+"$PROGRAM" check f --from 2000-01-01 > out || code=$?
+test "$code" = 1
+test "$(grep -c '' out)" = 598
