@@ -1,4 +1,6 @@
 // Settles an item's price, and whether it's offered, at one branch, on one day and at one time.
+part proofs/cascade
+
 import ./calendar { Day }
 import ./franchise { Branch, Item }
 import ./hours { Minute }
@@ -209,6 +211,18 @@ pub proof fn rounding_changes_no_verdict(
     == settle(without, branch, item, day, minute).pricing
   claim settle(rules, branch, item, day, minute).offering
     == settle(without, branch, item, day, minute).offering
+
+  spec all = rules.filter(rule => rule.is_in_force(branch, item, day, minute))
+  spec rest = without.filter(rule => rule.is_in_force(branch, item, day, minute))
+  spec before = rules[..at].filter(rule => rule.is_in_force(branch, item, day, minute))
+  spec after = rules[at + 1..].filter(rule => rule.is_in_force(branch, item, day, minute))
+  prove rest == before + after
+  prove rules == rules[..at] + [rules[at]] + rules[at + 1..]
+  prove all == rest or all == before + [rules[at]] + after
+  prove all.filter(rule => rule.is_about_price()) == rest.filter(rule => rule.is_about_price())
+  prove all.filter(rule => rule.is_about_offer()) == rest.filter(rule => rule.is_about_offer())
+  prove all.filter_map(rule => rule.lock()) == rest.filter_map(rule => rule.lock())
+  same_entrants_same_verdicts(all, rest)
 }
 
 fn resolve(in_force: [Rule]) -> Outcome {

@@ -31,12 +31,18 @@ fn shifted_to_ending(start: Price, shift: Int, endings: [Cents]) -> Price? {
 }
 
 fn nearest(start: Price, endings: [Cents]) -> Price {
-  require not endings.is_empty()
+  proved require not endings.is_empty()
 
+  claim never panics
   claim is_nearest(result, start, endings)
   claim distance(start, result) < 100
 
+  // The first ending comes this far above and below, and at least one of those is a price.
+  spec up = (endings[0] - start.units).floor_mod(100)
+  spec down = (start.units - endings[0]).floor_mod(100)
   for gap in 0..100 {
+    invariant gap <= if start < 1 { up } else { down }
+
     if shifted_to_ending(start, gap, endings) is some(higher) { return higher }
     if shifted_to_ending(start, -gap, endings) is some(lower) { return lower }
   }
@@ -62,6 +68,7 @@ pub spec fn is_right_rounding(
 }
 
 pub fn round_to(start: Price, endings: [Cents], locks: [Lock]) -> Rounded {
+  claim never panics
   claim is_right_rounding(result, start, endings, locks)
   claim if result is :moved(_, after) { 0 < distance(start, after) < 100 }
 
