@@ -128,6 +128,7 @@ pub fn settle(rules: [Rule], branch: Branch, item: Item, day: Day, minute: Minut
     if result.offering.winner == at { verdict is :won } else { verdict is :beaten }
   }
 
+  prove identical(locks, in_force.filter_map(rule => rule.lock()))
   resolve(rules.filter(rule => rule.is_in_force(branch, item, day, minute)))
 }
 

@@ -250,6 +250,8 @@ pub spec fn is_fair(
 // The price that someone arrives at who starts from the winner's, and reads the steps from the
 // weakest up. It's none if a step doesn't start from the price that the one before it left.
 pub spec fn price_as_explained(start: Price?, verdicts: [Verdict]) -> Price? {
+  claim if not verdicts.any(verdict => verdict is :applied(_, _)) { result == start }
+
   last = verdicts.last() else return start
   so_far = price_as_explained(start, verdicts[..verdicts.size - 1])
   :applied(before, after) = last else return so_far
