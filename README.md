@@ -64,6 +64,7 @@ item below it, and competes there.
 |-|-|
 | `price 9.50` | sets the price |
 | `adjust +0.50`, `adjust -10%` | changes a price that it reaches (see below) |
+| `round .49,.99`, `round none` | says how an adjusted price ends (see below) |
 | `offer`, `withdraw` | puts the item on the menu, or takes it off |
 | `default` before any of those | lets more local rules override it (not for owners) |
 | `lock NAME 6.00 to 9.00`, `lock NAME at least 6.00`, `lock NAME at most 9.00` | limits the price (head office only) |
@@ -124,16 +125,32 @@ inside every lock.
 3. Each that was set aside is tried again, strongest first. It's kept if it fits together with those
    kept so far, and otherwise rejected with the price at which that try ended.
 
+## Rounding
+    everything { default round .49,.99 }
+    category drinks { round none }
+
+`round` takes one word: `none`, or endings joined by commas, each a point and two digits. The
+strongest `round` in force wins, however it ranks against prices and adjustments. If at least one
+adjustment applies, the adjusted price then moves to the nearest price with one of the winner's
+endings, and to the higher of two that are equally near. With `.49,.99`, 7.56 becomes 7.49, 7.20
+becomes 6.99 and 7.74 becomes 7.99. An adjusted price of 0.00 stays free, and `round none` rounds
+nothing.
+
+If that nearest price is outside a lock, the adjusted price stays as it is. `menu` says who rounded
+a price that moved. `explain` lists each `round` in force under "Rounding", with what the winner
+did, or the locks that stopped it.
+
 ## What's proved, and what's tested
 **Proved, of how an item is settled,** for any rules, branch, item, date and hours:
 - Each minute that's asked about is settled once, from just the rules in force at that date and
   minute. Those are the ones whose author has a say over the branch, and whose whole selector
   matches, with hours that pass midnight counted to the day on which they start.
 - A rule changes nothing outside its own days and hours.
-- Each price, adjustment, `offer` and `withdraw` in force competes once. They rank as "Which rule
-  wins" says, and the ground on which one beats another is the first thing that tells them apart.
-  No selector lets a rule past a higher authority, and a default gives way to a more local rule.
-- A settled price is never outside a lock that's in force.
+- Each price, adjustment, `round`, `offer` and `withdraw` in force competes once. They rank as
+  "Which rule wins" says, and the ground on which one beats another is the first thing that tells
+  them apart. No selector lets a rule past a higher authority, and a default gives way to a more
+  local rule.
+- A settled price, rounded or not, is never outside a lock that's in force.
 - The strongest price that the locks permit wins, unless a stronger one of head office's does from
   outside a lock. That one can win just if the strongest few adjustments that reach it fit together,
   or if any one of them fits alone.
@@ -145,12 +162,16 @@ inside every lock.
   dated, and has the same author.
 - If the strongest adjustments that reach the winner fit together, they all apply, whatever the
   weaker ones say.
-- The price is the winner's, after exactly one step for each adjustment that's kept. A percentage is
-  rounded to the nearest cent, with half a cent going up. Followed from the winner's price, weakest
-  first, the steps in the verdicts are true and arrive at the settled price.
+- The adjusted price is the winner's, after exactly one step for each adjustment that's kept. A
+  percentage is rounded to the nearest cent, with half a cent going up. Followed from the winner's
+  price, weakest first, the steps in the verdicts are true and arrive at the adjusted price.
 - An adjustment that reaches the winner and isn't kept is rejected for how its try ended: outside a
   lock, at the price that's given, or below zero or too large. Only a price or an amount above a
   billion, or a rise above a million percent, can be too large.
+- The settled price is the adjusted one, rounded once by the strongest `round` as "Rounding" says.
+  That moves it by less than 1.00, and is only stopped by locks that the nearest price would break.
+- A `round` changes neither which price wins, nor which adjustments apply, nor what's offered.
+- A price that no adjustment applies to stays as it was written.
 - The strongest rule about offering decides whether an item is offered, and with none it is.
 - Another owner's rule changes nothing in how a branch's items are settled.
 
@@ -172,7 +193,7 @@ below zero, and only head office has locks.
 **Only tested.** The proofs start from what the parsers return, and stop before anything is worded.
 So these are only tested:
 - reading the files' words, which includes each item's categories and tags, and the depths that
-  make an item more specific than its categories, and each rule's days and dates.
+  make an item more specific than its categories, and each rule's days, dates and endings.
   A lock that's misread is outside every proof.
 - which file's name belongs to which author. It's only proved that no two authors share a file.
 - reading `--at`, `--on` and `--from`, and that each command settles and prints every item, stretch
@@ -185,7 +206,8 @@ So these are only tested:
 A separate, plain model says what `menu`, `explain` and `check` should print, apart from how columns
 line up. They're compared with it on generated rules, for three branches and three items: all day,
 for some hours and at one minute, each with and without dates, and all day with files of about 80
-rules each. The model's `check` walks through every date of a month. Menu trees of any shape are
-generated too, as are numbers and files with every kind of line break. `check` is tried with
-misplaced files, and with files and folders that can't be read. A script runs the built program on
-300 branches with 500 items, with 5,000 adjustments from one owner, and with dates centuries away.
+rules each, and with many `round`s. The model's `check` walks through every date of a month. Menu
+trees of any shape are generated too, as are numbers and files with every kind of line break.
+`check` is tried with misplaced files, and with files and folders that can't be read. A script runs
+the built program on 300 branches with 500 items, with 5,000 adjustments or `round`s from one owner,
+and with dates centuries away.
