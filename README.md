@@ -141,61 +141,72 @@ a price that moved. `explain` lists each `round` in force under "Rounding", with
 did, or the locks that stopped it.
 
 ## What's proved, and what's tested
+The proofs start once the files have been read as rules, and stop before anything is worded or
+printed. To *settle* an item is to work out its price, and whether it's offered.
+
 **Proved, of how an item is settled,** for any rules, branch, item, date and hours:
-- Each minute that's asked about is settled once, from just the rules in force at that date and
-  minute. Those are the ones whose author has a say over the branch, and whose whole selector
-  matches, with hours that pass midnight counted to the day on which they start.
+
+*Which rules count*
+- Each minute that's asked about is settled once, from just the rules in force then. A rule is in
+  force if its author has a say over the branch and its whole selector matches. Hours that pass
+  midnight belong to the day on which they start.
 - A rule changes nothing outside its own days and hours.
-- Each price, adjustment, `round`, `offer` and `withdraw` in force competes once. They rank as
-  "Which rule wins" says, and the ground on which one beats another is the first thing that tells
-  them apart. No selector lets a rule past a higher authority, and a default gives way to a more
-  local rule.
+- Another owner's rule changes nothing at your branch.
+- Each rule in force, other than a lock, competes once, and ranks as "Which rule wins" says. It's
+  said to lose on authority, specificity or order, whichever differs first.
+- No selector makes a rule outrank one with more authority, and a default ranks below a more local
+  rule. That's only about rank: an owner's `round` can still move a price that head office set and
+  adjusted, and her price can leave no room inside a lock for head office's discount.
+- The strongest `offer` or `withdraw` decides whether an item is offered, and with neither it is.
+
+*Prices and locks*
 - A settled price, rounded or not, is never outside a lock that's in force.
-- The strongest price that the locks permit wins, unless a stronger one of head office's does from
-  outside a lock. That one can win just if the strongest few adjustments that reach it fit together,
-  or if any one of them fits alone.
-- A price that the locks permit is never rejected. Any other is rejected, except one of head
-  office's that wins or that the winner outranks.
+- The strongest price that can win does. Any price that the locks permit can win. One outside a lock
+  can win just if it's head office's and the adjustments that reach it bring it inside: either the
+  strongest few together, or any one alone.
+- A price that the locks permit is never rejected. One outside a lock is, unless it's head office's
+  and it either wins or ranks below the winner.
 - A rejection by locks lists exactly the locks in force that are broken, in their rules' order.
-- Adjustments reach the winner, and are kept or set aside, as "Which adjustments apply" says. One
-  that doesn't reach it is beaten. One that the winner outranks only applies if it's timed or
-  dated, and has the same author.
+
+*Adjustments*
+- Adjustments reach the winning price, and apply or are set aside, as "Which adjustments apply"
+  says. One that doesn't reach it is beaten. One that ranks below it only applies if it has the
+  same author, and is for certain hours or dates.
 - If the strongest adjustments that reach the winner fit together, they all apply, whatever the
   weaker ones say.
-- The adjusted price is the winner's, after exactly one step for each adjustment that's kept. A
-  percentage is rounded to the nearest cent, with half a cent going up. Followed from the winner's
-  price, weakest first, the steps in the verdicts are true and arrive at the adjusted price.
-- An adjustment that reaches the winner and isn't kept is rejected for how its try ended: outside a
-  lock, at the price that's given, or below zero or too large. Only a price or an amount above a
-  billion, or a rise above a million percent, can be too large.
-- The settled price is the adjusted one, rounded once by the strongest `round` as "Rounding" says.
-  That moves it by less than 1.00, and is only stopped by locks that the nearest price would break.
+- Each adjustment that applies changes the price once. A percentage is rounded to the nearest cent,
+  with half a cent going up.
+- The steps, such as "8.00 becomes 8.40", are right, and lead from the winning price to the price
+  before rounding.
+- An adjustment that reaches the winner but doesn't apply is rejected, with the true reason: the
+  price would be outside a lock, below zero or too large. A step is only too large if it starts
+  above a billion, or adds more than a billion or a million percent.
+
+*Rounding*
+- The adjusted price is rounded once, last, by the strongest `round`, as "Rounding" says. That moves
+  it by less than 1.00. A lock only stops it if the nearest price would break that lock.
 - A `round` changes neither which price wins, nor which adjustments apply, nor what's offered.
 - A price that no adjustment applies to stays as it was written.
-- The strongest rule about offering decides whether an item is offered, and with none it is.
-- Another owner's rule changes nothing in how a branch's items are settled.
 
 **Proved, before and after that:**
-- The rules that are loaded for `menu` and `explain` are those parsed from the files of head office
-  and of the named branch's region and owner, each once. No other file of rules is read in loading
-  them. A file is only passed over if it's missing and isn't head office's. A rule has its file's
-  author, and a later one comes later in order.
-- The notes that are gathered for an item have each rejection, even while the item is withdrawn,
-  and each time that it's offered with no price. Each has its hours, and there are no others.
+- `menu` and `explain` take their rules from the files of head office and of the branch's region and
+  owner, each once, and read no other file of rules. They only skip a file that's missing and isn't
+  head office's. Each rule belongs to its file's author, and no two authors share a file.
+- An item's notes give each rejection, even while the item is withdrawn, and each time that it's
+  offered with no price. Each note has its hours, and there are no others.
 - `menu` and `explain` only go on without a date if no rule for the branch is dated, and then every
-  date would settle alike. The rule for which they ask for one is never another owner's.
-- The problems that are gathered for an item from a date on are just those that it has at some
-  minute of that date or a later one. Each has the first such date, and just its hours on that date.
+  date would settle alike. Another owner's rule is never why they ask for one.
+- The problems that `check --from` finds for an item are just those that it has on that date or a
+  later one. Each has the first such date, and just its hours on that date.
 
 **Kept by types,** which are checked at run time wherever the compiler can't prove them: no price is
 below zero, and only head office has locks.
 
-**Only tested.** The proofs start from what the parsers return, and stop before anything is worded.
-So these are only tested:
-- reading the files' words, which includes each item's categories and tags, and the depths that
-  make an item more specific than its categories, and each rule's days, dates and endings.
-  A lock that's misread is outside every proof.
-- which file's name belongs to which author. It's only proved that no two authors share a file.
+**Only tested:**
+- reading the files. That includes each branch's region and owner, each item's categories and tags,
+  and how deep each is in the tree. It also includes that every rule is read, in the order written,
+  with the right days, dates, amounts and endings. No proof protects a lock that's misread.
+- which file's name belongs to which author
 - reading `--at`, `--on` and `--from`, and that each command settles and prints every item, stretch
   of the day and note
 - the rest of `check`'s work: loading every file, asking for a date, visiting every branch, the
