@@ -69,3 +69,52 @@ ignores a misnamed owners/Ana.rules, which only `check` reports.
   codes and wide characters.
 - Files that are empty, cut short, full of zeros, Latin-1, UTF-16 or 120 MB long. Links, a pipe or a
   folder in a file's place, odd file names, a franchise inside another, and output to a full disk.
+
+## 2027-01-07, a second look (230af6f)
+I looked where the review above didn't, and found no new bug. The code hasn't changed since then, so
+its slow `check --from` and its four questions are still open.
+
+### For the owner to decide
+Each of these follows README.md and NOTES.md, so none is counted as a bug. I ran each on a copy of
+example/. In the first three, the menu has no note about it and `check` finds nothing new.
+
+1. **Should `check` notice a misspelled region or tag in franchise.menu?** Write `region londn` for
+   Soho, and all of London's rules stop there, so coffee is 2.50 and not 3.00. Write `tag vegn` on
+   the garden burger, and it's still sold under head office's `tag vegan { withdraw }`. A misspelled
+   owner goes the same way, unless her file names that branch. These names aren't declared, so any
+   spelling is a new one. It's only caught if nothing else has the right spelling.
+2. **Should a selector run on over a line break?** Head office comments out a block, and leaves its
+   selector:
+
+       item cola # { withdraw }
+       during lunch { lock cap at most 9.00 }
+
+   That's read as one selector, so the lock now covers only cola. Ana's
+   `item coffee { price 15.00 }` goes on Leeds's lunch menu. Without the first line it's rejected.
+3. **Should anyone be told of an adjustment that its own block cancels?** At Leeds, Ana's
+   `item garden { price 8.00; adjust -10% }` is 7.20 in the evening. Written as
+   `item garden { adjust -10%; price 8.00 }` it's 8.00, since the price comes later and beats the
+   adjustment. Only `explain` says so.
+4. **Should selling one branch stop the seller's other menus?** Change Leeds's owner to Bob, and
+   Camden has no menu until Ana removes her rule for Leeds: "owner ana has no say over leeds".
+   NOTES.md warns of this, and `check` reports it. The owner has accepted the same for a name that
+   doesn't exist, but skipping this rule couldn't change any menu of Ana's.
+
+### What I tried
+- 2,000 random franchises against a new model, comparing every word and not only prices: about
+  16,500 explanations, 6,000 menus and 2,000 runs of `check --from`. All agreed, including reasons,
+  idle rules, line numbers, notes and their order. They had categories four deep with inherited
+  tags, names that are also keywords, owners in several regions, `--at` past midnight, a new year,
+  and February in 2100 and 2400.
+- Other large shapes, none of which was slow. `check` took 0.4 s on a price for each of 500 items at
+  each of 300 branches, 4 s on ten years of their quarterly prices, 0.2 s on a year of daily
+  specials, 5 s on 5,000 branches, and 10 s on 20,000 items at 20 branches. `menu` never took more
+  than 0.5 s.
+- Files and folders without permission to read or list them. No unreadable rules were skipped
+  silently, and Bob's unreadable file didn't stop Ana's menu.
+- A link to the folder, switched between two franchises without pause through 1,000 runs. No menu
+  mixed the two. A run that starts just as the link moves stops with "access is denied".
+- Four of example/'s files cut at every byte, and 6,000 random edits to their words, under all three
+  commands. Nothing panicked or hung.
+- Repeated, misplaced, empty and non-UTF-8 arguments, a closed standard output, and the program's
+  own output as a file of rules.
