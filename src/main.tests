@@ -1246,3 +1246,41 @@ test "a price stays unrounded if its nearest ending is outside a lock" with scen
     expect run_command("check f") == printed("no problems")
   })
 }
+
+const extras = `item dip "Dip" item sauce "Sauce" item water "Water" item bun "Bun"`
+
+const cheap_extras = """
+  item dip \{ price 0.60 }
+  item sauce \{ price 0.45; adjust +5% }
+  item water \{ price 1.00; adjust -100% }
+  item bun \{ price 1.00; adjust -50% }
+  item dip during lunch \{ adjust -20% }
+  """
+
+test "a price stays unrounded if its nearest ending is free" with scenarios {
+  with_branches(extras, cheap_extras, `everything { round .00 }`, () => {
+    expect run_command("menu f camden") == printed("""
+      Camden High Street, all day
+
+        Dip (dip)      0.60  00:00-11:00, 14:00-24:00: head office
+                       0.48  11:00-14:00: head office, adjusted by head office
+        Sauce (sauce)  0.47  head office, adjusted by head office
+        Water (water)  0.00  head office, adjusted by head office
+        Bun (bun)      1.00  head office, adjusted by head office, rounded by owner ana
+      """)
+    expect run_command("explain f camden sauce") == printed("""
+      Sauce at Camden High Street, strongest rules first
+
+      all day
+        Price: 0.47
+          applied   head-office.rules:2  item sauce \{ adjust +5% }
+                                         0.45 becomes 0.47
+          won       head-office.rules:2  item sauce \{ price 0.45 }
+        Rounding
+          won       owners/ana.rules:1  everything \{ round .00 }
+                                        not rounded, as it would be free
+        Offered: yes, as no rule withdraws it
+      """)
+    expect run_command("check f") == printed("no problems")
+  })
+}
