@@ -108,6 +108,9 @@ pub fn settle(rules: [Rule], branch: Branch, item: Item, day: Day, minute: Minut
     result.price == after and 0 < distance(before, after) < 100
   }
 
+  // An item is free just if its price and adjustments make it so, whatever rounding follows.
+  claim (result.price == 0) == (result.unrounded() == 0)
+
   // A price that no adjustment applies to stays as it was written.
   claim if not result.pricing.verdicts.any(verdict => verdict is :applied(_, _)) {
     result.price == winning_price(result.pricing.rules, result.pricing.winner)
