@@ -1,11 +1,7 @@
 # Notes
 
 ## Open questions about the spec
-What should happen when the nearest price with one of a `round`'s endings is outside a lock? The
-ticket on rounding doesn't mention locks, and rule 2 forbids that price. For now the adjusted price
-stays unrounded, and `explain` names the locks. It's no note on the menu, and no problem for
-`check`. The other choice is the nearest ending that the locks permit, but `round .00` would then
-give away an item of 0.80 that's locked to at most 0.90.
+None.
 
 ## Rules that must always hold
 1. The rule that wins is the one with the most authority, then the most specific, then the latest.
@@ -25,6 +21,7 @@ give away an item of 0.80 that's locked to at most 0.90.
 10. Rounding comes once, last, and moves a price by less than 1.00.
 11. Rounding changes neither which price wins nor which adjustments apply.
 12. A price that no adjustment applies to stays as it was written.
+13. Rounding never makes an item free.
 
 ## Other rules that a user would notice
 - Head office beats a region, and a region beats an owner. A `default` gives way to more local
@@ -60,10 +57,9 @@ give away an item of 0.80 that's locked to at most 0.90.
   mistake. There's no currency. A percentage is -100% or more, and is rounded each time one applies.
 - The strongest `round` moves an adjusted price to the nearest price with one of its endings, or the
   higher of two, and leaves 0.00 free. That's so even if the adjustments add up to nothing.
-- Rounding never goes below zero or above the largest price, so `round .99` takes 0.10 to 0.99. It
-  may reach zero, so `round .00` makes 0.40 free.
+- Rounding never goes below zero or above the largest price, so `round .99` takes 0.10 to 0.99.
 - Locks judge prices and adjustments before rounding, so it never brings a price inside one. If the
-  winning `round` would break a lock, no weaker one is tried.
+  winning `round` is stopped, no weaker one is tried.
 - A tag that's repeated in a selector counts once.
 - A local price outside a lock is rejected even if it's outranked, the item is withdrawn, or a
   discount would have brought it inside.

@@ -136,9 +136,13 @@ endings, and to the higher of two that are equally near. With `.49,.99`, 7.56 be
 becomes 6.99 and 7.74 becomes 7.99. An adjusted price of 0.00 stays free, and `round none` rounds
 nothing.
 
-If that nearest price is outside a lock, the adjusted price stays as it is. `menu` says who rounded
-a price that moved. `explain` lists each `round` in force under "Rounding", with what the winner
-did, or the locks that stopped it.
+The adjusted price stays as it is, and no other ending is tried, if that nearest price is:
+1. outside a lock, or
+2. 0.00, so 0.48 stays under `round .00`.
+
+That's no note on the menu, and no problem for `check`. `menu` says who rounded a price that moved.
+`explain` lists each `round` in force under "Rounding", with what the winner did, or the first of
+those reasons that stopped it.
 
 ## What's proved, and what's tested
 The proofs start once the files have been read as rules, and stop before anything is worded or
@@ -184,7 +188,9 @@ printed. To *settle* an item is to work out its price, and whether it's offered.
 
 *Rounding*
 - The adjusted price is rounded once, last, by the strongest `round`, as "Rounding" says. That moves
-  it by less than 1.00. A lock only stops it if the nearest price would break that lock.
+  it by less than 1.00. It's only stopped for one of the reasons there, and the first that's true
+  is the one that's kept for `explain`.
+- Rounding never makes an item free, and never charges for one that's free.
 - A `round` changes neither which price wins, nor which adjustments apply, nor what's offered.
 - A price that no adjustment applies to stays as it was written.
 

@@ -91,6 +91,7 @@ fn rounding_entries(contest: Contest, rounded: Rounded) -> List<Entry> {
     :unchanged => none
     :moved(before, after) => "{before} becomes {after}"
     :blocked(objection) => "not rounded, as {objection.text()}"
+    :would_be_free => "not rounded, as it would be free"
   }
 
   entries

@@ -402,6 +402,8 @@ pub fn answer(drafts: [Draft], shop: Shop, dish: Dish, date: Int, minute: Int) -
     tidy = tidied(adjusted, endings)
     if complaint(tidy, drafts, locks) is some(reason) {
       rounding = "not rounded, as {reason}"
+    } else if tidy == 0 {
+      rounding = "not rounded, as it would be free"
     } else {
       rounding = "{money(adjusted)} becomes {money(tidy)}"
       rounder = drafts[index].writer

@@ -3,8 +3,12 @@ import ./money { Cents, Money, Price }
 import ./pricing { Objection, names_broken_locks, objection }
 import ./rules { Lock, is_permitted }
 
-// What rounding did. It's blocked if the nearest price is outside a lock, and the price then stays.
-pub type Rounded = unchanged | moved(before: Price, after: Price) | blocked(Objection)
+// What rounding did, or why the price stays though another is the nearest with an ending.
+pub type Rounded =
+  | unchanged
+  | moved(before: Price, after: Price)
+  | blocked(Objection)  // The nearest price is outside a lock.
+  | would_be_free
 
 spec fn has_ending(price: Price, endings: [Cents]) -> Bool {
   any cents in endings { price.units % 100 == cents }
@@ -59,11 +63,14 @@ pub spec fn is_right_rounding(
   if start == 0 or endings.is_empty() or has_ending(start, endings) { return rounded is :unchanged }
   match rounded {
     :unchanged => false
-    :moved(before, after) =>
-      before == start and is_nearest(after, start, endings) and is_permitted(after, locks)
+    :moved(before, after) => before == start
+      and is_nearest(after, start, endings)
+      and is_permitted(after, locks)
+      and after > 0
     :blocked(reason) => reason is :outside(_, barred)
       and is_nearest(barred, start, endings)
       and names_broken_locks(reason, barred, locks)
+    :would_be_free => is_nearest(0, start, endings) and is_permitted(0, locks)
   }
 }
 
@@ -75,5 +82,7 @@ pub fn round_to(start: Price, endings: [Cents], locks: [Lock]) -> Rounded {
   if start == 0 or endings.is_empty() { return :unchanged }
   end = nearest(start, endings)
   if end == start { return :unchanged }
-  if objection(end, locks) is some(reason) { :blocked(reason) } else { :moved(start, end) }
+  if objection(end, locks) is some(reason) { return :blocked(reason) }
+  if end == 0 { return :would_be_free }
+  :moved(start, end)
 }

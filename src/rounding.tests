@@ -26,3 +26,13 @@ test "rounding may reach a lock's limit, but not pass it" {
   expect round_to(6.10, [49, 99], [floor, range]) == :blocked(:outside([range], 5.99))
   expect round_to(8.80, [49, 99], [floor, range]) == :blocked(:outside([range], 8.99))
 }
+
+test "a price stays if the nearest is free, and no other ending is tried" {
+  expect round_to(each(0.01, 0.24), [0, 50], []) is :would_be_free
+  expect round_to(0.25, [0, 50], []) == :moved(0.25, 0.50)
+}
+
+test "a lock is the reason, if the nearest price is both free and outside it" {
+  floor = Lock { name: "floor", low: 0.01 }
+  expect round_to(0.40, [0], [floor]) == :blocked(:outside([floor], 0))
+}
