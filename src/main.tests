@@ -1284,3 +1284,88 @@ test "a price stays unrounded if its nearest ending is free" with scenarios {
     expect run_command("check f") == printed("no problems")
   })
 }
+
+const five_dishes = """
+  item coffee "Coffee"
+  item wrap "Wrap"
+  item pie "Pie"
+  item salad "Salad"
+  item classic "Classic"
+  """
+
+test "a price stays unrounded if its nearest ending would reverse its adjustment" with scenarios {
+  office = """
+    everything \{ default round .99 }
+    item coffee \{ price 2.60 }
+    item coffee during lunch
+    \{
+      adjust -3%
+    }
+    item wrap \{ price 4.50; adjust +5%; round .49,.99 }
+    item pie \{ price 7.99; adjust -3% }
+    item salad \{ price 8.00; adjust +1; adjust -1 }
+    item classic \{ price 8.00; adjust +10%; lock cap at most 8.90 }
+    """
+  with_branches(five_dishes, office, "", () => {
+    expect run_command("menu f camden") == printed("""
+      Camden High Street, all day
+
+        Coffee (coffee)    2.60  00:00-11:00, 14:00-24:00: head office
+                           2.52  11:00-14:00: head office, adjusted by head office
+        Wrap (wrap)        4.73  head office, adjusted by head office
+        Pie (pie)          7.99  head office, adjusted by head office, rounded by head office
+        Salad (salad)      7.99  head office, adjusted by head office, rounded by head office
+        Classic (classic)  8.80  head office, adjusted by head office
+      """)
+    expect run_command("check f") == printed("no problems")
+  })
+}
+
+test "an explanation gives one reason for not rounding, and a lock before a reversal"
+    with scenarios {
+  office = """
+    item coffee \{ price 2.60; round .99 }
+    during 11:00-15:00 \{ adjust -3% }
+    during 14:00-15:00 \{ lock cap at most 2.90 }
+    item coffee during 15:00-17:00 \{ adjust +0.10; round .50 }
+    """
+  with_branches(`item coffee "Coffee"`, office, "", () => {
+    expect run_command("explain f camden coffee --at 11:00-17:00") == printed("""
+      Coffee at Camden High Street, strongest rules first
+
+      11:00-14:00
+        Price: 2.52
+          won       head-office.rules:1  item coffee \{ price 2.60 }
+          applied   head-office.rules:2  during 11:00-15:00 \{ adjust -3% }
+                                         2.60 becomes 2.52
+        Rounding
+          won       head-office.rules:1  item coffee \{ round .99 }
+                                         not rounded, as 2.99 is above 2.60
+        Offered: yes, as no rule withdraws it
+
+      14:00-15:00
+        Price: 2.52
+          won       head-office.rules:1  item coffee \{ price 2.60 }
+          applied   head-office.rules:2  during 11:00-15:00 \{ adjust -3% }
+                                         2.60 becomes 2.52
+        Rounding
+          won       head-office.rules:1  item coffee \{ round .99 }
+                                         not rounded, as 2.99 is outside lock cap (at most 2.90)
+        Locks
+          in force  head-office.rules:3  during 14:00-15:00 \{ lock cap at most 2.90 }
+        Offered: yes, as no rule withdraws it
+
+      15:00-17:00
+        Price: 2.70
+          applied   head-office.rules:4  item coffee during 15:00-17:00 \{ adjust +0.10 }
+                                         2.60 becomes 2.70
+          won       head-office.rules:1  item coffee \{ price 2.60 }
+        Rounding
+          won       head-office.rules:4  item coffee during 15:00-17:00 \{ round .50 }
+                                         not rounded, as 2.50 is below 2.60
+          beaten    head-office.rules:1  item coffee \{ round .99 }
+                                         head-office.rules:4 is more specific
+        Offered: yes, as no rule withdraws it
+      """)
+  })
+}
