@@ -111,6 +111,13 @@ pub fn settle(rules: [Rule], branch: Branch, item: Item, day: Day, minute: Minut
   // An item is free just if its price and adjustments make it so, whatever rounding follows.
   claim (result.price == 0) == (result.unrounded() == 0)
 
+  // Nobody pays more for a discount, or less for a rise.
+  claim if winning_price(result.pricing.rules, result.pricing.winner) is some(written)
+      and result.unrounded() is some(adjusted)
+      and result.price is some(paid) {
+    (if adjusted < written { paid <= written }) and (if adjusted > written { paid >= written })
+  }
+
   // A price that no adjustment applies to stays as it was written.
   claim if not result.pricing.verdicts.any(verdict => verdict is :applied(_, _)) {
     result.price == winning_price(result.pricing.rules, result.pricing.winner)
