@@ -21,7 +21,8 @@ None.
 10. Rounding comes once, last, and moves a price by less than 1.00.
 11. Rounding changes neither which price wins nor which adjustments apply.
 12. A price that no adjustment applies to stays as it was written.
-13. Rounding never makes an item free.
+13. Rounding never makes an item free, turns a discount into a rise, or turns a rise into a
+    discount.
 
 ## Other rules that a user would notice
 - Head office beats a region, and a region beats an owner. A `default` gives way to more local

@@ -137,8 +137,10 @@ becomes 6.99 and 7.74 becomes 7.99. An adjusted price of 0.00 stays free, and `r
 nothing.
 
 The adjusted price stays as it is, and no other ending is tried, if that nearest price is:
-1. outside a lock, or
-2. 0.00, so 0.48 stays under `round .00`.
+1. outside a lock,
+2. 0.00, so 0.48 stays under `round .00`, or
+3. on the other side of the winning price, so 2.60 with -3% stays 2.52 under `round .99`. If either
+   it or the adjusted price equals the winning price, it's rounded.
 
 That's no note on the menu, and no problem for `check`. `menu` says who rounded a price that moved.
 `explain` lists each `round` in force under "Rounding", with what the winner did, or the first of
@@ -191,6 +193,8 @@ printed. To *settle* an item is to work out its price, and whether it's offered.
   it by less than 1.00. It's only stopped for one of the reasons there, and the first that's true
   is the one that's kept for `explain`.
 - Rounding never makes an item free, and never charges for one that's free.
+- Rounding never turns a discount into a rise, or a rise into a discount. That's of all the
+  adjustments together, and it may take the price back to just the winning one.
 - A `round` changes neither which price wins, nor which adjustments apply, nor what's offered.
 - A price that no adjustment applies to stays as it was written.
 

@@ -97,9 +97,10 @@ pub fn settle(rules: [Rule], branch: Branch, item: Item, day: Day, minute: Minut
   // It rounds once, after every adjustment, and only if one applies.
   claim if result.rounding.winner is some(at)
       and result.pricing.verdicts.any(verdict => verdict is :applied(_, _)) {
-    result.unrounded() is some(adjusted)
+    winning_price(result.pricing.rules, result.pricing.winner) is some(written)
+      and result.unrounded() is some(adjusted)
       and result.rounding.rules[at].effect is :round(endings)
-      and is_right_rounding(result.rounded, adjusted, endings, locks)
+      and is_right_rounding(result.rounded, written, adjusted, endings, locks)
   } else {
     result.rounded is :unchanged
   }
@@ -254,10 +255,23 @@ fn resolve(in_force: [Rule]) -> Outcome {
 }
 
 fn round_if_adjusted(priced: Pricing, rounding: Contest, locks: [Lock]) -> Rounded {
+  claim if rounding.rules.last() is some(strongest)
+      and priced.contest.verdicts.any(verdict => verdict is :applied(_, _)) {
+    winning_price(priced.contest.rules, priced.contest.winner) is some(written)
+      and priced.price is some(adjusted)
+      and strongest.effect is :round(endings)
+      and is_right_rounding(result, written, adjusted, endings, locks)
+  } else {
+    result is :unchanged
+  }
+
   winner = rounding.rules.last() else return :unchanged
   if not priced.contest.verdicts.any(verdict => verdict is :applied(_, _)) { return :unchanged }
   :round(endings) = winner.effect else panic("only a `round` competes to round")
-  round_to(priced.price else panic("an adjustment only applies to a price"), endings, locks)
+  (some(at), some(adjusted)) =
+    (priced.contest.winner, priced.price) else panic("an adjustment only applies to a price")
+  :price(winning) = priced.contest.rules[at].effect else panic("only a price can win")
+  round_to(winning, adjusted, endings, locks)
 }
 
 fn strongest_wins(take rules: List<Rule>) -> Contest {

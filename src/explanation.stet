@@ -92,6 +92,8 @@ fn rounding_entries(contest: Contest, rounded: Rounded) -> List<Entry> {
     :moved(before, after) => "{before} becomes {after}"
     :blocked(objection) => "not rounded, as {objection.text()}"
     :would_be_free => "not rounded, as it would be free"
+    :would_reverse(nearest, winning) =>
+      "not rounded, as {nearest} is {if nearest > winning { "above" } else { "below" }} {winning}"
   }
 
   entries

@@ -1104,7 +1104,7 @@ test "the strongest round wins, and another owner's has no say" with scenarios {
 
       Food
         Classic burger (classic)  8.50  head office (default), adjusted by region london, rounded by owner ana
-        Garden burger (garden)    7.95  00:00-11:00, 14:00-24:00: head office (default), adjusted by region london, rounded by head office
+        Garden burger (garden)    8.40  00:00-11:00, 14:00-24:00: head office (default), adjusted by region london
                                   7.95  11:00-14:00: head office (default), adjusted by region london, head office, rounded by head office
 
       Drinks
@@ -1128,9 +1128,9 @@ test "a dated round keeps to its days and hours, and needs a date" with scenario
 
       Drinks
         Coffee (coffee)           3.00  00:00-02:00: head office (default), adjusted by region london, rounded by owner ana
-                                  2.49  02:00-24:00: head office (default), adjusted by region london, rounded by head office
+                                  2.63  02:00-24:00: head office (default), adjusted by region london
         Cola (cola)               3.00  00:00-02:00: head office (default), adjusted by region london, rounded by owner ana
-                                  2.49  02:00-24:00: head office (default), adjusted by region london, rounded by head office
+                                  2.63  02:00-24:00: head office (default), adjusted by region london
       """)
     expect run_command("menu f camden")
       == refused(2, "owners/ana.rules:1 is dated, so give a date with --on")
@@ -1181,13 +1181,13 @@ test "an explanation says why each other round is beaten" with scenarios {
       Garden burger at Camden High Street, strongest rules first
 
       09:00
-        Price: 7.95
+        Price: 8.40
           applied   regions/london.rules:1  everything \{ default adjust +5% }
                                             8.00 becomes 8.40
           won       head-office.rules:1     category food \{ default price 8.00 }
         Rounding
           won       head-office.rules:5  item garden \{ round .95 }
-                                         8.40 becomes 7.95
+                                         not rounded, as 7.95 is below 8.00
           beaten    owners/ana.rules:3   item garden \{ round none }
                                          head office has more authority than owner ana
           beaten    owners/ana.rules:1   everything \{ round .00,.50 }

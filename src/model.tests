@@ -400,10 +400,16 @@ pub fn answer(drafts: [Draft], shop: Shop, dish: Dish, date: Int, minute: Int) -
       and cents is some(adjusted)
       and tidied(adjusted, endings) != adjusted {
     tidy = tidied(adjusted, endings)
+    some(:price(dollars)) = winner.map(won => drafts[won].statement) else panic("a price won")
+    written_cents = dollars * 100
     if complaint(tidy, drafts, locks) is some(reason) {
       rounding = "not rounded, as {reason}"
     } else if tidy == 0 {
       rounding = "not rounded, as it would be free"
+    } else if adjusted < written_cents and tidy > written_cents {
+      rounding = "not rounded, as {money(tidy)} is above {money(written_cents)}"
+    } else if adjusted > written_cents and tidy < written_cents {
+      rounding = "not rounded, as {money(tidy)} is below {money(written_cents)}"
     } else {
       rounding = "{money(adjusted)} becomes {money(tidy)}"
       rounder = drafts[index].writer

@@ -9,6 +9,7 @@ pub type Rounded =
   | moved(before: Price, after: Price)
   | blocked(Objection)  // The nearest price is outside a lock.
   | would_be_free
+  | would_reverse(nearest: Price, winning: Price)
 
 spec fn has_ending(price: Price, endings: [Cents]) -> Bool {
   any cents in endings { price.units % 100 == cents }
@@ -54,8 +55,13 @@ fn nearest(start: Price, endings: [Cents]) -> Price {
   panic("each ending comes once in every hundred cents")
 }
 
+spec fn are_on_opposite_sides(price: Price, other: Price, winning: Price) -> Bool {
+  min(price.units, other.units) < winning.units < max(price.units, other.units)
+}
+
 pub spec fn is_right_rounding(
   rounded: Rounded,
+  winning: Price,
   start: Price,
   endings: [Cents],
   locks: [Lock],
@@ -67,16 +73,23 @@ pub spec fn is_right_rounding(
       and is_nearest(after, start, endings)
       and is_permitted(after, locks)
       and after > 0
+      and not are_on_opposite_sides(start, after, winning)
     :blocked(reason) => reason is :outside(_, barred)
       and is_nearest(barred, start, endings)
       and names_broken_locks(reason, barred, locks)
     :would_be_free => is_nearest(0, start, endings) and is_permitted(0, locks)
+    :would_reverse(barred, named) => named == winning
+      and is_nearest(barred, start, endings)
+      and is_permitted(barred, locks)
+      and barred > 0
+      and are_on_opposite_sides(start, barred, winning)
   }
 }
 
-pub fn round_to(start: Price, endings: [Cents], locks: [Lock]) -> Rounded {
+// The adjustments took the winning price to `start`.
+pub fn round_to(winning: Price, start: Price, endings: [Cents], locks: [Lock]) -> Rounded {
   claim never panics
-  claim is_right_rounding(result, start, endings, locks)
+  claim is_right_rounding(result, winning, start, endings, locks)
   claim if result is :moved(_, after) { 0 < distance(start, after) < 100 }
 
   if start == 0 or endings.is_empty() { return :unchanged }
@@ -84,5 +97,6 @@ pub fn round_to(start: Price, endings: [Cents], locks: [Lock]) -> Rounded {
   if end == start { return :unchanged }
   if objection(end, locks) is some(reason) { return :blocked(reason) }
   if end == 0 { return :would_be_free }
+  if start < winning < end or end < winning < start { return :would_reverse(end, winning) }
   :moved(start, end)
 }
