@@ -1369,3 +1369,17 @@ test "an explanation gives one reason for not rounding, and a lock before a reve
       """)
   })
 }
+
+test "a selector that's left without its block doesn't narrow the next line's lock" with scenarios {
+  office = """
+    everything \{ default price 2.50 }
+    item cola # \{ withdraw }
+    during lunch \{ lock cap at most 9.00 }
+    """
+  items = `item coffee "Coffee" item cola "Cola"`
+  with_branches(items, office, `item coffee { price 15.00 }`, () => {
+    mistake = "head-office.rules:2: a selector must be on one line"
+    expect run_command("check f") == printed(mistake, exit_code: 1)
+    expect run_command(each("menu f camden", "explain f camden coffee")) == refused(1, mistake)
+  })
+}
