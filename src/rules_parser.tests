@@ -1,5 +1,6 @@
 import ./franchise_parser { parse_franchise }
 import ./samples { burgers, franchise_text, lunch, saturday }
+import ./tokens { Mistake }
 
 fn parse(text: Str, author: Author = :head_office) -> List<Rule> {
   parse_rules(text, author, parse_franchise(franchise_text))
@@ -125,4 +126,46 @@ test "a damaged file is read or refused, without a crash" (position: u16, new_by
   at = Int(position) % bytes.size
   if new_byte is some(byte) { bytes[at] = byte } else { bytes.truncate(at) }
   _ = mistake_in(bytes.utf8_lossy())
+}
+
+// Many of these could be read as one selector, if they ran together.
+table Opening | text: Str {
+  everything  | "everything"
+  category    | "category food"
+  item        | "item cola"
+  tags        | "tag hot tag beef"
+  branch      | "branch camden"
+  hours       | "during lunch"
+  weekdays    | "on sat,sun"
+  dates       | "from 2027-03-01 until 2027-03-31"
+}
+
+test "commenting out the end of a line never changes what another line's rule selects" (
+  openings: [Opening; 3],
+) {
+  lines = openings.map(opening => "{opening.text} \{ offer }")
+  whole = parse(lines.join("\n"))
+
+  var edited = copy lines
+  edit line = edited[each(0..lines.size)]
+  line.insert(each(0..line.size), "#")
+  rules = parse(edited.join("\n")) catch _ { return }
+  for rule in rules { expect rule.selector == whole[rule.line - 1].selector }
+}
+
+test "a line may end after any word, except within a selector" (first: Opening, second: Opening) {
+  is_alone = first is :everything
+    or second is :everything
+    or first == second
+    or (first is :category | :item and second is :category | :item)
+  selector = if is_alone { "{first.text}" } else { "{first.text} {second.text}" }
+  words = "{selector} \{ default price 8 lock a 6 to 9 }".words().map(word => "{word}")
+  kept = each(1..words.size)
+  gap = each("\n", "\r", " # why\n\n")
+  text = "\n{words[..kept].join(" ")}{gap}{words[kept..].join(" ")}"
+  if kept < selector.words().count() {
+    expect parse(text) fails Mistake { line: 2, message: "a selector must be on one line" }
+  } else {
+    expect parse(text).map(rule => Rule { ..rule, line: 1 }) == parse(words.join(" "))
+  }
 }
