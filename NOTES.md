@@ -38,6 +38,8 @@ None.
   someone else's branch. So after head office removes an item or moves a branch, run `check`.
 - A mistake stops the menu of every branch that uses the file, since skipping a misspelled lock or
   withdrawal would be worse. Only a file's first is reported.
+- A selector that runs on to another line is reported at its first, and before any mistake in the
+  parts that follow the break.
 - `menu` and `explain` say nothing of an owner or a region that has no file.
 - A missing head-office.rules is an error, since its locks would be lost without a word.
 - A line ends with LF, CR LF, CR or any other of Unicode's line breaks. That ends a comment, and a

@@ -32,7 +32,7 @@ line or a file that can't be read, and with 3 if output was lost.
 ## The files
 A franchise is a folder, like [example/](example). Where a file is kept says whose rules it holds,
 so let each author write only their own. In all of them, `#` starts a comment, and line breaks and
-`;` only separate words. Nothing marks a file's end, so one that's cut short between blocks can't be
+`;` separate words. Nothing marks a file's end, so one that's cut short between blocks can't be
 noticed, even if head office's locks went with the rest.
 
 | File | Holds |
@@ -58,7 +58,8 @@ A file of rules has selectors, each with a block of statements:
 A selector is `everything`, or any of these, which all have to match: `category NAME` or
 `item NAME`, any number of `tag NAME`, `branch NAME`, `during` a period or hours such as
 `22:00-02:00`, `on DAYS`, `from DATE` and `until DATE`. A rule for a category passes down to every
-item below it, and competes there.
+item below it, and competes there. A selector must be on one line, but its `{` may come on a later
+one, and a block may span lines.
 
 | Statement | Means |
 |-|-|
@@ -228,7 +229,8 @@ A separate, plain model says what `menu`, `explain` and `check` should print, ap
 line up. They're compared with it on generated rules, for three branches and three items: all day,
 for some hours and at one minute, each with and without dates, and all day with files of about 80
 rules each, and with many `round`s. The model's `check` walks through every date of a month. Menu
-trees of any shape are generated too, as are numbers and files with every kind of line break.
+trees of any shape are generated too, as are numbers, files with every kind of line break, and rules
+with a comment or a line break at each place.
 `check` is tried with misplaced files, and with files and folders that can't be read. A script runs
 the built program on 300 branches with 500 items, with 5,000 adjustments or `round`s from one owner,
 and with dates centuries away.

@@ -46,7 +46,20 @@ pub fn parse_rules(text: Str, author: Author, franchise: Franchise) -> List<Rule
   rules
 }
 
+// If it could span lines, one whose block is commented out would narrow the next line's rules.
 fn parse_selector(edit tokens: Tokens, author: Author, franchise: Franchise) -> Selector {
+  start = tokens.position
+  selector = parse_parts(edit tokens, author, franchise) catch mistake {
+    // A mistake on a later line isn't the file's first.
+    tokens.keep_to_one_line(start, "a selector")
+    fail mistake
+  }
+
+  tokens.keep_to_one_line(start, "a selector")
+  selector
+}
+
+fn parse_parts(edit tokens: Tokens, author: Author, franchise: Franchise) -> Selector {
   if tokens.eat("everything") { return Selector {} }
 
   start = tokens.position

@@ -169,3 +169,18 @@ test "a line may end after any word, except within a selector" (first: Opening, 
     expect parse(text).map(rule => Rule { ..rule, line: 1 }) == parse(words.join(" "))
   }
 }
+
+test "a selector on two lines is reported before a mistake in its second line" {
+  second = each("item classic", "tag nope", "during brunch", "until 2027-03-01")
+  expect parse("item cola from 2027-03-06\n{second} \{ offer }") fails Mistake {
+    line: 1,
+    message: "a selector must be on one line",
+  }
+}
+
+test "a word that can't carry a selector on is a mistake on its own line" {
+  expect parse("item cola\nprice 1 }") fails Mistake {
+    line: 2,
+    message: "expected `\{`, but found `price`",
+  }
+}

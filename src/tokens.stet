@@ -76,6 +76,13 @@ pub fn Tokens.text_since(self, start: Size) -> Text {
 // A mistake in the token that was read last.
 pub fn Tokens.mistake(self, message: Str) -> Mistake { Mistake { line: @line(), message } }
 
+// Fails, at the first of them, if the tokens read since an earlier position are on several lines.
+pub fn Tokens.keep_to_one_line(self, start: Size, what: Str) {
+  if start < @position and @all[start].line != @line() {
+    fail Mistake { line: @all[start].line, message: "{what} must be on one line" }
+  }
+}
+
 // The mistake that the next token isn't what's wanted.
 pub fn Tokens.expected(self, wanted: Str) -> Mistake {
   next = @all.get(@position) else return @mistake("expected {wanted}, but the file ends")
