@@ -1383,3 +1383,40 @@ test "a selector that's left without its block doesn't narrow the next line's lo
     expect run_command(each("menu f camden", "explain f camden coffee")) == refused(1, mistake)
   })
 }
+
+test "a seller's rules for a branch that's gone are listed by check, and stop no menu"
+    with scenarios {
+  office = """
+    item classic \{ default price 8.00 }
+    item cola \{ default price 2.50 }
+    item classic during lunch \{ lock cap at most 9.00 }
+    """
+  ana = """
+    item cola branch york \{ withdraw }
+    item cola \{ price 2.80 }
+    item classic \{ price 9.50 }
+    """
+  declared = `branch york "York" region north owner bob item classic "Classic" item cola "Cola"`
+  with_rules(declared, office, `branch york on sun { adjust +5% }`, ana, () => {
+    note = "classic, 11:00-14:00: owners/ana.rules:3 is rejected: "
+      + "9.50 is outside lock cap (at most 9.00)"
+    expect run_command("menu f camden") == printed("""
+      Camden, all day
+
+        Classic (classic)  9.50  00:00-11:00, 14:00-24:00: owner ana
+                           8.00  11:00-14:00: head office (default)
+        Cola (cola)        2.80  owner ana
+
+      Notes
+        {note}
+      """)
+    expect run_command("check f") == printed(
+      """
+        regions/london.rules:1: region london has no say over york
+        owners/ana.rules:1: owner ana has no say over york
+        camden: {note}
+        """,
+      exit_code: 1,
+    )
+  })
+}
