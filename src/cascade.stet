@@ -172,6 +172,30 @@ pub proof fn other_owners_have_no_say(
   claim settle(rules, branch, item, day, minute) == settle(without, branch, item, day, minute)
 }
 
+// A rule for a branch that isn't its author's changes nothing, at that branch or at any other, and
+// makes none of them give a date.
+pub proof fn rules_for_others_branches_count_for_nothing(
+  rules: [Rule],
+  at: Size,
+  without: [Rule],
+  named: Branch,
+  branch: Branch,
+  item: Item,
+  day: Day,
+  minute: Minute,
+) {
+  require at < rules.size and without == rules[..at] + rules[at + 1..]
+  require rules[at].selector.branch == named.name and not rules[at].author.governs(named)
+  require branch == named or branch.name != named.name
+
+  claim settle(rules, branch, item, day, minute) == settle(without, branch, item, day, minute)
+  claim (first_dated(rules, branch) is none) == (first_dated(without, branch) is none)
+
+  prove not rules[at].reaches(branch)
+  prove rules.filter(rule => rule.is_in_force(branch, item, day, minute))
+    == without.filter(rule => rule.is_in_force(branch, item, day, minute))
+}
+
 // A rule changes nothing outside its own days and hours, whatever it says.
 pub proof fn rules_keep_to_their_days(
   rules: [Rule],

@@ -1420,3 +1420,31 @@ test "a seller's rules for a branch that's gone are listed by check, and stop no
     )
   })
 }
+
+test "selling or moving a branch changes nothing at the others" (
+  drafts: [Draft; 30],
+  early: EarlyDate,
+) with scenarios {
+  date: Int? = each(none, early)
+  (region, owner) = each(("north", "bob"), ("london", "ana"), ("wales", "cy"))
+  commands = ["menu f camden", "menu f soho", "explain f camden classic"].map(
+    command => "{command}{date_option("--on", date)}"
+  )
+
+  // Each of Leeds's authors also has a dated rule for it.
+  for_leeds = [Writer.office, :north, :ana].map(writer => Draft {
+    writer,
+    wanted_shop: :leeds,
+    dates: Dates { week: :weekend },
+    statement: :offer(false),
+  })
+
+  with_drafts(suited_to(date, drafts) + for_leeds, () => {
+    before = commands.map(command => run_command(command))
+    expect before.all(result => result.exit_code == 0)
+
+    moved = franchise_text.replace("region north owner ana", "region {region} owner {owner}")
+    write_file("f/franchise.menu", moved)
+    expect commands.map(command => run_command(command)) == before
+  })
+}
