@@ -23,6 +23,7 @@ None.
 12. A price that no adjustment applies to stays as it was written.
 13. Rounding never makes an item free, turns a discount into a rise, or turns a rise into a
     discount.
+14. A rule for a branch that isn't its author's changes no menu, and stops none.
 
 ## Other rules that a user would notice
 - Head office beats a region, and a region beats an owner. A `default` gives way to more local
@@ -34,8 +35,10 @@ None.
 - A rejection lists its broken locks in the order of head office's file, joined by " and ".
 - Names use a-z, 0-9, `-` and `_`, and don't begin with `-`. Two things of one kind can't share a
   name, even in different categories, and nor can two locks.
-- Naming an item, category, tag, period or branch that doesn't exist is a mistake, and so is naming
-  someone else's branch. So after head office removes an item or moves a branch, run `check`.
+- Naming an item, category, tag, period or branch that doesn't exist is a mistake. So after head
+  office removes one, run `check`.
+- `check` lists a rule for someone else's branch at its statement's line, and doesn't also say that
+  it selects no item. What would be a mistake in any rule, such as an owner's lock, is one there too.
 - A mistake stops the menu of every branch that uses the file, since skipping a misspelled lock or
   withdrawal would be worse. Only a file's first is reported.
 - A selector that runs on to another line is reported at its first, and before any mistake in the

@@ -61,6 +61,9 @@ A selector is `everything`, or any of these, which all have to match: `category 
 item below it, and competes there. A selector must be on one line, but its `{` may come on a later
 one, and a block may span lines.
 
+A rule for a branch that isn't its author's, as after a sale, counts for nothing and needs no date.
+`check` lists it, as in `owners/ana.rules:3: owner ana has no say over leeds`.
+
 | Statement | Means |
 |-|-|
 | `price 9.50` | sets the price |
@@ -90,7 +93,7 @@ the number of those, and not with how far off they are.
     camden: classic, Sat 2027-03-06, 11:00-14:00: offered, but has no price
 
 The clock is never read. So `menu` and `explain` ask for `--on` if any rule for the branch is dated,
-and `check` asks for `--from` if it reads any dated rule. They then exit with 2.
+and `check` asks for `--from` if any rule that counts is dated. They then exit with 2.
 
 ## Which rule wins
 1. **Authority:** head office, then the region, then the owner, then the region's defaults, then
@@ -159,6 +162,8 @@ printed. To *settle* an item is to work out its price, and whether it's offered.
   midnight belong to the day on which they start.
 - A rule changes nothing outside its own days and hours.
 - Another owner's rule changes nothing at your branch.
+- A rule for a branch that isn't its author's changes nothing anywhere, and makes no menu need a
+  date. That its file is still accepted, and that `check` lists it, is only tested.
 - Each rule in force, other than a lock, competes once, and ranks as "Which rule wins" says. It's
   said to lose on authority, specificity or order, whichever differs first.
 - No selector makes a rule outrank one with more authority, and a default ranks below a more local

@@ -38,6 +38,11 @@ pub fn audit(folder: io.Folder, from: Date?) -> List<Text> {
     }
 
     for rule in rules {
+      if rule.selector.branch is some(name) and not author.governs(franchise.branches[name]) {
+        findings.add("{rule.location()}: {author.text()} has no say over {name}")
+        continue
+      }
+
       if from is none and rule.selector.days.is_dated() {
         fail NeedsDate { location: rule.location() }
       }

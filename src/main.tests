@@ -1434,7 +1434,7 @@ test "selling or moving a branch changes nothing at the others" (
   // Each of Leeds's authors also has a dated rule for it.
   for_leeds = [Writer.office, :north, :ana].map(writer => Draft {
     writer,
-    wanted_shop: :leeds,
+    shop: :leeds,
     dates: Dates { week: :weekend },
     statement: :offer(false),
   })

@@ -169,7 +169,7 @@ pub data Draft {
   writer: Writer,
   place: Place = :anywhere,
   tags: Tags = :untagged,
-  wanted_shop: Shop? = none,
+  shop: Shop? = none,
   hours: Hours = :always,
   dates: Dates = Dates {},
   wants_default: Bool = false,
@@ -185,9 +185,9 @@ pub fn Draft.is_default(self) -> Bool {
   @wants_default and @writer.default_rank is not none and @statement is not :lock(_)
 }
 
-fn Draft.shop(self) -> Shop? {
-  shop = try @wanted_shop
-  if shop.obeys(@author()) { shop } else { none }
+// Its author has a say over the shop, and it names no other.
+pub fn Draft.is_for(self, shop: Shop) -> Bool {
+  shop.obeys(@author()) and (@shop else shop) == shop
 }
 
 fn signed(number: Int) -> Text {
@@ -196,7 +196,7 @@ fn signed(number: Int) -> Text {
 
 pub fn Draft.text(self, index: Int) -> Text {
   during = if @hours is :always { "" } else { "during {@hours.text()} " }
-  branch = if @shop() is some(shop) { "branch {shop.name} " } else { "" }
+  branch = if @shop is some(shop) { "branch {shop.name} " } else { "" }
   selector = "{@place.text}{@tags.text}{during}{@dates.text()}{branch}"
   statement = match @statement {
     :price(dollars) => "price {dollars}"
@@ -242,7 +242,7 @@ pub fn Draft.is_active(self, date: Int, minute: Int) -> Bool {
 pub fn dated_location(drafts: [Draft], writers: [Writer], shops: [Shop]) -> Text? {
   for writer in writers {
     for index, draft in drafts {
-      is_for_shops = shops.any(shop => (draft.shop() else shop) == shop)
+      is_for_shops = shops.any(shop => draft.is_for(shop))
       if draft.author() == writer and is_for_shops and not draft.dates.text().is_empty() {
         return location(drafts, index)
       }
@@ -256,9 +256,7 @@ pub fn dated_location(drafts: [Draft], writers: [Writer], shops: [Shop]) -> Text
 pub fn indexes_for(drafts: [Draft], shop: Shop, dish: Dish) -> List<Int> {
   var indexes = List<Int>()
   for index, draft in drafts {
-    if shop.obeys(draft.author()) and (draft.shop() else shop) == shop and draft.matches(dish) {
-      indexes.push(index)
-    }
+    if draft.is_for(shop) and draft.matches(dish) { indexes.push(index) }
   }
 
   indexes
@@ -267,7 +265,7 @@ pub fn indexes_for(drafts: [Draft], shop: Shop, dish: Dish) -> List<Int> {
 // The authority, and then the parts of the specificity.
 fn Draft.score(self) -> List<Int> {
   authority = if @is_default() and @writer.default_rank is some(rank) { rank } else { @writer.rank }
-  [authority, @place.depth, @tags.count, if @shop() is none { 0 } else { 1 }] + @five_steps()
+  [authority, @place.depth, @tags.count, if @shop is none { 0 } else { 1 }] + @five_steps()
 }
 
 fn Draft.five_steps(self) -> List<Int> {

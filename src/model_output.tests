@@ -126,7 +126,10 @@ pub fn expected_check(drafts: [Draft], from: Int?) -> List<Text> {
   var lines = List<Text>()
   for writer in Writer.all {
     for index, draft in drafts {
-      if draft.author() == writer and not Dish.all.any(dish => draft.matches(dish)) {
+      if draft.author() != writer { continue }
+      if draft.shop is some(shop) and not draft.is_for(shop) {
+        lines.push("{location(drafts, index)}: {writer.title} has no say over {shop.name}")
+      } else if not Dish.all.any(dish => draft.matches(dish)) {
         lines.push("{location(drafts, index)}: selects no item")
       }
     }

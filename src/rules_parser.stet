@@ -17,7 +17,7 @@ pub fn parse_rules(text: Str, author: Author, franchise: Franchise) -> List<Rule
   var tokens = Tokens.new(text), rules = List<Rule>(), lock_names = Set<Text>()
   while not tokens.is_at_end() {
     selector_start = tokens.position
-    selector = parse_selector(edit tokens, author, franchise)
+    selector = parse_selector(edit tokens, franchise)
     selector_text = tokens.text_since(selector_start)
     tokens.keyword("\{")
     while not tokens.eat("}") {
@@ -47,9 +47,9 @@ pub fn parse_rules(text: Str, author: Author, franchise: Franchise) -> List<Rule
 }
 
 // If it could span lines, one whose block is commented out would narrow the next line's rules.
-fn parse_selector(edit tokens: Tokens, author: Author, franchise: Franchise) -> Selector {
+fn parse_selector(edit tokens: Tokens, franchise: Franchise) -> Selector {
   start = tokens.position
-  selector = parse_parts(edit tokens, author, franchise) catch mistake {
+  selector = parse_parts(edit tokens, franchise) catch mistake {
     // A mistake on a later line isn't the file's first.
     tokens.keep_to_one_line(start, "a selector")
     fail mistake
@@ -59,7 +59,7 @@ fn parse_selector(edit tokens: Tokens, author: Author, franchise: Franchise) -> 
   selector
 }
 
-fn parse_parts(edit tokens: Tokens, author: Author, franchise: Franchise) -> Selector {
+fn parse_parts(edit tokens: Tokens, franchise: Franchise) -> Selector {
   if tokens.eat("everything") { return Selector {} }
 
   start = tokens.position
@@ -80,7 +80,7 @@ fn parse_parts(edit tokens: Tokens, author: Author, franchise: Franchise) -> Sel
       tags.push_unique(tag)
     } else if tokens.eat("branch") {
       refuse_second(tokens, branch, "branch")
-      branch = parse_branch(edit tokens, author, franchise)
+      branch = parse_branch(edit tokens, franchise)
     } else if tokens.eat("during") {
       refuse_second(tokens, window, "`during`")
       window = tokens.value("a period or hours such as 11:00-14:00", word => franchise.window(word))
@@ -113,13 +113,9 @@ fn parse_node(edit tokens: Tokens, kind: Str, nodes: Map<Text, Node>) -> Node {
   nodes.get(name) else fail tokens.mistake("there's no {kind} {name}")
 }
 
-fn parse_branch(edit tokens: Tokens, author: Author, franchise: Franchise) -> Text {
+fn parse_branch(edit tokens: Tokens, franchise: Franchise) -> Text {
   name = tokens.name()
-  branch = franchise.branches.get(name) else fail tokens.mistake("there's no branch {name}")
-  if not author.governs(branch) {
-    fail tokens.mistake("{author.text()} has no say over {name}")
-  }
-
+  if not franchise.branches.has(name) { fail tokens.mistake("there's no branch {name}") }
   name
 }
 

@@ -55,10 +55,16 @@ test "a misspelled name is a mistake, and not a rule that never matches" {
 
 test "an author can't go beyond their authority" {
   local: Author = each(Author.owner("bob"), Author.region("north"))
-  expect mistake_in(`branch camden { price 1 }`, local) == "{local.text()} has no say over camden"
   expect mistake_in(`everything { lock a 1 to 2 }`, local) == "only head office can set a lock"
   expect mistake_in(`everything { default offer }`, :owner("bob"))
     == "only head office and regions can set a default"
+}
+
+test "a rule for someone else's branch is read, and can have mistakes like any other" {
+  local: Author = each(Author.owner("bob"), Author.region("north"))
+  expect parse(`branch camden { price 1 }`, local).map(rule => rule.selector.branch) == ["camden"]
+  expect mistake_in(`branch camden item nope { price 1 }`, local) == "there's no item nope"
+  expect mistake_in(`branch camden { lock a 1 to 2 }`, local) == "only head office can set a lock"
 }
 
 test "a lock has its own name and a range that makes sense" {
