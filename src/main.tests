@@ -327,6 +327,25 @@ test "at one minute, menus and explanations agree with the model" (
   expect_hours(suited_to(date, drafts), date, clock(minute), hours)
 }
 
+// With so few drafts, most items and branches have the same rules as another, or all but one.
+test "where rules are nearly the same, check lists each branch's own problems" (
+  drafts: [Draft; 3],
+  early: EarlyDate,
+) with scenarios {
+  var all: List<Draft> = [
+    Draft { writer: :office, wants_default: true, statement: :price(8) },
+    Draft { writer: :office, dates: Dates { week: :weekend }, statement: :lock(:within(6, 9)) },
+  ]
+  all.extend(drafts)
+
+  // Each owner's first rule has the same words, and is rejected in her own name.
+  all.insert(0, Draft { writer: :ana, place: :food, statement: :price(10) })
+  all.insert(0, Draft { writer: :bob, place: :food, statement: :price(10) })
+  with_drafts(all, () => {
+    expect_lines("check f{date_option("--from", early)}", expected_check(all, early), exit_code: 1)
+  })
+}
+
 test "a date is asked for just when the model says" (drafts: [Draft; 3]) with scenarios {
   with_drafts(drafts, () => {
     for shop in Shop.all {

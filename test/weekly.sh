@@ -2,7 +2,7 @@
 # Times `check --from` on 300 branches and 500 items, with an offer for each week of 2027.
 set -eu
 
-mkdir -p f/owners
+mkdir -p f/regions f/owners
 awk 'BEGIN {
   for (b = 0; b < 300; b++) printf "branch b%d \"B%d\" region r%d owner o%d\n", b, b, b % 10, b
   for (i = 0; i < 500; i++) printf "item i%d \"I%d\"\n", i, i
@@ -36,6 +36,24 @@ expect_check() {
 }
 
 expect_check 0 'no problems'
+
+# Nor does it matter who gives each branch a rule of its own, or whether that's for one item or all.
+cp f/head-office.rules shared
+for author in office region owner; do
+  for items in one all; do
+    awk -v author=$author -v items=$items 'BEGIN {
+      for (b = 0; b < 300; b++) {
+        if (author == "office") file = "f/head-office.rules"
+        else file = author == "region" ? "f/regions/r" b % 10 ".rules" : "f/owners/o" b ".rules"
+        printf "branch b%d %s on tue { adjust +%.2f }\n", b, items == "one" ? "item i" b : "", b / 100 >> file
+        close(file)
+      }
+    }'
+    expect_check 0 'no problems'
+    rm -f f/regions/* f/owners/*
+    cp shared f/head-office.rules
+  done
+done
 
 # The very last item at the very last branch has a problem of its own.
 echo 'item i499 from 2027-12-25 { price 12.50 }' > f/owners/o299.rules
