@@ -24,6 +24,7 @@ None.
 13. Rounding never makes an item free, turns a discount into a rise, or turns a rise into a
     discount.
 14. A rule for a branch that isn't its author's changes no menu, and stops none.
+15. However fast `check` gets, it lists each branch's own problems, and no other branch's.
 
 ## Other rules that a user would notice
 - Head office beats a region, and a region beats an owner. A `default` gives way to more local

@@ -88,7 +88,10 @@ may run into the next date. `explain` lists a rule that's never in force in that
 
 `check --from` lists each problem once, with the first date that has it and its hours on that date.
 It settles an item once for each different set of rules that a date can have, so its time grows with
-the number of those, and not with how far off they are.
+the number of those, and not with how far off they are. Items that have the very same rules, at any
+branches, are settled together. So 300 branches with 500 items and a year of weekly offers take
+about four seconds if each item has its own price and each owner prices ten herself. They still take
+minutes if no two are alike, as when each item has its own price and each owner adjusts `everything`.
 
     camden: classic, Sat 2027-03-06, 11:00-14:00: offered, but has no price
 
@@ -213,7 +216,8 @@ printed. To *settle* an item is to work out its price, and whether it's offered.
 - `menu` and `explain` only go on without a date if no rule for the branch is dated, and then every
   date would settle alike. Another owner's rule is never why they ask for one.
 - The problems that `check --from` finds for an item are just those that it has on that date or a
-  later one. Each has the first such date, and just its hours on that date.
+  later one. Each has the first such date, and just its hours on that date. That holds even if
+  the answer was first worked out for another item or branch.
 
 **Kept by types,** which are checked at run time wherever the compiler can't prove them: no price is
 below zero, and only head office has locks.
@@ -225,8 +229,8 @@ below zero, and only head office has locks.
 - which file's name belongs to which author
 - reading `--at`, `--on` and `--from`, and that each command settles and prints every item, stretch
   of the day and note
-- the rest of `check`'s work: loading every file, asking for a date, visiting every branch, the
-  order of its problems, and its other findings
+- the rest of `check`'s work: loading every file, asking for a date, visiting every branch with
+  its authors' rules, the order of its problems, and its other findings
 - all wording, including that a rejection's text shows each lock's name, how a date is shown, which
   rules `explain` lists as idle, and the exit codes
 
@@ -238,4 +242,4 @@ trees of any shape are generated too, as are numbers, files with every kind of l
 with a comment or a line break at each place.
 `check` is tried with misplaced files, and with files and folders that can't be read. A script runs
 the built program on 300 branches with 500 items, with 5,000 adjustments or `round`s from one owner,
-and with dates centuries away.
+and with dates centuries away. Another allows `check --from` ten seconds on a year of weekly offers.

@@ -6,7 +6,7 @@ import ./files { BadFile, authors_of, load_franchise, load_rules, stray_files }
 import ./franchise { Branch, Franchise }
 import ./hours { all_day }
 import ./menu { problems }
-import ./outlook { problems_from }
+import ./outlook { Outlook }
 import ./rules { Author, Rule }
 
 // The rule at this location is dated, and no date was given.
@@ -26,7 +26,7 @@ pub fn audit(folder: io.Folder, from: Date?) -> List<Text> {
     findings.add("{file}: never read, as it isn't the file of any branch's region or owner")
   }
 
-  var rules_by_author = Map<Author, List<Rule>>()
+  var all_rules = List<Rule>(), positions_by_author = Map<Author, List<Size>>()
   for author in authors {
     rules = load_rules(folder, franchise, author) catch e {
       findings.add(match e {
@@ -52,36 +52,43 @@ pub fn audit(folder: io.Folder, from: Date?) -> List<Text> {
       }
     }
 
-    rules_by_author[author] = rules
+    positions_by_author[author] = List.filled_by(rules.size, at => Size(all_rules.size + at))
+    all_rules.append(rules)
   }
 
+  var outlook = from.map(start => Outlook.new(all_rules, start))
   for _, branch in franchise.branches {
-    if branch_rules(rules_by_author, branch) is some(rules) {
-      findings.extend(branch_problems(franchise, rules, branch, from))
+    positions = branch_positions(all_rules, positions_by_author, branch) else continue
+    lines = if edit outlook is some(dated) {
+      franchise.items.flat_map(item => dated.problems(positions, branch, item))
+    } else {
+      undated_problems(franchise, positions.map(at => all_rules[at]), branch)
     }
+
+    findings.extend(lines.map(problem => "{branch.name}: {problem}"))
   }
 
   findings.into_list()
 }
 
-// Returns none if one of the branch's files couldn't be used.
-fn branch_rules(rules_by_author: Map<Author, List<Rule>>, branch: Branch) -> List<Rule>? {
-  var rules = List<Rule>()
+// Where the branch's rules are among them all, or none if one of its files couldn't be used.
+fn branch_positions(
+  rules: [Rule],
+  positions_by_author: Map<Author, List<Size>>,
+  branch: Branch,
+) -> List<Size>? {
+  var positions = List<Size>()
   for author in authors_of(branch) {
-    for rule in try rules_by_author.get(author) {
-      if rule.reaches(branch) { rules.push(rule) }
+    for at in try positions_by_author.get(author) {
+      if rules[at].reaches(branch) { positions.push(at) }
     }
   }
 
-  rules
+  positions
 }
 
-fn branch_problems(franchise: Franchise, rules: [Rule], branch: Branch, from: Date?) -> List<Text> {
-  franchise.items
-    .flat_map(item => if from is some(start) {
-      problems_from(rules, branch, item, start)
-    } else {
-      problems(item, settle_during(rules, branch, item, any_date, all_day))
-    })
-    .map(problem => "{branch.name}: {problem}")
+fn undated_problems(franchise: Franchise, rules: [Rule], branch: Branch) -> List<Text> {
+  franchise.items.flat_map(
+    item => problems(item, settle_during(rules, branch, item, any_date, all_day))
+  )
 }

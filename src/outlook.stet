@@ -9,10 +9,54 @@ import ./hours { Minute, Window, all_day }
 import ./menu { hours_by_message, messages_about, problem_line }
 import ./rules { Rule }
 
-// A line for each problem, in order of its first date, and with its hours on that date.
-pub fn problems_from(rules: [Rule], branch: Branch, item: Item, start: Date) -> List<Text> {
-  first_sightings(rules, branch, item, start)
+// A whole franchise's rules, and the problems that have been found from `start` on. Most items at
+// most branches have the same rules as some other, so each answer is kept by its rules' positions.
+pub type Outlook { rules: [Rule], start: Date, known: Map<List<Size>, Map<Text, Sighting>> }
+  // An answer that's kept is right for any item and branch that have just those rules.
+  claim every positions, found in @known {
+    is_right_wherever(found, rules_at(@rules, positions), @start)
+  }
+
+pub fn Outlook.new(rules: [Rule], start: Date) -> Outlook { Outlook { rules, start, known: Map() } }
+
+// A line for each problem, in order of its first date, and with its hours on that date. The
+// positions are those of the branch's rules.
+pub fn Outlook.problems(edit self, positions: [Size], branch: Branch, item: Item) -> List<Text> {
+  @sightings(positions, branch, item)
     .map((message, first) => problem_line(item, first.date, first.hours, message))
+}
+
+fn Outlook.sightings(
+  edit self,
+  positions: [Size],
+  branch: Branch,
+  item: Item,
+) -> Map<Text, Sighting> {
+  // Whatever was asked before, the problems are just this item's at this branch.
+  claim are_first_sightings(result, rules_at(@rules, positions), branch, item, @start)
+  claim @rules == old @rules and @start == old @start
+
+  relevant = positions.filter(at => @rules[at].selects(item) and @rules[at].reaches(branch))
+  proof positions_filter_like_rules(@rules, positions, branch, item)
+  if not @known.has(relevant) {
+    rules = relevant.map(at => @rules[at])
+    prove rules == rules_at(@rules, relevant)
+    found = first_sightings(rules, branch, item, @start)
+    proof right_here_is_right_wherever(found, rules, branch, item, @start)
+    @known[relevant] = found
+  }
+
+  proof same_rules_same_sightings(
+    @known[relevant],
+    rules_at(@rules, relevant),
+    branch,
+    item,
+    rules_at(@rules, positions),
+    branch,
+    item,
+    @start,
+  )
+  @known[relevant]
 }
 
 data Sighting { date: Date, hours: List<Window> }
@@ -22,24 +66,35 @@ spec fn Sighting.is_by(self, date: Date, minute: Minute) -> Bool {
   @date < date or (@date == date and any window in @hours { window.covers(minute) })
 }
 
-fn first_sightings(rules: [Rule], branch: Branch, item: Item, start: Date) -> Map<Text, Sighting> {
+spec fn are_first_sightings(
+  found: Map<Text, Sighting>,
+  rules: [Rule],
+  branch: Branch,
+  item: Item,
+  start: Date,
+) -> Bool {
   // Each problem that a menu would note from the start on is found, and no later than that.
-  claim every date: Date, minute: Minute {
-    if date >= start {
-      every message in messages_about(settle(rules, branch, item, date, minute)) {
-        result.get(message) is some(first) and first.is_by(date, minute)
+  misses_none = every date: Date, minute: Minute {
+    if date >= start and messages_about(settle(rules, branch, item, date, minute)) returns noted {
+      every message in noted {
+        found.get(message) is some(first) and first.is_by(date, minute)
       }
     }
   }
 
   // Each that's found is there on its date, all through the hours that are given.
-  claim every message, first in result {
+  misses_none and every message, first in found {
     first.date >= start and not first.hours.is_empty() and every minute: Minute {
-      if first.hours.any(window => window.covers(minute)) {
-        messages_about(settle(rules, branch, item, first.date, minute)).has(message)
+      if first.hours.any(window => window.covers(minute))
+          and messages_about(settle(rules, branch, item, first.date, minute)) returns noted {
+        noted.has(message)
       }
     }
   }
+}
+
+fn first_sightings(rules: [Rule], branch: Branch, item: Item, start: Date) -> Map<Text, Sighting> {
+  claim are_first_sightings(result, rules, branch, item, start)
 
   relevant = rules_for(rules, branch, item)
   dates = dates_to_try(relevant, start)

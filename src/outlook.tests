@@ -22,7 +22,8 @@ test "each problem is listed once, with its first date and its hours on that dat
       line: 1,
     },
   ]
-  expect problems_from(rules, camden, classic, saturday) == [
+  var outlook = Outlook(rules, saturday)
+  expect outlook.problems([0, 1, 2, 3], camden, classic) == [
     "classic, Sun 2027-03-07, 11:00-14:00: owners/ana.rules:1 is rejected: 6.00 is outside lock cap (at most 5.00)",
     "classic, Tue 2027-03-16, 02:00-11:00, 14:00-24:00: offered, but has no price",
   ]
@@ -71,4 +72,23 @@ test "the dates that are tried are those that a walk through every date finds" (
   }
 
   expect dates_to_try(rules, base + offset) == firsts.values()
+}
+
+test "an answer is only used again for the same rules" {
+  cap = Rule { author: :head_office, effect: :lock(Lock { name: "cap", high: 5 }) }
+  hers = Rule { author: :owner("ana"), effect: :price(6), line: 1 }
+  rules = [rule_for(Selector {}), cap, hers, Rule { ..hers, author: :owner("bob") }]
+  soho = Branch { ..camden, name: "soho", owner: "bob" }
+  cola = Item { ..classic, name: "cola" }
+  rejected = "rules:1 is rejected: 6.00 is outside lock cap (at most 5.00)"
+
+  var outlook = Outlook(rules, saturday)
+  all: [Size] = [0, 1, 2, 3]
+  expect outlook.problems(all, camden, classic)
+    == ["classic, Sat 2027-03-06, all day: owners/ana.{rejected}"]
+  expect outlook.problems(all, soho, classic)
+    == ["classic, Sat 2027-03-06, all day: owners/bob.{rejected}"]
+  expect outlook.problems(all, camden, cola)
+    == ["cola, Sat 2027-03-06, all day: owners/ana.{rejected}"]
+  expect outlook.known.size == 2
 }
