@@ -1,7 +1,10 @@
 # Notes
 
 ## Open questions about the spec
-None.
+Should a rule for someone else's branch stop its author's menus if it's also wrong in another way,
+such as an owner's lock or a price that can't be read? Rule 14 says that it stops none, but the
+ticket also says that a name that doesn't exist still does. For now every such mistake does, just as
+it would if the branch were hers, so a sale never changes whether a file is accepted.
 
 ## Rules that must always hold
 1. The rule that wins is the one with the most authority, then the most specific, then the latest.
@@ -39,7 +42,7 @@ None.
 - Naming an item, category, tag, period or branch that doesn't exist is a mistake. So after head
   office removes one, run `check`.
 - `check` lists a rule for someone else's branch at its statement's line, and doesn't also say that
-  it selects no item. What would be a mistake in any rule, such as an owner's lock, is one there too.
+  it selects no item. An empty block has no rules, and so isn't listed.
 - A mistake stops the menu of every branch that uses the file, since skipping a misspelled lock or
   withdrawal would be worse. Only a file's first is reported.
 - A selector that runs on to another line is reported at its first, and before any mistake in the

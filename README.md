@@ -91,7 +91,8 @@ It settles an item once for each different set of rules that a date can have, so
 the number of those, and not with how far off they are. Items that have the very same rules, at any
 branches, are settled together. So 300 branches with 500 items and a year of weekly offers take
 about four seconds if each item has its own price and each owner prices ten herself. They still take
-minutes if no two are alike, as when each item has its own price and each owner adjusts `everything`.
+minutes if no two are alike, as when each item has its own price and each owner has a rule for
+`everything`.
 
     camden: classic, Sat 2027-03-06, 11:00-14:00: offered, but has no price
 
@@ -152,6 +153,12 @@ The adjusted price stays as it is, and no other ending is tried, if that nearest
 That's no note on the menu, and no problem for `check`. `menu` says who rounded a price that moved.
 `explain` lists each `round` in force under "Rounding", with what the winner did, or the first of
 those reasons that stopped it.
+
+## Limits
+- A misspelled region, owner or tag in franchise.menu can go unnoticed. Those names aren't declared,
+  so any spelling is a new one, and the branch or item misses the rules for the right one.
+- In `{ adjust -10%; price 8.00 }` the price comes later and beats the adjustment, so it's 8.00.
+  Only `explain` says so. Write the price first to get 7.20.
 
 ## What's proved, and what's tested
 The proofs start once the files have been read as rules, and stop before anything is worded or
