@@ -543,23 +543,31 @@ test "wherever a file of rules is put, check reads it or says that nobody does" 
   })
 }
 
-const one_burger = `item classic "Classic burger"`
+const three_branches = """
+  branch camden "Camden" region london owner ana
+  branch soho "Soho" region london owner bob
+  branch leeds "Leeds" region north owner ana
+  """
 
-// A franchise with one branch, and these items and rules.
-fn with_rules(items: Str, office: Str, region: Str, owner: Str, scene: fn()) {
+// A franchise in the folder f, with these rules. A region or an owner that's left out has no file.
+fn with_franchise(
+  branches: Str = three_branches,
+  items: Str = `item classic "Classic burger"`,
+  office: Str = "",
+  london: Str? = none,
+  north: Str? = none,
+  ana: Str? = none,
+  bob: Str? = none,
+  scene: fn(),
+) {
+  periods = "period lunch 11:00-14:00 period happy 17:00-19:00 period late 22:00-02:00"
   scenarios.run(main, autostart: false, () => {
-    write_file(
-      "f/franchise.menu",
-      """
-        period lunch 11:00-14:00
-        period happy 17:00-19:00
-        branch camden "Camden" region london owner ana
-        {items}
-        """,
-    )
+    write_file("f/franchise.menu", "{periods}\n{branches}\n{items}")
     write_file("f/head-office.rules", office)
-    write_file("f/regions/london.rules", region)
-    write_file("f/owners/ana.rules", owner)
+    if london is some(rules) { write_file("f/regions/london.rules", rules) }
+    if north is some(rules) { write_file("f/regions/north.rules", rules) }
+    if ana is some(rules) { write_file("f/owners/ana.rules", rules) }
+    if bob is some(rules) { write_file("f/owners/bob.rules", rules) }
     scene()
   })
 }
@@ -570,7 +578,7 @@ const lunch_discount = """
   """
 
 test "an owner's discount doesn't cancel head office's" with scenarios {
-  with_rules(one_burger, lunch_discount, "", `item classic { adjust -0.60 }`, () => {
+  with_franchise(office: lunch_discount, ana: `item classic { adjust -0.60 }`, () => {
     expect run_command("menu f camden") == printed("""
       Camden, all day
 
@@ -584,7 +592,7 @@ test "an owner's discount doesn't cancel head office's" with scenarios {
 }
 
 test "a step may lie outside a lock if the price ends inside" with scenarios {
-  with_rules(one_burger, lunch_discount, "", `item classic during lunch { adjust +2.00 }`, () => {
+  with_franchise(office: lunch_discount, ana: `item classic during lunch { adjust +2.00 }`, () => {
     expect run_command("explain f camden classic --at lunch") == printed("""
       Classic burger at Camden, strongest rules first
 
@@ -607,7 +615,7 @@ test "two discounts together bring head office's price under a cap" with scenari
     item classic \{ default price 11.00 }
     during lunch \{ lock cap at most 9.00; adjust -1.00 }
     """
-  with_rules(one_burger, office, `during lunch { adjust -1.00 }`, "", () => {
+  with_franchise(office: office, london: `during lunch { adjust -1.00 }`, () => {
     expect run_command("explain f camden classic --at lunch") == printed("""
       Classic burger at Camden, strongest rules first
 
@@ -631,11 +639,11 @@ test "an adjustment that was set aside comes back if it fits with those kept so 
     item classic \{ default price 8.00; lock range 6.00 to 9.00 }
     during lunch \{ adjust -50% }
     """
-  owner = """
+  ana = """
     everything \{ adjust -0.50 }
     item classic \{ adjust +1.00 }
     """
-  with_rules(one_burger, office, `everything { adjust +10% }`, owner, () => {
+  with_franchise(office: office, london: `everything { adjust +10% }`, ana: ana, () => {
     expect run_command("explain f camden classic --at lunch") == printed("""
       Classic burger at Camden, strongest rules first
 
@@ -662,7 +670,7 @@ test "the weaker discount gives way if together they would go below zero" with s
     item classic \{ default price 8.00 }
     during lunch \{ adjust -5.00 }
     """
-  with_rules(one_burger, office, "", `item classic { adjust -4.00 }`, () => {
+  with_franchise(office: office, ana: `item classic { adjust -4.00 }`, () => {
     expect run_command("explain f camden classic --at lunch") == printed("""
       Classic burger at Camden, strongest rules first
 
@@ -692,14 +700,14 @@ test "a timed adjustment reaches its author's price for longer hours" with scena
     category bar \{ default price 4.00 }
     item gin \{ price 7.00 }
     """
-  owner = """
+  ana = """
     item beer \{ price 6.00 }
     item cider during happy \{ price 5.00 }
     item wine during 16:00-23:00 \{ price 8.00 }
     everything \{ adjust +5% }
     tag alcohol during happy \{ adjust -25% }
     """
-  with_rules(items, office, "", owner, () => {
+  with_franchise(items: items, office: office, ana: ana, () => {
     expect run_command("menu f camden --at happy") == printed("""
       Camden, 17:00-19:00
 
@@ -719,7 +727,7 @@ test "a timed adjustment keeps its rank below the price that it reaches" with sc
     during lunch \{ default adjust -20%; lock cap at most 9.00 }
     everything \{ default adjust +1.00 }
     """
-  with_rules(one_burger, office, "", `everything { adjust +0.50 }`, () => {
+  with_franchise(office: office, ana: `everything { adjust +0.50 }`, () => {
     expect run_command("explain f camden classic --at lunch") == printed("""
       Classic burger at Camden, strongest rules first
 
@@ -744,11 +752,12 @@ test "check names every lock that a price or an adjustment breaks" with scenario
     everything \{ default price 8.00; lock cap at most 20.00 }
     during lunch \{ lock floor at least 5.00; lock midday 6.00 to 9.00 }
     """
-  owner = """
+  ana = """
     item classic \{ price 25.00 }
     item classic during lunch \{ adjust -50% }
     """
-  with_rules(one_burger, office, "", owner, () => {
+  branches = `branch camden "Camden" region london owner ana`
+  with_franchise(branches: branches, office: office, ana: ana, () => {
     expect run_command("check f") == printed(
       """
         camden: classic, 00:00-11:00, 14:00-24:00: owners/ana.rules:1 is rejected: 25.00 is outside lock cap (at most 20.00)
@@ -835,24 +844,6 @@ test "check needs no date for a file that it doesn't read, or can't use" with sc
   })
 }
 
-const three_branches = """
-  period lunch 11:00-14:00
-  period late 22:00-02:00
-  branch camden "Camden High Street" region london owner ana
-  branch leeds "Leeds Station" region north owner ana
-  branch soho "Soho Square" region london owner bob
-  """
-
-// Three branches, with these items, and rules from head office and Ana.
-fn with_branches(items: Str, office: Str, ana: Str, scene: fn()) {
-  scenarios.run(main, autostart: false, () => {
-    write_file("f/franchise.menu", "{three_branches}\n{items}")
-    write_file("f/head-office.rules", office)
-    write_file("f/owners/ana.rules", ana)
-    scene()
-  })
-}
-
 test "dated rules rank by span, weekdays, hours, start and end" with scenarios {
   items = """
     item classic "Classic burger"
@@ -877,9 +868,9 @@ test "dated rules rank by span, weekdays, hours, start and end" with scenarios {
     item soup on sat,sun \{ withdraw }
     item soup \{ default price 4.00; offer }
     """
-  with_branches(items, office, "", () => {
+  with_franchise(items: items, office: office, () => {
     expect run_command("menu f camden --on 2027-03-06") == printed("""
-      Camden High Street, Sat 2027-03-06, all day
+      Camden, Sat 2027-03-06, all day
 
         Classic burger (classic)         6.00  head office (default)
         Garden burger (garden)           9.00  head office (default)
@@ -906,9 +897,9 @@ test "a dated rise reaches its author's prices that started earlier" with scenar
     item wine from 2028-02-01 \{ price 8.00 }
     item cider on tue \{ price 4.00 }
     """
-  with_branches(items, "", ana, () => {
+  with_franchise(items: items, ana: ana, () => {
     expect run_command("menu f camden --on 2028-02-29") == printed("""
-      Camden High Street, Tue 2028-02-29, all day
+      Camden, Tue 2028-02-29, all day
 
       Drinks
         Beer (beer)    6.30  00:00-17:00, 19:00-24:00: owner ana, adjusted by owner ana
@@ -929,16 +920,16 @@ test "late hours belong to the day on which they start, and --at runs into the n
     on sat during late until 2027-03-06 \{ adjust +2.00 }
     from 2027-03-07 \{ lock spring at most 9.50 }
     """
-  with_branches(one_burger, office, "", () => {
+  with_franchise(office: office, () => {
     expect run_command("menu f camden --on 2027-03-06") == printed("""
-      Camden High Street, Sat 2027-03-06, all day
+      Camden, Sat 2027-03-06, all day
 
         Classic burger (classic)   9.00  00:00-02:00: head office (default), adjusted by head office
                                    8.00  02:00-22:00: head office (default)
                                   10.00  22:00-24:00: head office (default), adjusted by head office
       """)
     expect run_command("menu f camden --at late --on 2027-03-06") == printed("""
-      Camden High Street, Sat 2027-03-06, 22:00-02:00
+      Camden, Sat 2027-03-06, 22:00-02:00
 
         Classic burger (classic)  10.00  22:00-24:00: head office (default), adjusted by head office
                                    8.00  00:00-02:00: head office (default)
@@ -961,9 +952,9 @@ test "an explanation lists the rules for other days as idle" with scenarios {
     item classic \{ price 9.50 }
     item classic until 2027-02-28 \{ price 7.00 }
     """
-  with_branches(one_burger, office, ana, () => {
+  with_franchise(office: office, ana: ana, () => {
     expect run_command("explain f camden classic --on 2027-03-06 --at lunch") == printed("""
-      Classic burger at Camden High Street, Sat 2027-03-06, strongest rules first
+      Classic burger at Camden, Sat 2027-03-06, strongest rules first
 
       11:00-14:00
         Price: 8.40
@@ -1003,15 +994,15 @@ test "check lists each problem at its first date, however far off" with scenario
     item classic branch camden \{ price 9.50 }
     item classic branch leeds \{ price 8.75 }
     """
-  with_branches(items, office, ana, () => {
+  with_franchise(items: items, office: office, ana: ana, () => {
     expect run_command("check f --from 2027-03-03") == printed(
       """
         camden: classic, Sat 2027-03-06, 11:00-14:00: owners/ana.rules:1 is rejected: 9.50 is outside lock weekend (6.00 to 9.00)
         camden: pie, Sat 2028-01-01, 02:00-24:00: offered, but has no price
-        leeds: pie, Sat 2028-01-01, 02:00-24:00: offered, but has no price
         soho: classic, Wed 2900-01-06, all day: head-office.rules:1 is rejected: 8.00 is outside lock far (at least 8.50)
         soho: classic, Wed 2900-01-06, all day: offered, but has no price
         soho: pie, Sat 2028-01-01, 02:00-24:00: offered, but has no price
+        leeds: pie, Sat 2028-01-01, 02:00-24:00: offered, but has no price
         """,
       exit_code: 1,
     )
@@ -1020,11 +1011,12 @@ test "check lists each problem at its first date, however far off" with scenario
 
 test "a region's dated rule needs a date, and other branches' rules don't" with scenarios {
   office = `item classic { default price 8.00 }`
-  with_branches(one_burger, office, `branch leeds on sun { withdraw }`, () => {
-    write_file("f/owners/bob.rules", `from 2027-03-01 { price 9.00 }`)
-    write_file("f/regions/north.rules", `on sat { adjust +1.00 }`)
+  north = `on sat { adjust +1.00 }`
+  ana = `branch leeds on sun { withdraw }`
+  bob = `from 2027-03-01 { price 9.00 }`
+  with_franchise(office: office, north: north, ana: ana, bob: bob, () => {
     expect run_command("menu f camden") == printed("""
-      Camden High Street, all day
+      Camden, all day
 
         Classic burger (classic)  8.00  head office (default)
       """)
@@ -1040,7 +1032,7 @@ test "late hours run into the first date and out of the last, where check stops"
     until 2999-12-31 \{ price 8.00 }
     on fri during late \{ adjust +1.00 }
     """
-  with_branches(one_burger, office, "", () => {
+  with_franchise(office: office, () => {
     expect run_command("menu f soho --on 2000-01-01 --at 01:00").stdout.contains(" 9.00 ")
     expect run_command("menu f soho --on 2999-12-31 --at late").stdout
       .ends_with("classic, 00:00-02:00: offered, but has no price\n")
@@ -1068,9 +1060,9 @@ test "a menu shows each adjusted price at its nearest ending, and who rounded it
     item exact \{ adjust -0.01 }
     item free \{ adjust -100% }
     """
-  with_branches(items, office, "", () => {
+  with_franchise(items: items, office: office, () => {
     expect run_command("menu f camden") == printed("""
-      Camden High Street, all day
+      Camden, all day
 
         Written (written)  8.00  head office (default)
         Down (down)        7.49  head office (default), adjusted by head office, rounded by head office
@@ -1103,10 +1095,9 @@ const house_rules = """
 
 // Head office rounds by default and has one more rule, and London adds 5% by default.
 fn with_rounding(more: Str, ana: Str, scene: fn()) {
-  with_branches(food_and_drinks, "{house_rules}\n{more}", ana, () => {
-    write_file("f/regions/london.rules", `everything { default adjust +5% }`)
-    scene()
-  })
+  office = "{house_rules}\n{more}"
+  london = `everything { default adjust +5% }`
+  with_franchise(items: food_and_drinks, office: office, london: london, ana: ana, scene)
 }
 
 const anas_rounds = """
@@ -1119,7 +1110,7 @@ test "the strongest round wins, and another owner's has no say" with scenarios {
   with_rounding(`item garden { round .95 }`, anas_rounds, () => {
     write_file("f/owners/bob.rules", `everything { round .25 }`)
     expect run_command("menu f camden") == printed("""
-      Camden High Street, all day
+      Camden, all day
 
       Food
         Classic burger (classic)  8.50  head office (default), adjusted by region london, rounded by owner ana
@@ -1138,7 +1129,7 @@ const late_round = `category drinks on fri during 22:00-02:00 { round .00 }`
 test "a dated round keeps to its days and hours, and needs a date" with scenarios {
   with_rounding("", late_round, () => {
     expect run_command("menu f camden --on 2027-03-06") == printed("""
-      Camden High Street, Sat 2027-03-06, all day
+      Camden, Sat 2027-03-06, all day
 
       Food
         Classic burger (classic)  8.49  head office (default), adjusted by region london, rounded by head office
@@ -1176,7 +1167,7 @@ test "a bad ending is a mistake in its file" with scenarios {
 test "an explanation shows the rounding after the price" with scenarios {
   with_rounding("", "", () => {
     expect run_command("explain f camden garden --at lunch") == printed("""
-      Garden burger at Camden High Street, strongest rules first
+      Garden burger at Camden, strongest rules first
 
       11:00-14:00
         Price: 7.49
@@ -1197,7 +1188,7 @@ test "an explanation says why each other round is beaten" with scenarios {
   with_rounding(`item garden { round .95 }`, anas_rounds, () => {
     write_file("f/owners/bob.rules", `everything { round .25 }`)
     expect run_command("explain f camden garden --at 09:00") == printed("""
-      Garden burger at Camden High Street, strongest rules first
+      Garden burger at Camden, strongest rules first
 
       09:00
         Price: 8.40
@@ -1222,9 +1213,9 @@ test "an explanation says why each other round is beaten" with scenarios {
 }
 
 test "a round may win and change nothing, or be idle" with scenarios {
-  with_branches(food_and_drinks, house_rules, late_round, () => {
+  with_franchise(items: food_and_drinks, office: house_rules, ana: late_round, () => {
     expect run_command("explain f camden coffee --on 2027-03-07 --at 01:00") == printed("""
-      Coffee at Camden High Street, Sun 2027-03-07, strongest rules first
+      Coffee at Camden, Sun 2027-03-07, strongest rules first
 
       01:00
         Price: 2.50
@@ -1241,14 +1232,14 @@ test "a round may win and change nothing, or be idle" with scenarios {
 
 test "a price stays unrounded if its nearest ending is outside a lock" with scenarios {
   office = `item classic { default price 8.00; round .49,.99; lock range 6.00 to 9.00 }`
-  with_branches(one_burger, office, `everything { adjust -1.90 }`, () => {
+  with_franchise(office: office, ana: `everything { adjust -1.90 }`, () => {
     expect run_command("menu f camden") == printed("""
-      Camden High Street, all day
+      Camden, all day
 
         Classic burger (classic)  6.10  head office (default), adjusted by owner ana
       """)
     expect run_command("explain f camden classic") == printed("""
-      Classic burger at Camden High Street, strongest rules first
+      Classic burger at Camden, strongest rules first
 
       all day
         Price: 6.10
@@ -1277,9 +1268,9 @@ const cheap_extras = """
   """
 
 test "a price stays unrounded if its nearest ending is free" with scenarios {
-  with_branches(extras, cheap_extras, `everything { round .00 }`, () => {
+  with_franchise(items: extras, office: cheap_extras, ana: `everything { round .00 }`, () => {
     expect run_command("menu f camden") == printed("""
-      Camden High Street, all day
+      Camden, all day
 
         Dip (dip)      0.60  00:00-11:00, 14:00-24:00: head office
                        0.48  11:00-14:00: head office, adjusted by head office
@@ -1288,7 +1279,7 @@ test "a price stays unrounded if its nearest ending is free" with scenarios {
         Bun (bun)      1.00  head office, adjusted by head office, rounded by owner ana
       """)
     expect run_command("explain f camden sauce") == printed("""
-      Sauce at Camden High Street, strongest rules first
+      Sauce at Camden, strongest rules first
 
       all day
         Price: 0.47
@@ -1325,9 +1316,9 @@ test "a price stays unrounded if its nearest ending would reverse its adjustment
     item salad \{ price 8.00; adjust +1; adjust -1 }
     item classic \{ price 8.00; adjust +10%; lock cap at most 8.90 }
     """
-  with_branches(five_dishes, office, "", () => {
+  with_franchise(items: five_dishes, office: office, () => {
     expect run_command("menu f camden") == printed("""
-      Camden High Street, all day
+      Camden, all day
 
         Coffee (coffee)    2.60  00:00-11:00, 14:00-24:00: head office
                            2.52  11:00-14:00: head office, adjusted by head office
@@ -1348,9 +1339,9 @@ test "an explanation gives one reason for not rounding, and a lock before a reve
     during 14:00-15:00 \{ lock cap at most 2.90 }
     item coffee during 15:00-17:00 \{ adjust +0.10; round .50 }
     """
-  with_branches(`item coffee "Coffee"`, office, "", () => {
+  with_franchise(items: `item coffee "Coffee"`, office: office, () => {
     expect run_command("explain f camden coffee --at 11:00-17:00") == printed("""
-      Coffee at Camden High Street, strongest rules first
+      Coffee at Camden, strongest rules first
 
       11:00-14:00
         Price: 2.52
@@ -1396,7 +1387,7 @@ test "a selector that's left without its block doesn't narrow the next line's lo
     during lunch \{ lock cap at most 9.00 }
     """
   items = `item coffee "Coffee" item cola "Cola"`
-  with_branches(items, office, `item coffee { price 15.00 }`, () => {
+  with_franchise(items: items, office: office, ana: `item coffee { price 15.00 }`, () => {
     mistake = "head-office.rules:2: a selector must be on one line"
     expect run_command("check f") == printed(mistake, exit_code: 1)
     expect run_command(each("menu f camden", "explain f camden coffee")) == refused(1, mistake)
@@ -1415,8 +1406,13 @@ test "a seller's rules for a branch that's gone are listed by check, and stop no
     item cola \{ price 2.80 }
     item classic \{ price 9.50 }
     """
-  declared = `branch york "York" region north owner bob item classic "Classic" item cola "Cola"`
-  with_rules(declared, office, `branch york on sun { adjust +5% }`, ana, () => {
+  london = `branch york on sun { adjust +5% }`
+  branches = """
+    branch camden "Camden" region london owner ana
+    branch york "York" region north owner bob
+    """
+  items = `item classic "Classic" item cola "Cola"`
+  with_franchise(branches: branches, items: items, office: office, london: london, ana: ana, () => {
     note = "classic, 11:00-14:00: owners/ana.rules:3 is rejected: "
       + "9.50 is outside lock cap (at most 9.00)"
     expect run_command("menu f camden") == printed("""
