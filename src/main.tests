@@ -1463,3 +1463,175 @@ test "selling or moving a branch changes nothing at the others" (
     expect commands.map(command => run_command(command)) == before
   })
 }
+
+const small_tree = """
+  category food "Food" tag hot \{
+    category burgers "Burgers" \{ item classic "Classic" }
+    item soup "Soup"
+  }
+  item cola "Cola"
+  """
+
+test "a menu lists each item that has no price, and explain says that none is set" with scenarios {
+  office = """
+    category food \{ default price 8.00 }
+    item soup during lunch \{ lock cap at most 5.00 }
+    item classic \{ default withdraw }
+    """
+  london = `tag hot { default adjust +5% }`
+  ana = """
+    item classic branch camden \{ offer }
+    item soup \{ price 6.00 }
+    item cola \{ adjust -10% }
+    """
+  with_franchise(items: small_tree, office: office, london: london, ana: ana, () => {
+    expect run_command("menu f camden") == printed("""
+      Camden, all day
+
+      Food / Burgers
+        Classic (classic)      8.40  head office (default), adjusted by region london
+
+      Food
+        Soup (soup)            6.00  00:00-11:00, 14:00-24:00: owner ana
+                           no price  11:00-14:00: see the notes
+
+        Cola (cola)        no price  see the notes
+
+      Notes
+        soup, 11:00-14:00: head-office.rules:1 is rejected: 8.00 is outside lock cap (at most 5.00)
+        soup, 11:00-14:00: owners/ana.rules:2 is rejected: 6.00 is outside lock cap (at most 5.00)
+        soup, 11:00-14:00: offered, but has no price
+        cola, all day: offered, but has no price
+      """)
+    expect run_command("explain f camden cola") == printed("""
+      Cola at Camden, strongest rules first
+
+      all day
+        Price: none, as no rule sets one
+          unused    owners/ana.rules:3  item cola \{ adjust -10% }
+                                        there's no price to adjust
+        Offered: yes, as no rule withdraws it
+      """)
+  })
+}
+
+test "an explanation shows the offers that lost, even if every price is rejected" with scenarios {
+  office = """
+    item classic \{ default withdraw }
+    category food \{ lock range 6.00 to 9.00 }
+    """
+  ana = """
+    item classic \{ adjust -10%; price 5.00 }
+    item classic \{ offer }
+    item classic \{ withdraw }
+    """
+  with_franchise(items: small_tree, office: office, ana: ana, () => {
+    expect run_command("explain f leeds classic --at lunch") == printed("""
+      Classic at Leeds, strongest rules first
+
+      11:00-14:00
+        Price: none, as every price is rejected
+          rejected  owners/ana.rules:1  item classic \{ price 5.00 }
+                                        5.00 is outside lock range (6.00 to 9.00)
+          unused    owners/ana.rules:1  item classic \{ adjust -10% }
+                                        there's no price to adjust
+        Locks
+          in force  head-office.rules:2  category food \{ lock range 6.00 to 9.00 }
+        Offered: no
+          won       owners/ana.rules:3   item classic \{ withdraw }
+          beaten    owners/ana.rules:2   item classic \{ offer }
+                                         owners/ana.rules:3 is as specific, and comes later
+          beaten    head-office.rules:1  item classic \{ default withdraw }
+                                         a default gives way to owners/ana.rules:3
+      """)
+  })
+}
+
+test "check lists each branch's problems in the same order, with a date or without" with scenarios {
+  office = """
+    everything \{ default price 8.00; lock cap at most 9.00 }
+    item cola during lunch \{ lock low at most 3.00 }
+    """
+  ana = """
+    item classic \{ price 9.50 }
+    item cola branch leeds \{ price 2.50 }
+    """
+  bob = `item classic { price 9.50 }`
+  with_franchise(items: small_tree, office: office, ana: ana, bob: bob, () => {
+    expect run_command("check f") == printed(
+      """
+        camden: classic, all day: owners/ana.rules:1 is rejected: 9.50 is outside lock cap (at most 9.00)
+        camden: cola, 11:00-14:00: head-office.rules:1 is rejected: 8.00 is outside lock low (at most 3.00)
+        camden: cola, 11:00-14:00: offered, but has no price
+        soho: classic, all day: owners/bob.rules:1 is rejected: 9.50 is outside lock cap (at most 9.00)
+        soho: cola, 11:00-14:00: head-office.rules:1 is rejected: 8.00 is outside lock low (at most 3.00)
+        soho: cola, 11:00-14:00: offered, but has no price
+        leeds: classic, all day: owners/ana.rules:1 is rejected: 9.50 is outside lock cap (at most 9.00)
+        """,
+      exit_code: 1,
+    )
+    expect run_command("check f --from 2027-03-06") == printed(
+      """
+        camden: classic, Sat 2027-03-06, all day: owners/ana.rules:1 is rejected: 9.50 is outside lock cap (at most 9.00)
+        camden: cola, Sat 2027-03-06, 11:00-14:00: head-office.rules:1 is rejected: 8.00 is outside lock low (at most 3.00)
+        camden: cola, Sat 2027-03-06, 11:00-14:00: offered, but has no price
+        soho: classic, Sat 2027-03-06, all day: owners/bob.rules:1 is rejected: 9.50 is outside lock cap (at most 9.00)
+        soho: cola, Sat 2027-03-06, 11:00-14:00: head-office.rules:1 is rejected: 8.00 is outside lock low (at most 3.00)
+        soho: cola, Sat 2027-03-06, 11:00-14:00: offered, but has no price
+        leeds: classic, Sat 2027-03-06, all day: owners/ana.rules:1 is rejected: 9.50 is outside lock cap (at most 9.00)
+        """,
+      exit_code: 1,
+    )
+  })
+}
+
+test "check lists stray files, then each author's problems, then each branch's" with scenarios {
+  office = `everything { default price 8.00; lock cap at most 9.00 }`
+  ana = """
+    branch soho on sat \{
+      price 7.00
+      withdraw
+    }
+    item cola tag hot \{ offer }
+    item soup branch leeds \{ adjust +2.00 }
+    """
+  bob = `item pizza { price 9.50 }`
+  with_franchise(items: small_tree, office: office, ana: ana, bob: bob, () => {
+    write_file("f/owners/anna.rules", `everything { price 1.00 }`)
+    expect run_command("check f") == printed(
+      """
+        owners/anna.rules: never read, as it isn't the file of any branch's region or owner
+        owners/ana.rules:2: owner ana has no say over soho
+        owners/ana.rules:3: owner ana has no say over soho
+        owners/ana.rules:5: selects no item
+        owners/bob.rules:1: there's no item pizza
+        leeds: soup, all day: owners/ana.rules:6 is rejected: 10.00 is outside lock cap (at most 9.00)
+        """,
+      exit_code: 1,
+    )
+  })
+}
+
+test "a rule for someone else's branch stops a menu if it's also a mistake" with scenarios {
+  office = `everything { default price 8.00 }`
+  ana = """
+    item cola \{ price 2.80 }
+    branch soho \{ lock cap at most 9.00 }
+    """
+  with_franchise(items: small_tree, office: office, ana: ana, () => {
+    expect run_command("menu f camden")
+      == refused(1, "owners/ana.rules:2: only head office can set a lock")
+  })
+}
+
+test "check names the first dated rule when it asks for a date" with scenarios {
+  office = `everything { default price 8.00 }`
+  bob = """
+    item cola \{ price 2.80 }
+    on sat \{ adjust +5% }
+    """
+  with_franchise(items: small_tree, office: office, bob: bob, () => {
+    expect run_command("check f")
+      == refused(2, "owners/bob.rules:2 is dated, so give a date with --from")
+  })
+}
