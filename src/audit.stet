@@ -7,10 +7,7 @@ import ./franchise { Branch, Franchise }
 import ./hours { all_day }
 import ./menu { problems }
 import ./outlook { Outlook }
-import ./rules { Author, Rule }
-
-// The rule at this location is dated, and no date was given.
-pub data NeedsDate { location: Text }
+import ./rules { Author, NeedsDate, Rule }
 
 // Returns a line for each problem. A file that can't be used only hides the branches that need it.
 pub fn audit(folder: io.Folder, from: Date?) -> List<Text> {

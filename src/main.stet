@@ -3,14 +3,14 @@ import cli
 import io
 import printf
 import system
-import ./audit { NeedsDate, audit }
+import ./audit { audit }
 import ./calendar { Date, date_wanted, parse_date }
 import ./explanation { explanation_lines }
 import ./files { BadFile, load_branch_rules, load_franchise }
 import ./franchise { Branch, Franchise, Item }
 import ./hours { Window, all_day, parse_minute }
 import ./menu { menu_lines }
-import ./rules { Rule, first_dated }
+import ./rules { NeedsDate, Rule, first_dated }
 
 // Settles each franchise branch's menu from the rules in FOLDER.
 data Options { command: Command }
@@ -33,7 +33,14 @@ Options is cli.Cli { command as "COMMAND" }
 When is cli.Cli { at as "--at WHEN", on as "--on DATE" }
 Dates is cli.Cli { from as "--from DATE" }
 
-// The command line lacks a good date, or names something that the franchise doesn't have.
+fn Command.date_option(self) -> Str {
+  match self {
+    :menu(_, _, _) | :explain(_, _, _, _) => "--on"
+    :check(_, _) => "--from"
+  }
+}
+
+// The command line has a bad date or time, or names something that the franchise doesn't have.
 type BadArgument { message: Text }
 
 fn read_date(option: Str, given: Text?) -> Date? {
@@ -82,7 +89,7 @@ fn load_query(path: Path, branch_name: Str, when: When) -> Query {
   hours = find_hours(franchise, when)
   rules = load_branch_rules(folder, franchise, branch)
   if date is none and first_dated(rules, branch) is some(rule) {
-    fail BadArgument { message: "{rule.location()} is dated, so give a date with --on" }
+    fail NeedsDate { location: rule.location() }
   }
 
   Query { franchise, branch, date, hours, rules }
@@ -129,7 +136,7 @@ fn main() -> u8 {
     return match e {
       BadFile(bad) => report_error(1, bad.message())
       BadArgument(bad) => report_error(2, bad.message)
-      NeedsDate(dated) => report_error(2, "{dated.location} is dated, so give a date with --from")
+      NeedsDate(dated) => report_error(2, dated.message(options.command.date_option()))
       io.Error(failure) => report_error(2, failure.unquoted())
     }
   }

@@ -87,6 +87,13 @@ pub fn Rule.reaches(self, branch: Branch) -> Bool {
   @author.governs(branch) and (@selector.branch is none or @selector.branch == branch.name)
 }
 
+// The rule at this location is dated, and no date was given.
+pub data NeedsDate { location: Text }
+
+pub fn NeedsDate.message(self, option: Str) -> Text {
+  "{@location} is dated, so give a date with {option}"
+}
+
 // A rule that stops the branch's menu from being settled without a date.
 pub fn first_dated(rules: [Rule], branch: Branch) -> Rule? {
   claim (result is none) == every rule in rules {
