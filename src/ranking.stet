@@ -148,13 +148,14 @@ pub proof fn authority_is_never_overcome(higher: Rule, lower: Rule) {
   claim if higher.is_default { outranks(lower, higher) } else { outranks(higher, lower) }
 }
 
-pub fn weakest_first(rules: [Rule]) -> List<Rule> {
-  claim is_permutation(result, rules)
+pub fn weakest_first(take rules: List<Rule>) -> List<Rule> {
+  claim is_permutation(result, old rules)
   claim every later in 0..result.size {
     every earlier in 0..later { not outranks(result[earlier], result[later]) }
   }
 
-  rules.sorted_by(rule => rank(rule))
+  rules.sort_by(rule => rank(rule))
+  rules
 }
 
 pub type Ground = authority | specificity | order
