@@ -1,11 +1,8 @@
 // Looks over a whole franchise for rules that don't do what their authors wrote.
 import io
-import ./calendar { Date, any_date }
-import ./day { settle_during }
+import ./calendar { Date }
 import ./files { BadFile, authors_of, load_franchise, load_rules, stray_files }
-import ./franchise { Branch, Franchise }
-import ./hours { all_day }
-import ./menu { problems }
+import ./franchise { Branch }
 import ./outlook { Outlook }
 import ./rules { Author, NeedsDate, Rule }
 
@@ -53,15 +50,10 @@ pub fn audit(folder: io.Folder, from: Date?) -> List<Text> {
     all_rules.append(rules)
   }
 
-  var outlook = from.map(start => Outlook.new(all_rules, start))
+  var outlook = Outlook.new(all_rules, from)
   for _, branch in franchise.branches {
     positions = branch_positions(all_rules, positions_by_author, branch) else continue
-    lines = if edit outlook is some(dated) {
-      franchise.items.flat_map(item => dated.problems(positions, branch, item))
-    } else {
-      undated_problems(franchise, positions.map(at => all_rules[at]), branch)
-    }
-
+    lines = franchise.items.flat_map(item => outlook.problems(positions, branch, item))
     findings.extend(lines.map(problem => "{branch.name}: {problem}"))
   }
 
@@ -82,10 +74,4 @@ fn branch_positions(
   }
 
   positions
-}
-
-fn undated_problems(franchise: Franchise, rules: [Rule], branch: Branch) -> List<Text> {
-  franchise.items.flat_map(
-    item => problems(item, settle_during(rules, branch, item, any_date, all_day))
-  )
 }

@@ -1,29 +1,33 @@
 // Finds an item's problems on a date and every later one, without visiting them all.
 part proofs/outlook
 
-import ./calendar { Date, first_date, is_among, last_date }
+import ./calendar { Date, any_date, first_date, is_among, last_date }
 import ./cascade { settle }
-import ./day { rules_for, settle_during }
+import ./day { settle_during }
 import ./franchise { Branch, Item }
 import ./hours { Minute, Window, all_day }
 import ./menu { hours_by_message, messages_about, problem_line }
 import ./rules { Rule }
 
-// A whole franchise's rules, and the problems that have been found from `start` on. Most items at
+// A whole franchise's rules, and the problems that have been found from a date on. Most items at
 // most branches have the same rules as some other, so each answer is kept by its rules' positions.
-pub type Outlook { rules: [Rule], start: Date, known: Map<List<Size>, Map<Text, Sighting>> }
+pub type Outlook { rules: [Rule], from: Date?, known: Map<List<Size>, Map<Text, Sighting>> }
   // An answer that's kept is right for any item and branch that have just those rules.
   claim every positions, found in @known {
-    is_right_wherever(found, rules_at(@rules, positions), @start)
+    is_right_wherever(found, rules_at(@rules, positions), @start())
   }
 
-pub fn Outlook.new(rules: [Rule], start: Date) -> Outlook { Outlook { rules, start, known: Map() } }
+// The date may be left out if no rule that counts is dated. The lines then have no dates.
+pub fn Outlook.new(rules: [Rule], from: Date?) -> Outlook { Outlook { rules, from, known: Map() } }
+
+fn Outlook.start(self) -> Date { @from else any_date }
 
 // A line for each problem, in order of its first date, and with its hours on that date. The
 // positions are those of the branch's rules.
 pub fn Outlook.problems(edit self, positions: [Size], branch: Branch, item: Item) -> List<Text> {
-  @sightings(positions, branch, item)
-    .map((message, first) => problem_line(item, first.date, first.hours, message))
+  @sightings(positions, branch, item).map((message, first) => {
+    problem_line(item, if @from is none { none } else { first.date }, first.hours, message)
+  })
 }
 
 fn Outlook.sightings(
@@ -33,30 +37,48 @@ fn Outlook.sightings(
   item: Item,
 ) -> Map<Text, Sighting> {
   // Whatever was asked before, the problems are just this item's at this branch.
-  claim are_first_sightings(result, rules_at(@rules, positions), branch, item, @start)
-  claim @rules == old @rules and @start == old @start
+  claim are_first_sightings(result, rules_at(@rules, positions), branch, item, @start())
+  claim @rules == old @rules and @from == old @from
 
   relevant = positions.filter(at => @rules[at].selects(item) and @rules[at].reaches(branch))
   proof positions_filter_like_rules(@rules, positions, branch, item)
-  if not @known.has(relevant) {
-    rules = relevant.map(at => @rules[at])
-    prove rules == rules_at(@rules, relevant)
-    found = first_sightings(rules, branch, item, @start)
-    proof right_here_is_right_wherever(found, rules, branch, item, @start)
-    @known[relevant] = found
-  }
-
+  found = @known.get(relevant) else @work_out(relevant, branch, item)
   proof same_rules_same_sightings(
-    @known[relevant],
+    found,
     rules_at(@rules, relevant),
     branch,
     item,
     rules_at(@rules, positions),
     branch,
     item,
-    @start,
+    @start(),
   )
-  @known[relevant]
+  found
+}
+
+fn Outlook.work_out(
+  edit self,
+  relevant: [Size],
+  branch: Branch,
+  item: Item,
+) -> Map<Text, Sighting> {
+  proved require every at in relevant { at < @rules.size }
+  proved require all_are_for(rules_at(@rules, relevant), branch, item)
+
+  claim are_first_sightings(result, rules_at(@rules, relevant), branch, item, @start())
+  claim @rules == old @rules and @from == old @from
+
+  rules = relevant.map(at => @rules[at])
+  prove rules == rules_at(@rules, relevant)
+  found = first_sightings(rules, branch, item, @start())
+
+  // With no date, keeping an answer can cost more than working it out again.
+  if @from is not none {
+    proof right_here_is_right_wherever(found, rules, branch, item, @start())
+    @known[relevant] = found
+  }
+
+  found
 }
 
 data Sighting { date: Date, hours: List<Window> }
@@ -96,29 +118,22 @@ spec fn are_first_sightings(
 fn first_sightings(rules: [Rule], branch: Branch, item: Item, start: Date) -> Map<Text, Sighting> {
   claim are_first_sightings(result, rules, branch, item, start)
 
-  relevant = rules_for(rules, branch, item)
-  dates = dates_to_try(relevant, start)
-  found = sightings_among(dates, relevant, branch, item)
+  dates = dates_to_try(rules, start)
+  found = sightings_among(dates, rules, branch, item)
 
   prove every date: Date, minute: Minute {
     if date >= start {
       any tried in dates {
         tried <= date
-          and settle(relevant, branch, item, tried, minute)
+          and settle(rules, branch, item, tried, minute)
             == settle(rules, branch, item, date, minute)
       }
     }
   } by {
     if date >= start {
-      spec tried = stand_in(date, dates, relevant)
-      like_dates_settle_alike(rules, relevant, branch, item, tried, date, minute)
+      spec tried = stand_in(date, dates, rules)
+      same_rules_are_in_force(rules, branch, item, tried, date, minute)
     }
-  }
-
-  prove every date: Date, minute: Minute {
-    settle(relevant, branch, item, date, minute) == settle(rules, branch, item, date, minute)
-  } by {
-    like_dates_settle_alike(rules, relevant, branch, item, date, date, minute)
   }
 
   found

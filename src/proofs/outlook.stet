@@ -79,24 +79,6 @@ spec fn stand_in(date: Date, dates: [Date], rules: [Rule]) -> Date {
   }
 }
 
-proof fn like_dates_settle_alike(
-  rules: [Rule],
-  relevant: [Rule],
-  branch: Branch,
-  item: Item,
-  date: Date,
-  other: Date,
-  minute: Minute,
-) {
-  require relevant == rules.filter(rule => rule.selects(item) and rule.reaches(branch))
-  require are_alike(date, other, relevant)
-
-  claim settle(relevant, branch, item, date, minute) == settle(rules, branch, item, other, minute)
-
-  same_rules_are_in_force(relevant, branch, item, date, other, minute)
-  only_relevant_rules_count(rules, relevant, branch, item, other, minute)
-}
-
 proof fn only_relevant_rules_count(
   rules: [Rule],
   relevant: [Rule],
