@@ -1,29 +1,44 @@
 // Looks over a whole franchise for rules that don't do what their authors wrote.
 import io
 import ./calendar { Date }
-import ./files { BadFile, authors_of, load_franchise, load_rules, stray_files }
-import ./franchise { Branch }
+import ./files { BadFile, all_authors, load_franchise, load_rules, stray_files }
+import ./franchise { Franchise }
 import ./outlook { Outlook }
+import ./rulebook { Rulebook }
 import ./rules { Author, NeedsDate, Rule }
 
 // Returns a line for each problem. A file that can't be used only hides the branches that need it.
 pub fn audit(folder: io.Folder, from: Date?) -> List<Text> {
   franchise = load_franchise(folder)
-  var authors = Set<Author>()
-  authors.add(:head_office)
-  for _, branch in franchise.branches { authors.extend(authors_of(branch)) }
+  authors = all_authors(franchise)
 
   // Each is listed once, though one bad folder fails the same way for every file in it.
-  var findings = Set<Text>()
-  strays = stray_files(folder, authors.keys(), failure => findings.add(failure.unquoted()))
-  for file in strays {
-    findings.add("{file}: never read, as it isn't the file of any branch's region or owner")
-  }
+  var problems = Set<Text>()
+  add_strays(edit problems, folder, authors)
+  rulebook = read_rulebook(edit problems, folder, franchise, authors, from)
+  add_branch_problems(edit problems, franchise, rulebook, from)
+  problems.into_list()
+}
 
-  var all_rules = List<Rule>(), positions_by_author = Map<Author, List<Size>>()
+fn add_strays(edit problems: Set<Text>, folder: io.Folder, authors: [Author]) {
+  strays = stray_files(folder, authors, failure => problems.add(failure.unquoted()))
+  for file in strays {
+    problems.add("{file}: never read, as it isn't the file of any branch's region or owner")
+  }
+}
+
+// Adds what's wrong with each author's file as it goes, and stops at the first that needs a date.
+fn read_rulebook(
+  edit problems: Set<Text>,
+  folder: io.Folder,
+  franchise: Franchise,
+  authors: [Author],
+  from: Date?,
+) -> Rulebook {
+  var rulebook = Rulebook.new()
   for author in authors {
     rules = load_rules(folder, franchise, author) catch e {
-      findings.add(match e {
+      problems.add(match e {
         BadFile(bad) => bad.message()
         io.Error(failure) => failure.unquoted()
       })
@@ -31,47 +46,52 @@ pub fn audit(folder: io.Folder, from: Date?) -> List<Text> {
       continue
     }
 
-    for rule in rules {
-      if rule.selector.branch is some(name) and not author.governs(franchise.branches[name]) {
-        findings.add("{rule.location()}: {author.text()} has no say over {name}")
-        continue
-      }
-
-      if from is none and rule.selector.days.is_dated() {
-        fail NeedsDate { location: rule.location() }
-      }
-
-      if not franchise.items.any(item => rule.selects(item)) {
-        findings.add("{rule.location()}: selects no item")
-      }
-    }
-
-    positions_by_author[author] = List.filled_by(rules.size, at => Size(all_rules.size + at))
-    all_rules.append(rules)
+    if from is none { refuse_dated(rules, franchise) }
+    problems.extend(rules.filter_map(rule => why_useless(rule, franchise)))
+    rulebook.add(author, rules)
   }
 
-  var outlook = Outlook.new(all_rules, from)
-  for _, branch in franchise.branches {
-    positions = branch_positions(all_rules, positions_by_author, branch) else continue
-    lines = franchise.items.flat_map(item => outlook.problems(positions, branch, item))
-    findings.extend(lines.map(problem => "{branch.name}: {problem}"))
-  }
-
-  findings.into_list()
+  rulebook
 }
 
-// Where the branch's rules are among them all, or none if one of its files couldn't be used.
-fn branch_positions(
-  rules: [Rule],
-  positions_by_author: Map<Author, List<Size>>,
-  branch: Branch,
-) -> List<Size>? {
-  var positions = List<Size>()
-  for author in authors_of(branch) {
-    for at in try positions_by_author.get(author) {
-      if rules[at].reaches(branch) { positions.push(at) }
+// A rule for someone else's branch counts for nothing, and so needs no date.
+fn refuse_dated(rules: [Rule], franchise: Franchise) {
+  for rule in rules {
+    if rule.selector.days.is_dated() and others_branch(rule, franchise) is none {
+      fail NeedsDate { location: rule.location() }
     }
   }
+}
 
-  positions
+fn why_useless(rule: Rule, franchise: Franchise) -> Text? {
+  if others_branch(rule, franchise) is some(name) {
+    "{rule.location()}: {rule.author.text()} has no say over {name}"
+  } else if not franchise.items.any(item => rule.selects(item)) {
+    "{rule.location()}: selects no item"
+  } else {
+    none
+  }
+}
+
+// The branch that the rule names, if its author has no say over it.
+fn others_branch(rule: Rule, franchise: Franchise) -> Text? {
+  name = try rule.selector.branch
+  if rule.author.governs(franchise.branches[name]) { none } else { name }
+}
+
+fn add_branch_problems(
+  edit problems: Set<Text>,
+  franchise: Franchise,
+  rulebook: Rulebook,
+  from: Date?,
+) {
+  var outlook = Outlook.new(rulebook.rules, from)
+  for _, branch in franchise.branches {
+    positions = rulebook.positions_for(branch) else continue
+    for item in franchise.items {
+      for line in outlook.problems(positions, branch, item) {
+        problems.add("{branch.name}: {line}")
+      }
+    }
+  }
 }

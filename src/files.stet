@@ -56,6 +56,14 @@ pub fn authors_of(branch: Branch) -> List<Author> {
   [:head_office, :region(branch.region), :owner(branch.owner)]
 }
 
+// Head office comes first, even if there's no branch.
+pub fn all_authors(franchise: Franchise) -> List<Author> {
+  var authors = Set<Author>()
+  authors.add(:head_office)
+  for _, branch in franchise.branches { authors.extend(authors_of(branch)) }
+  authors.into_list()
+}
+
 pub fn load_branch_rules(folder: io.Folder, franchise: Franchise, branch: Branch) -> List<Rule> {
   // Other owners' files aren't even read, so a mistake in one can't stop this branch.
   claim before load_rules(_, _, author) { author.governs(branch) }
