@@ -4,14 +4,14 @@ import ./model { Draft, Writer, file_text, franchise_text }
 
 const example = embed "../example/"
 
-fn with_example(scene: fn()) {
+pub fn with_example(scene: fn()) {
   scenarios.run(main, autostart: false, () => {
     for (name, bytes) in example { write_file("f/{name}", bytes) }
     scene()
   })
 }
 
-fn printed(text: Str, exit_code: u8 = 0) -> CommandResult {
+pub fn printed(text: Str, exit_code: u8 = 0) -> CommandResult {
   CommandResult { exit_code, stdout: "{text}\n" }
 }
 
@@ -215,149 +215,11 @@ test "an explanation says why there's no price" with scenarios {
   })
 }
 
-test "check finds a rejected price at any branch and time" with scenarios {
-  with_example(() => {
-    expect run_command("check f") == printed(
-      "camden: classic, 11:00-14:00: owners/ana.rules:1 is rejected: "
-        + "9.50 is outside lock lunch-range (6.00 to 9.00)",
-      exit_code: 1,
-    )
-    write_file("f/owners/ana.rules", `item classic { price 9.00 }`)
-    expect run_command("check f") == printed("no problems")
-  })
-}
-
-test "check carries on past a bad file, and finds rules that do nothing" with scenarios {
-  with_example(() => {
-    write_file("f/ana.rules", "")
-    write_file("f/owners/anna.rules", "")
-    write_file("f/owners/.DS_Store", "")
-    write_file("f/owners/ana.rules", `branch soho { price 1 }`)
-    write_file("f/regions/north.rules", [0xff])
-    write_file("f/owners/bob.rules", "item coffee tag vegan \{ offer }\nitem cola \{ adjust -3 }")
-    expect run_command("check f") == printed(
-      """
-        ana.rules: never read, as it isn't the file of any branch's region or owner
-        owners/anna.rules: never read, as it isn't the file of any branch's region or owner
-        owners/ana.rules:1: owner ana has no say over soho
-        owners/bob.rules:1: selects no item
-        f/regions/north.rules: it isn't UTF-8 text
-        soho: cola, all day: owners/bob.rules:2 is rejected: the price would be below zero
-        """,
-      exit_code: 1,
-    )
-  })
-}
-
 pub fn with_drafts(drafts: [Draft], scene: fn()) {
   scenarios.run(main, autostart: false, () => {
     write_file("f/franchise.menu", franchise_text)
     for writer in Writer.all { write_file("f/{writer.file}", file_text(drafts, writer)) }
     scene()
-  })
-}
-
-test "a rejected price is noted while its item is withdrawn, up to the day's last minute"
-    with scenarios {
-  with_example(() => {
-    write_file(
-      "f/head-office.rules",
-      `everything { default price 2; withdraw; lock cap at most 5 }`,
-    )
-    write_file("f/owners/ana.rules", `item cola branch leeds during 23:59-24:00 { price 6 }`)
-    note = "cola, 23:59: owners/ana.rules:1 is rejected: 6.00 is outside lock cap (at most 5.00)"
-    expect run_command("menu f leeds").stdout.ends_with("\nNotes\n  {note}\n")
-    expect run_command("check f") == printed("leeds: {note}", exit_code: 1)
-  })
-}
-
-test "check needs no folders of local rules, and reports a price that's too large" with scenarios {
-  with_example(() => {
-    write_file("g/franchise.menu", `branch a "A" region r owner o item tea "Tea"`)
-    write_file("g/head-office.rules", `everything { price 92233720368547758.07; adjust +0.01 }`)
-    expect run_command("check g") == printed(
-      "a: tea, all day: head-office.rules:1 is rejected: the price would be too large",
-      exit_code: 1,
-    )
-  })
-}
-
-test "check carries on past a folder that can't be read" with scenarios {
-  with_example(() => {
-    write_file("f/owners/bob.rules", `item pizza { offer }`)
-    main_host().edit_disk(disk => { disk.denied = ["f/regions"] })
-    expect run_command("check f") == printed(
-      """
-        f/regions: access is denied
-        f/regions/london.rules: access is denied
-        owners/bob.rules:1: there's no item pizza
-        f/regions/north.rules: access is denied
-        """,
-      exit_code: 1,
-    )
-  })
-}
-
-test "whatever can't be read, check says something about every author's file" with scenarios {
-  files = Writer.all.map(writer => "{writer.file}")
-  denied = (files + ["regions", "owners"]).filter(_ => each(false, true))
-  with_drafts([], () => {
-    for file in files { write_file("f/{file}", `item pizza { offer }`) }
-    main_host().edit_disk(disk => { disk.denied = denied.map(path => "f/{path}") })
-
-    var expected = denied.map(path => "f/{path}: access is denied")
-    for file in files {
-      expected.push_unique(
-        if denied.any(path => file.starts_with(path)) {
-          "f/{file}: access is denied"
-        } else {
-          "{file}:1: there's no item pizza"
-        }
-      )
-    }
-
-    result = run_command("check f")
-    expect (result.exit_code, result.stderr) == (1, "")
-    expect result.stdout.lines().map(line => "{line}").sorted() == expected.sorted()
-  })
-}
-
-test "check finds rules in a misspelled folder" with scenarios {
-  with_drafts([], () => {
-    write_file("f/head-office.rules", `everything { default price 2 }`)
-    write_file("f/owner/ana.rules", `item cola { price 3 }`)
-    expect run_command("check f") == printed(
-      "owner/ana.rules: never read, as it isn't the file of any branch's region or owner",
-      exit_code: 1,
-    )
-  })
-}
-
-// Rules are never lost without a word, unless they're hidden or belong to another franchise.
-test "wherever a file of rules is put, check reads it or says that nobody does" with scenarios {
-  outer = each("", "owners/", "regions/", "owner/", "Regions/", ".git/", "backup/")
-  inner = each("", "owners/", ".old/")
-  name = each("ana.rules", "london.rules", "ANA.RULES", "._ana.rules", "ana.txt")
-  path = "{outer}{inner}{name}"
-  parts = path.split('/').list()
-
-  never_read = "never read, as it isn't the file of any branch's region or owner"
-  expected = if Writer.all.any(writer => writer.file == path) {
-    "{path}:1: there's no item pizza"
-  } else if parts[0] is "owners" | "regions" and not parts[1].starts_with(".") {
-    "{parts[0]}/{parts[1]}: {never_read}"
-  } else if name == "ana.txt" or outer == "backup/" or parts.any(part => part.starts_with(".")) {
-    "no problems"
-  } else {
-    "{path}: {never_read}"
-  }
-
-  with_drafts([], () => {
-    write_file("f/head-office.rules", `everything { price 2 }`)
-    write_file("f/backup/franchise.menu", franchise_text)
-    write_file("f/{path}", `item pizza { offer }`)
-    expect run_command("check f")
-      == printed(expected, if expected == "no problems" { 0 } else { 1 })
   })
 }
 
@@ -368,7 +230,7 @@ const three_branches = """
   """
 
 // A franchise in the folder f, with these rules. A region or an owner that's left out has no file.
-fn with_franchise(
+pub fn with_franchise(
   branches: Str = three_branches,
   items: Str = `item classic "Classic burger"`,
   office: Str = "",
@@ -565,28 +427,6 @@ test "a timed adjustment keeps its rank below the price that it reaches" with sc
   })
 }
 
-test "check names every lock that a price or an adjustment breaks" with scenarios {
-  office = """
-    everything \{ default price 8.00; lock cap at most 20.00 }
-    during lunch \{ lock floor at least 5.00; lock midday 6.00 to 9.00 }
-    """
-  ana = """
-    item classic \{ price 25.00 }
-    item classic during lunch \{ adjust -50% }
-    """
-  branches = `branch camden "Camden" region london owner ana`
-  with_franchise(branches: branches, office: office, ana: ana, () => {
-    expect run_command("check f") == printed(
-      """
-        camden: classic, 00:00-11:00, 14:00-24:00: owners/ana.rules:1 is rejected: 25.00 is outside lock cap (at most 20.00)
-        camden: classic, 11:00-14:00: owners/ana.rules:1 is rejected: 25.00 is outside lock cap (at most 20.00) and lock midday (6.00 to 9.00)
-        camden: classic, 11:00-14:00: owners/ana.rules:2 is rejected: 4.00 is outside lock floor (at least 5.00) and lock midday (6.00 to 9.00)
-        """,
-      exit_code: 1,
-    )
-  })
-}
-
 test "with no dated rules, a date only changes the first line" with scenarios {
   with_example(() => {
     command = each("menu f camden", "menu f camden --at 22:00-12:00", "explain f camden classic")
@@ -607,58 +447,12 @@ test "a bad date on the command line exits with 2" with scenarios {
   })
 }
 
-test "check dates a branch's problems, and not its findings about files" with scenarios {
-  with_example(() => {
-    write_file("f/owners/anna.rules", "")
-    write_file("f/owners/bob.rules", `item coffee tag vegan { offer }`)
-    expect run_command("check f --from 2027-03-06") == printed(
-      """
-        owners/anna.rules: never read, as it isn't the file of any branch's region or owner
-        owners/bob.rules:1: selects no item
-        camden: classic, Sat 2027-03-06, 11:00-14:00: owners/ana.rules:1 is rejected: 9.50 is outside lock lunch-range (6.00 to 9.00)
-        """,
-      exit_code: 1,
-    )
-  })
-}
-
 test "menu and explain ask for a date if any rule for the branch is dated" with scenarios {
   with_example(() => {
     selector = each("on sun", "on mon-sun", "from 2000-01-01", "item cola until 2999-12-31")
     write_file("f/regions/london.rules", "{selector} \{ adjust +0.50 }")
     expect run_command(each("menu f camden", "explain f camden classic --at lunch"))
       == refused(2, "regions/london.rules:1 is dated, so give a date with --on")
-  })
-}
-
-test "dated rules for other branches need no date, except in check" with scenarios {
-  with_example(() => {
-    write_file("f/owners/ana.rules", "")
-    before = run_command("menu f camden")
-    expect before.exit_code == 0
-
-    (file, text) = each(
-      ("owners/ana.rules", `branch leeds on sun { withdraw }`),
-      ("owners/bob.rules", `from 2027-03-01 { price 9.00 }`),
-      ("regions/north.rules", `on sat { adjust +1.00 }`),
-    )
-    write_file("f/{file}", text)
-    expect run_command("menu f camden") == before
-    expect run_command("check f") == refused(2, "{file}:1 is dated, so give a date with --from")
-  })
-}
-
-test "check needs no date for a file that it doesn't read, or can't use" with scenarios {
-  with_example(() => {
-    write_file("f/owners/anna.rules", `on sat { price 1 }`)
-    write_file("f/owners/ana.rules", "on sat \{ price 1 }\non sat-sat \{ price 2 }")
-    expect run_command("check f") == printed(
-      """
-        owners/anna.rules: never read, as it isn't the file of any branch's region or owner
-        owners/ana.rules:2: expected days such as sat,sun or mon-fri, but found `sat-sat`
-        """,
-      exit_code: 1,
-    )
   })
 }
 
@@ -795,38 +589,6 @@ test "an explanation lists the rules for other days as idle" with scenarios {
   })
 }
 
-test "check lists each problem at its first date, however far off" with scenarios {
-  items = """
-    item classic "Classic burger"
-    item pie "Pie"
-    """
-  office = """
-    item classic \{ default price 8.00 }
-    item classic from 2900-01-01 on wed \{ lock far at least 8.50 }
-    item classic on sat,sun during lunch \{ lock weekend 6.00 to 9.00 }
-    item classic until 2027-03-02 \{ lock past at most 8.00 }
-    item pie until 2027-12-31 \{ default price 5.00 }
-    item pie until 2027-12-31 during late \{ default price 4.00 }
-    """
-  ana = """
-    item classic branch camden \{ price 9.50 }
-    item classic branch leeds \{ price 8.75 }
-    """
-  with_franchise(items: items, office: office, ana: ana, () => {
-    expect run_command("check f --from 2027-03-03") == printed(
-      """
-        camden: classic, Sat 2027-03-06, 11:00-14:00: owners/ana.rules:1 is rejected: 9.50 is outside lock weekend (6.00 to 9.00)
-        camden: pie, Sat 2028-01-01, 02:00-24:00: offered, but has no price
-        soho: classic, Wed 2900-01-06, all day: head-office.rules:1 is rejected: 8.00 is outside lock far (at least 8.50)
-        soho: classic, Wed 2900-01-06, all day: offered, but has no price
-        soho: pie, Sat 2028-01-01, 02:00-24:00: offered, but has no price
-        leeds: pie, Sat 2028-01-01, 02:00-24:00: offered, but has no price
-        """,
-      exit_code: 1,
-    )
-  })
-}
-
 test "a region's dated rule needs a date, and other branches' rules don't" with scenarios {
   office = `item classic { default price 8.00 }`
   north = `on sat { adjust +1.00 }`
@@ -842,20 +604,6 @@ test "a region's dated rule needs a date, and other branches' rules don't" with 
     write_file("f/regions/london.rules", `on sun { adjust +0.50 }`)
     expect run_command("menu f camden")
       == refused(2, "regions/london.rules:1 is dated, so give a date with --on")
-  })
-}
-
-test "late hours run into the first date and out of the last, where check stops" with scenarios {
-  office = """
-    until 2999-12-31 \{ price 8.00 }
-    on fri during late \{ adjust +1.00 }
-    """
-  with_franchise(office: office, () => {
-    expect run_command("menu f soho --on 2000-01-01 --at 01:00").stdout.contains(" 9.00 ")
-    expect run_command("menu f soho --on 2999-12-31 --at late").stdout
-      .ends_with("classic, 00:00-02:00: offered, but has no price\n")
-    expect run_command("check f --from {each("2000-01-01", "2999-12-31")}")
-      == printed("no problems")
   })
 }
 
@@ -1254,7 +1002,7 @@ test "a seller's rules for a branch that's gone are listed by check, and stop no
   })
 }
 
-const small_tree = """
+pub const small_tree = """
   category food "Food" tag hot \{
     category burgers "Burgers" \{ item classic "Classic" }
     item soup "Soup"
@@ -1337,71 +1085,6 @@ test "an explanation shows the offers that lost, even if every price is rejected
   })
 }
 
-test "check lists each branch's problems in the same order, with a date or without" with scenarios {
-  office = """
-    everything \{ default price 8.00; lock cap at most 9.00 }
-    item cola during lunch \{ lock low at most 3.00 }
-    """
-  ana = """
-    item classic \{ price 9.50 }
-    item cola branch leeds \{ price 2.50 }
-    """
-  bob = `item classic { price 9.50 }`
-  with_franchise(items: small_tree, office: office, ana: ana, bob: bob, () => {
-    expect run_command("check f") == printed(
-      """
-        camden: classic, all day: owners/ana.rules:1 is rejected: 9.50 is outside lock cap (at most 9.00)
-        camden: cola, 11:00-14:00: head-office.rules:1 is rejected: 8.00 is outside lock low (at most 3.00)
-        camden: cola, 11:00-14:00: offered, but has no price
-        soho: classic, all day: owners/bob.rules:1 is rejected: 9.50 is outside lock cap (at most 9.00)
-        soho: cola, 11:00-14:00: head-office.rules:1 is rejected: 8.00 is outside lock low (at most 3.00)
-        soho: cola, 11:00-14:00: offered, but has no price
-        leeds: classic, all day: owners/ana.rules:1 is rejected: 9.50 is outside lock cap (at most 9.00)
-        """,
-      exit_code: 1,
-    )
-    expect run_command("check f --from 2027-03-06") == printed(
-      """
-        camden: classic, Sat 2027-03-06, all day: owners/ana.rules:1 is rejected: 9.50 is outside lock cap (at most 9.00)
-        camden: cola, Sat 2027-03-06, 11:00-14:00: head-office.rules:1 is rejected: 8.00 is outside lock low (at most 3.00)
-        camden: cola, Sat 2027-03-06, 11:00-14:00: offered, but has no price
-        soho: classic, Sat 2027-03-06, all day: owners/bob.rules:1 is rejected: 9.50 is outside lock cap (at most 9.00)
-        soho: cola, Sat 2027-03-06, 11:00-14:00: head-office.rules:1 is rejected: 8.00 is outside lock low (at most 3.00)
-        soho: cola, Sat 2027-03-06, 11:00-14:00: offered, but has no price
-        leeds: classic, Sat 2027-03-06, all day: owners/ana.rules:1 is rejected: 9.50 is outside lock cap (at most 9.00)
-        """,
-      exit_code: 1,
-    )
-  })
-}
-
-test "check lists stray files, then each author's problems, then each branch's" with scenarios {
-  office = `everything { default price 8.00; lock cap at most 9.00 }`
-  ana = """
-    branch soho on sat \{
-      price 7.00
-      withdraw
-    }
-    item cola tag hot \{ offer }
-    item soup branch leeds \{ adjust +2.00 }
-    """
-  bob = `item pizza { price 9.50 }`
-  with_franchise(items: small_tree, office: office, ana: ana, bob: bob, () => {
-    write_file("f/owners/anna.rules", `everything { price 1.00 }`)
-    expect run_command("check f") == printed(
-      """
-        owners/anna.rules: never read, as it isn't the file of any branch's region or owner
-        owners/ana.rules:2: owner ana has no say over soho
-        owners/ana.rules:3: owner ana has no say over soho
-        owners/ana.rules:5: selects no item
-        owners/bob.rules:1: there's no item pizza
-        leeds: soup, all day: owners/ana.rules:6 is rejected: 10.00 is outside lock cap (at most 9.00)
-        """,
-      exit_code: 1,
-    )
-  })
-}
-
 test "a rule for someone else's branch stops a menu if it's also a mistake" with scenarios {
   office = `everything { default price 8.00 }`
   ana = """
@@ -1411,17 +1094,5 @@ test "a rule for someone else's branch stops a menu if it's also a mistake" with
   with_franchise(items: small_tree, office: office, ana: ana, () => {
     expect run_command("menu f camden")
       == refused(1, "owners/ana.rules:2: only head office can set a lock")
-  })
-}
-
-test "check names the first dated rule when it asks for a date" with scenarios {
-  office = `everything { default price 8.00 }`
-  bob = """
-    item cola \{ price 2.80 }
-    on sat \{ adjust +5% }
-    """
-  with_franchise(items: small_tree, office: office, bob: bob, () => {
-    expect run_command("check f")
-      == refused(2, "owners/bob.rules:2 is dated, so give a date with --from")
   })
 }
