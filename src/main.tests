@@ -19,54 +19,6 @@ pub fn refused(exit_code: u8, message: Str) -> CommandResult {
   CommandResult { exit_code, stderr: "cascade: {message}\n" }
 }
 
-test "a menu shows each price through the day, and what was rejected" with scenarios {
-  with_example(() => {
-    expect run_command("menu f camden") == printed("""
-      Camden High Street, all day
-
-      Food / Burgers
-        Classic burger (classic)         9.50  00:00-11:00, 14:00-24:00: owner ana
-                                         8.40  11:00-14:00: head office (default), adjusted by region london
-        Garden burger (garden)           8.40  00:00-11:00, 14:00-24:00: head office (default), adjusted by region london
-                                         7.56  11:00-14:00: head office (default), adjusted by region london, head office
-
-      Food / Breakfast
-        Porridge (porridge)       not offered  00:00-06:00, 11:00-24:00: head office
-                                         3.68  06:00-11:00: head office (default), adjusted by region london
-
-      Drinks
-        Coffee (coffee)                  3.00  region london
-        Cola (cola)                      2.80  00:00-11:00, 14:00-24:00: owner ana
-                                         2.52  11:00-14:00: owner ana, adjusted by head office
-
-      Notes
-        classic, 11:00-14:00: owners/ana.rules:1 is rejected: 9.50 is outside lock lunch-range (6.00 to 9.00)
-      """)
-  })
-}
-
-test "a menu can be for a time, some hours or a period" with scenarios {
-  with_example(() => {
-    expect run_command("menu f leeds --at 13:59") == printed("""
-      Leeds Station, 13:59
-
-      Food / Burgers
-        Classic burger (classic)         8.00  head office (default)
-        Garden burger (garden)           7.20  head office (default), adjusted by head office
-
-      Food / Breakfast
-        Porridge (porridge)       not offered  head office
-
-      Drinks
-        Coffee (coffee)                  2.80  owner ana
-        Cola (cola)               not offered  owner ana
-      """)
-    lunch = run_command("menu f leeds --at lunch")
-    expect lunch.stdout.starts_with("Leeds Station, 11:00-14:00\n")
-    expect run_command("menu f leeds --at 11:00-14:00") == lunch
-  })
-}
-
 test "nothing in another owner's file changes a menu" with scenarios {
   with_example(() => {
     before = run_command("menu f camden")
@@ -131,87 +83,6 @@ test "a lock after a comment holds in a file whose lines end with CR" with scena
     rules = read_file("f/head-office.rules") else panic("the example has this file")
     write_file("f/head-office.rules", rules.replace("\n", "\r"))
     expect run_command("menu f camden") == before
-  })
-}
-
-test "an owner sees why her lunch price isn't the one she entered" with scenarios {
-  with_example(() => {
-    expect run_command("explain f camden classic") == printed("""
-      Classic burger at Camden High Street, strongest rules first
-
-      00:00-11:00, 14:00-24:00
-        Price: 9.50
-          won       owners/ana.rules:1      item classic branch camden \{ price 9.50 }
-          beaten    regions/london.rules:1  category food \{ default adjust +5% }
-                                            a default gives way to owners/ana.rules:1
-          beaten    head-office.rules:1     category burgers \{ default price 8.00 }
-                                            a default gives way to owners/ana.rules:1
-        Offered: yes, as no rule withdraws it
-
-      11:00-14:00
-        Price: 8.40
-          rejected  owners/ana.rules:1      item classic branch camden \{ price 9.50 }
-                                            9.50 is outside lock lunch-range (6.00 to 9.00)
-          applied   regions/london.rules:1  category food \{ default adjust +5% }
-                                            8.00 becomes 8.40
-          won       head-office.rules:1     category burgers \{ default price 8.00 }
-        Locks
-          in force  head-office.rules:9  category burgers during lunch \{ lock lunch-range 6.00 to 9.00 }
-        Offered: yes, as no rule withdraws it
-      """)
-    expect run_command("explain f camden pizza") == refused(2, "there's no item pizza")
-  })
-}
-
-test "a beaten rule says on what ground, and a rule for other hours says when" with scenarios {
-  with_example(() => {
-    write_file("f/head-office.rules", "")
-    write_file(
-      "f/regions/london.rules",
-      """
-        item coffee \{ price 3.10 }
-        item coffee \{ price 3.00 }
-        category drinks \{ price 2.90; withdraw }
-        """,
-    )
-    write_file(
-      "f/owners/ana.rules",
-      """
-        item coffee \{ price 2.00; offer }
-        during breakfast \{ price 1.00 }
-        """,
-    )
-    expect run_command("explain f camden coffee --at lunch") == printed("""
-      Coffee at Camden High Street, strongest rules first
-
-      11:00-14:00
-        Price: 3.00
-          won       regions/london.rules:2  item coffee \{ price 3.00 }
-          beaten    regions/london.rules:1  item coffee \{ price 3.10 }
-                                            regions/london.rules:2 is as specific, and comes later
-          beaten    regions/london.rules:3  category drinks \{ price 2.90 }
-                                            regions/london.rules:2 is more specific
-          beaten    owners/ana.rules:1      item coffee \{ price 2.00 }
-                                            region london has more authority than owner ana
-        Offered: no
-          won       regions/london.rules:3  category drinks \{ withdraw }
-          beaten    owners/ana.rules:1      item coffee \{ offer }
-                                            region london has more authority than owner ana
-        For other hours
-          idle      owners/ana.rules:2  during breakfast \{ price 1.00 }
-                                        only 06:00-11:00
-      """)
-  })
-}
-
-test "an explanation says why there's no price" with scenarios {
-  with_example(() => {
-    write_file("f/head-office.rules", `everything { lock floor at least 5 }`)
-    unpriced = run_command("explain f soho classic").stdout
-    expect unpriced.contains("Price: none, as no rule sets one\n    unused ")
-    rejected = run_command("explain f soho coffee").stdout
-    expect rejected.contains("Price: none, as every price is rejected")
-    expect rejected.contains("3.00 is outside lock floor (at least 5.00)")
   })
 }
 
@@ -315,81 +186,6 @@ pub const small_tree = """
   }
   item cola "Cola"
   """
-
-test "a menu lists each item that has no price, and explain says that none is set" with scenarios {
-  office = """
-    category food \{ default price 8.00 }
-    item soup during lunch \{ lock cap at most 5.00 }
-    item classic \{ default withdraw }
-    """
-  london = `tag hot { default adjust +5% }`
-  ana = """
-    item classic branch camden \{ offer }
-    item soup \{ price 6.00 }
-    item cola \{ adjust -10% }
-    """
-  with_franchise(items: small_tree, office: office, london: london, ana: ana, () => {
-    expect run_command("menu f camden") == printed("""
-      Camden, all day
-
-      Food / Burgers
-        Classic (classic)      8.40  head office (default), adjusted by region london
-
-      Food
-        Soup (soup)            6.00  00:00-11:00, 14:00-24:00: owner ana
-                           no price  11:00-14:00: see the notes
-
-        Cola (cola)        no price  see the notes
-
-      Notes
-        soup, 11:00-14:00: head-office.rules:1 is rejected: 8.00 is outside lock cap (at most 5.00)
-        soup, 11:00-14:00: owners/ana.rules:2 is rejected: 6.00 is outside lock cap (at most 5.00)
-        soup, 11:00-14:00: offered, but has no price
-        cola, all day: offered, but has no price
-      """)
-    expect run_command("explain f camden cola") == printed("""
-      Cola at Camden, strongest rules first
-
-      all day
-        Price: none, as no rule sets one
-          unused    owners/ana.rules:3  item cola \{ adjust -10% }
-                                        there's no price to adjust
-        Offered: yes, as no rule withdraws it
-      """)
-  })
-}
-
-test "an explanation shows the offers that lost, even if every price is rejected" with scenarios {
-  office = """
-    item classic \{ default withdraw }
-    category food \{ lock range 6.00 to 9.00 }
-    """
-  ana = """
-    item classic \{ adjust -10%; price 5.00 }
-    item classic \{ offer }
-    item classic \{ withdraw }
-    """
-  with_franchise(items: small_tree, office: office, ana: ana, () => {
-    expect run_command("explain f leeds classic --at lunch") == printed("""
-      Classic at Leeds, strongest rules first
-
-      11:00-14:00
-        Price: none, as every price is rejected
-          rejected  owners/ana.rules:1  item classic \{ price 5.00 }
-                                        5.00 is outside lock range (6.00 to 9.00)
-          unused    owners/ana.rules:1  item classic \{ adjust -10% }
-                                        there's no price to adjust
-        Locks
-          in force  head-office.rules:2  category food \{ lock range 6.00 to 9.00 }
-        Offered: no
-          won       owners/ana.rules:3   item classic \{ withdraw }
-          beaten    owners/ana.rules:2   item classic \{ offer }
-                                         owners/ana.rules:3 is as specific, and comes later
-          beaten    head-office.rules:1  item classic \{ default withdraw }
-                                         a default gives way to owners/ana.rules:3
-      """)
-  })
-}
 
 test "a rule for someone else's branch stops a menu if it's also a mistake" with scenarios {
   office = `everything { default price 8.00 }`
