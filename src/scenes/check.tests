@@ -1,4 +1,5 @@
-// What `check` lists when it's given no date. check_dates.tests has the rest.
+// What `check` lists when it's given no date. For `--from`, see check_dates.tests. It's also run
+// in mistakes.tests, rounding.tests and against_model.tests.
 import server/scenarios { main_host, run_command, write_file }
 import ../main { printed, small_tree, with_drafts, with_example, with_franchise }
 import ../model { Writer, franchise_text }
