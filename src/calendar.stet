@@ -7,7 +7,7 @@ pub type Day = time.DayNumber
 pub const first_date = 10_957  // 2000-01-01
 pub const last_date = 376_199  // 2999-12-31
 
-// A day that can be written. Hours that pass midnight reach one day further at each end.
+// A day that can be written. Hours that pass midnight run one day further at each end.
 pub type Date = Int where first_date <= it <= last_date
 
 // Rules that aren't dated settle every date alike, so this one stands in when none is given.

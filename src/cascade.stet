@@ -191,7 +191,7 @@ pub proof fn rules_for_others_branches_count_for_nothing(
   claim settle(rules, branch, item, day, minute) == settle(without, branch, item, day, minute)
   claim (first_dated(rules, branch) is none) == (first_dated(without, branch) is none)
 
-  prove not rules[at].reaches(branch)
+  prove not rules[at].counts_at(branch)
   prove rules.filter(rule => rule.is_in_force(branch, item, day, minute))
     == without.filter(rule => rule.is_in_force(branch, item, day, minute))
 }

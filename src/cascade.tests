@@ -61,7 +61,7 @@ test "each of an author's many adjustments applies once" {
 
 const item_price = Rule { ..list_price, selector: Selector { node: classic_node } }
 
-const lunch_offer = Rule {
+const lunch_discount = Rule {
   ..list_price,
   selector: Selector { window: lunch },
   effect: :adjust(:amount(-1)),
@@ -78,7 +78,7 @@ test "a timed adjustment only reaches a stronger price that has the same authori
   (pricer, adjuster) = (each(0..authorities.size), each(0..authorities.size))
   rules = [
     Rule { ..item_price, author: authorities[pricer].0, is_default: authorities[pricer].1 },
-    Rule { ..lunch_offer, author: authorities[adjuster].0, is_default: authorities[adjuster].1 },
+    Rule { ..lunch_discount, author: authorities[adjuster].0, is_default: authorities[adjuster].1 },
   ]
   expect settle(rules, camden, classic, saturday, noon).price
     == if adjuster >= pricer { 7 } else { 8 }
@@ -88,7 +88,7 @@ test "shorter hours are fewer minutes, even if they aren't within the price's" {
   length = each(179, 180, 181)
   selector = Selector { node: classic_node, window: Window { start: noon, length } }
   expect settle(
-    [Rule { ..item_price, selector }, lunch_offer],
+    [Rule { ..item_price, selector }, lunch_discount],
     camden,
     classic,
     saturday,
@@ -99,7 +99,7 @@ test "shorter hours are fewer minutes, even if they aren't within the price's" {
 test "a timed adjustment below the winner is set aside before one above it" {
   floor = Rule { author: :head_office, effect: :lock(Lock { name: "floor", low: 6 }) }
   hers = Rule { author: :owner("ana"), effect: :adjust(:amount(-1.50)) }
-  outcome = settle([item_price, lunch_offer, floor, hers], camden, classic, saturday, noon)
+  outcome = settle([item_price, lunch_discount, floor, hers], camden, classic, saturday, noon)
   expect outcome.pricing.verdicts is [:rejected(:outside(_, 5.50)), :won, :applied(8, 6.50)]
 }
 
@@ -107,7 +107,7 @@ test "a timed adjustment below the winner is set aside before one above it" {
 fn reaches_from_below(adjusted: Days, priced: Days) -> Bool {
   rules = [
     Rule { ..item_price, selector: Selector { node: classic_node, days: priced } },
-    Rule { ..lunch_offer, selector: Selector { days: adjusted } },
+    Rule { ..lunch_discount, selector: Selector { days: adjusted } },
   ]
   settle(rules, camden, classic, saturday, noon).price == 7
 }

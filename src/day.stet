@@ -12,7 +12,7 @@ pub data Spell { window: Window, outcome: Outcome }
 
 // The rules that are in force for this item at some time.
 pub fn rules_for(rules: [Rule], branch: Branch, item: Item) -> List<Rule> {
-  rules.filter(rule => rule.selects(item) and rule.reaches(branch))
+  rules.filter(rule => rule.selects(item) and rule.counts_at(branch))
 }
 
 // The hours start on the date, and may run into the next.
@@ -36,7 +36,7 @@ pub fn settle_during(
   }
 
   relevant = rules.filter(
-    rule => rule.selects(item) and rule.reaches(branch) and rule.selector.meets(date, hours)
+    rule => rule.selects(item) and rule.counts_at(branch) and rule.selector.meets(date, hours)
   )
   timed = relevant.map(rule => rule.selector.window).filter(window => window != all_day)
   changes = timed.map(window => window.start) + timed.map(window => window.end()) + [midnight]

@@ -8,19 +8,19 @@ import ./money { Adjustment, Price }
 import ./rules { Lock, is_permitted }
 
 // Where a group leaves a price, or why one of its steps can't be taken.
-pub type Ending = price(Price) | below_zero | too_large
+pub type Landing = price(Price) | below_zero | too_large
 
-pub spec fn ending(start: Price, group: [Adjustment?]) -> Ending {
+pub spec fn landing(start: Price, group: [Adjustment?]) -> Landing {
   if group.is_empty() { return :price(start) }
-  adjustment = group[0] else return ending(start, group[1..])
+  adjustment = group[0] else return landing(start, group[1..])
   changed = adjustment.applied_to(start) else return :too_large
   after = Price.of(changed) else return :below_zero
-  ending(after, group[1..])
+  landing(after, group[1..])
 }
 
-// Locks only judge where the price ends.
+// Locks only judge where the price lands.
 pub spec fn fits(start: Price, group: [Adjustment?], locks: [Lock]) -> Bool {
-  ending(start, group) is :price(end) and is_permitted(end, locks)
+  landing(start, group) is :price(landed) and is_permitted(landed, locks)
 }
 
 // The adjustments that apply, out of all that reach a price. If they don't fit together, the
@@ -37,17 +37,17 @@ pub spec fn kept(start: Price, all: [Adjustment?], locks: [Lock]) -> [Adjustment
   if fits(start, [all[0]] + stronger, locks) { [all[0]] + stronger } else { [none] + stronger }
 }
 
-pub fn step(before: Price, adjustment: Adjustment) -> Ending {
+pub fn step(before: Price, adjustment: Adjustment) -> Landing {
   changed = adjustment.applied_to(before) else return :too_large
   :price(Price.of(changed) else return :below_zero)
 }
 
-pub fn follow(start: Price, group: [Adjustment?]) -> Ending {
-  claim result == ending(start, group)
+pub fn follow(start: Price, group: [Adjustment?]) -> Landing {
+  claim result == landing(start, group)
 
   var price = start
   for at, entry in group {
-    invariant ending(price, group[at..]) == ending(start, group)
+    invariant landing(price, group[at..]) == landing(start, group)
 
     adjustment = entry else continue
     match step(price, adjustment) {
@@ -59,10 +59,10 @@ pub fn follow(start: Price, group: [Adjustment?]) -> Ending {
   :price(price)
 }
 
-pub fn ends_inside(start: Price, group: [Adjustment?], locks: [Lock]) -> Bool {
+pub fn lands_inside(start: Price, group: [Adjustment?], locks: [Lock]) -> Bool {
   claim result == fits(start, group, locks)
 
-  follow(start, group) is :price(end) and locks.all(lock => lock.permits(end))
+  follow(start, group) is :price(landed) and locks.all(lock => lock.permits(landed))
 }
 
 // The position from which the rest fit together, or the end if none is left.
@@ -71,14 +71,15 @@ fn first_that_fit(start: Price, all: [Adjustment?], locks: [Lock]) -> Size {
   claim every at in 0..result { all[at] is none or not fits(start, all[at..], locks) }
 
   for at, entry in all {
-    if entry is not none and ends_inside(start, all[at..], locks) { return at }
+    if entry is not none and lands_inside(start, all[at..], locks) { return at }
   }
 
   all.size
 }
 
-// Each try follows a whole group, since rounding makes a step depend on those before it. So the
-// time grows with the size of the group times the number that are set aside.
+// Each try follows a whole group, since a percentage goes to the nearest cent of whatever price the
+// steps before it left. So the time grows with the size of the group times the number that are set
+// aside.
 pub fn choose(start: Price, all: [Adjustment?], locks: [Lock]) -> List<Adjustment?> {
   claim result == kept(start, all, locks)
 
@@ -87,7 +88,7 @@ pub fn choose(start: Price, all: [Adjustment?], locks: [Lock]) -> List<Adjustmen
     invariant chosen.size == all.size and chosen[..at] == all[..at]
     invariant chosen[at..] == kept(start, all[at..], locks)
 
-    if all[at] is not none and not ends_inside(start, chosen[at..], locks) { chosen[at] = none }
+    if all[at] is not none and not lands_inside(start, chosen[at..], locks) { chosen[at] = none }
   }
 
   chosen

@@ -63,7 +63,7 @@ pub fn Adjustment.applied_to(self, price: Price) -> Money? {
     changed.units == price.units + amount.units
   }
 
-  // A percentage is rounded to the nearest cent, and half a cent goes up.
+  // A percentage goes to the nearest cent, and half a cent goes up.
   claim if self is :percent(percent) and result is some(changed) {
     -5000 < changed.units * 10_000 - price.units * (10_000 + percent.units) <= 5000
   }

@@ -55,7 +55,7 @@ test "an ending is a point and two digits, and nothing else" {
   expect parse_endings(each("none,.49", ".49,none", "none,none", ".49.99")) is none
 }
 
-test "a percentage is rounded to the cent" {
+test "a percentage goes to the nearest cent" {
   expect adjust(9.50, "-10%") == 8.55
   expect adjust(0.05, "-10%") == 0.05
   expect adjust(0.04, "+10%") == 0.04

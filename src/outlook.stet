@@ -40,7 +40,7 @@ fn Outlook.sightings(
   claim are_first_sightings(result, rules_at(@rules, positions), branch, item, @start())
   claim @rules == old @rules and @from == old @from
 
-  relevant = positions.filter(at => @rules[at].selects(item) and @rules[at].reaches(branch))
+  relevant = positions.filter(at => @rules[at].selects(item) and @rules[at].counts_at(branch))
   proof positions_filter_like_rules(@rules, positions, branch, item)
   found = @known.get(relevant) else @work_out(relevant, branch, item)
   proof same_rules_same_sightings(

@@ -3,7 +3,7 @@
 // The strongest price that the locks permit wins. The adjustments that reach it are then applied,
 // from the weakest to the strongest. If they don't fit together, the weaker ones give way.
 import ./fitting {
-  Ending, choose, ending, ends_inside, fits, follow, kept, left_out_does_not_fit, step,
+  Landing, choose, landing, lands_inside, fits, follow, kept, left_out_does_not_fit, step,
   strongest_are_kept,
 }
 import ./money { Adjustment, Money, Price }
@@ -74,7 +74,8 @@ pub spec fn reaching(rules: [Rule], price_at: Int) -> [Adjustment?] {
     })
 }
 
-fn is_timed_offer_on(rule: Rule, price: Rule) -> Bool {
+// Whether an adjustment reaches a price even if it ranks below it.
+fn reaches_by_timing(rule: Rule, price: Rule) -> Bool {
   rule.author == price.author
     and rule.is_default == price.is_default
     and is_ahead_in_timing(rule.selector, price.selector)
@@ -87,7 +88,7 @@ fn adjustments_for(rules: [Rule], price_at: Size) -> List<Adjustment?> {
 
   List.filled_by(rules.size, at => {
     :adjust(adjustment) = rules[at].effect else return none
-    if at > price_at or is_timed_offer_on(rules[at], rules[price_at]) {
+    if at > price_at or reaches_by_timing(rules[at], rules[price_at]) {
       some(adjustment)
     } else {
       none
@@ -118,7 +119,7 @@ fn can_win(rules: [Rule], at: Size, locks: [Lock]) -> Bool {
   :price(entered) = rules[at].effect else return false
   if objection(entered, locks) is none { return true }
   rules[at].author is :head_office
-    and ends_inside(entered, choose(entered, adjustments_for(rules, at), locks), locks)
+    and lands_inside(entered, choose(entered, adjustments_for(rules, at), locks), locks)
 }
 
 fn find_winner(rules: [Rule], locks: [Lock]) -> Size? {
@@ -162,19 +163,19 @@ fn why_left_out(
 ) -> Objection {
   proved require not fits(start, [some(adjustment)] + stronger, locks)
 
-  claim is_true_of_try(result, ending(start, [some(adjustment)] + stronger), locks)
+  claim is_true_of_try(result, landing(start, [some(adjustment)] + stronger), locks)
 
   first = step(start, adjustment)
   match if first is :price(after) { follow(after, stronger) } else { first } {
-    :price(end) => objection(end, locks) else panic("this adjustment would have been kept")
+    :price(landed) => objection(landed, locks) else panic("this adjustment would have been kept")
     :below_zero => :below_zero
     :too_large => :too_large
   }
 }
 
-spec fn is_true_of_try(objection: Objection, tried: Ending, locks: [Lock]) -> Bool {
+spec fn is_true_of_try(objection: Objection, tried: Landing, locks: [Lock]) -> Bool {
   match tried {
-    :price(end) => names_broken_locks(objection, end, locks)
+    :price(landed) => names_broken_locks(objection, landed, locks)
     :below_zero => objection is :below_zero
     :too_large => objection is :too_large
   }
@@ -202,7 +203,7 @@ spec fn is_fair_to_price(
 }
 
 // An adjustment that reaches the winner is applied, by a true step, if it's one of those that are
-// kept. If it isn't, it's rejected for where its try with the stronger ones ended.
+// kept. If it isn't, it's rejected for where its try with the stronger ones landed.
 spec fn is_fair_to_adjustment(
   verdict: Verdict,
   at: Int,
@@ -216,7 +217,7 @@ spec fn is_fair_to_adjustment(
     verdict is :applied(before, after) and adjustment.applied_to(before) == Money(after)
   } else {
     verdict is :rejected(reason)
-      and is_true_of_try(reason, ending(start, [all[at]] + group[at + 1..]), locks)
+      and is_true_of_try(reason, landing(start, [all[at]] + group[at + 1..]), locks)
   }
 }
 
@@ -229,7 +230,7 @@ pub spec fn winning_price(rules: [Rule], winner: Size?) -> Price? {
 pub spec fn adjusted_price(rules: [Rule], winner: Size?, locks: [Lock]) -> Price? {
   entered = try winning_price(rules, winner)
   group = kept(entered, reaching(rules, try winner), locks)
-  if ending(entered, group) is :price(end) { end } else { none }
+  if landing(entered, group) is :price(landed) { landed } else { none }
 }
 
 // Whether this is the verdict that the rule at this position should get.
@@ -312,7 +313,7 @@ pub fn settle_price(take rules: List<Rule>, locks: [Lock]) -> Pricing {
   for at, rule in rules {
     invariant every done in 0..at { is_fair(verdicts[done], rules, done, winner, locks) }
     invariant price == price_as_explained(entered, verdicts)
-    invariant ending(price, chosen[at..]) == ending(entered, chosen)
+    invariant landing(price, chosen[at..]) == landing(entered, chosen)
 
     if chosen[at] is some(adjustment) {
       :price(after) = step(price, adjustment) else panic("the chosen adjustments fit")

@@ -47,7 +47,7 @@ test "it's rejected even if it's outranked, or a discount would bring it inside"
   expect_settled(rules, [range], none, [rejected, :nothing_to_adjust])
 }
 
-test "head office's price may start outside a lock, but not end there" {
+test "head office's price may start outside a lock, but not land there" {
   rules = [office(:price(10)), owner(:adjust(:percent(-20)))]
   expect_settled(rules, [range], 8, [:won, :applied(10, 8)])
   expect_settled([owner(:price(7)), office(:price(10))], [range], 7, [
@@ -56,7 +56,7 @@ test "head office's price may start outside a lock, but not end there" {
   ])
 }
 
-test "an adjustment that would end outside a lock is left out, and stronger ones still apply" {
+test "an adjustment that would land outside a lock is left out, and stronger ones still apply" {
   rules = [office(:price(8)), owner(:adjust(:amount(3))), office(:adjust(:amount(-1)))]
   expect_settled(rules, [range], 7, [:won, :rejected(:outside([range], 10)), :applied(8, 7)])
 }

@@ -17,7 +17,7 @@ pub fn Rulebook.positions_for(self, branch: Branch) -> List<Size>? {
   var positions = List<Size>()
   for author in authors_of(branch) {
     for at in try @positions_by_author.get(author) {
-      if @rules[at].reaches(branch) { positions.push(at) }
+      if @rules[at].counts_at(branch) { positions.push(at) }
     }
   }
 

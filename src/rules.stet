@@ -79,7 +79,7 @@ pub proof fn authors_never_share_a_file(author: Author, other: Author) {
 
 pub fn Rule.location(self) -> Text { "{@author.file()}:{@line}" }
 
-pub fn Rule.reaches(self, branch: Branch) -> Bool {
+pub fn Rule.counts_at(self, branch: Branch) -> Bool {
   // Naming a branch gives no say over it.
   claim if @author is :owner(name) and name != branch.owner { not result }
   claim if @author is :region(name) and name != branch.region { not result }
@@ -97,13 +97,13 @@ pub fn NeedsDate.message(self, option: Str) -> Text {
 // A rule that stops the branch's menu from being settled without a date.
 pub fn first_dated(rules: [Rule], branch: Branch) -> Rule? {
   claim (result is none) == every rule in rules {
-    if rule.reaches(branch) { rule.selector.days == Days {} }
+    if rule.counts_at(branch) { rule.selector.days == Days {} }
   }
 
   // Another owner's rule never makes her give a date.
   claim if result is some(rule) and rule.author is :owner(name) { name == branch.owner }
 
-  rules.first_where(rule => rule.selector.days.is_dated() and rule.reaches(branch))
+  rules.first_where(rule => rule.selector.days.is_dated() and rule.counts_at(branch))
 }
 
 // A rule for a category is inherited by every item below it.
@@ -152,7 +152,7 @@ pub fn Rule.is_in_force(self, branch: Branch, item: Item, day: Day, minute: Minu
       and (every tag in @selector.tags { item.tags.has(tag) })
       and @selector.covers(day, minute))
 
-  @reaches(branch) and @selects(item) and @selector.covers(day, minute)
+  @counts_at(branch) and @selects(item) and @selector.covers(day, minute)
 }
 
 pub fn Lock.permits(self, price: Price) -> Bool {

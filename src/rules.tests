@@ -24,7 +24,7 @@ test "a rule keeps to its branch and its hours" {
   expect not is_in_force(Selector { window: lunch }, minute: 14 * 60)
 }
 
-test "regions and owners only reach their own branches" {
+test "a region's or an owner's rules only count at their own branches" {
   selector = each(Selector {}, Selector { branch: "camden" })
   expect is_in_force(selector, :owner("ana")) and is_in_force(selector, :region("london"))
   expect not is_in_force(selector, :owner("bob")) and not is_in_force(selector, :region("north"))

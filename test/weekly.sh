@@ -1,5 +1,5 @@
 #!/bin/sh
-# Times `check --from` on 300 branches and 500 items, with an offer for each week of 2027.
+# Times `check --from` on 300 branches and 500 items, with a discount for each week of 2027.
 set -eu
 
 mkdir -p f/regions f/owners

@@ -15,7 +15,7 @@ proof fn uncut_parts_never_change(
   hours: Window,
 ) {
   require relevant == rules.filter(
-    rule => rule.selects(item) and rule.reaches(branch) and rule.selector.meets(date, hours)
+    rule => rule.selects(item) and rule.counts_at(branch) and rule.selector.meets(date, hours)
   )
   require divides(parts, hours)
   require every part in parts {

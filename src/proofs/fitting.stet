@@ -17,7 +17,7 @@ pub proof fn left_out_does_not_fit(start: Price, all: [Adjustment?], at: Int, lo
   if at > 0 { left_out_does_not_fit(start, all[1..], at - 1, locks) }
 }
 
-// A price ends inside the locks just if it starts there, or if some of the strongest adjustments
+// A price lands inside the locks just if it starts there, or if some of the strongest adjustments
 // bring it there together, or if any one does alone.
 pub proof fn what_brings_a_price_inside(start: Price, all: [Adjustment?], locks: [Lock]) {
   claim fits(start, kept(start, all, locks), locks)
@@ -26,14 +26,14 @@ pub proof fn what_brings_a_price_inside(start: Price, all: [Adjustment?], locks:
 
   // If it doesn't, what's kept changes nothing, so each try was of one adjustment alone.
   claim fits(start, kept(start, all, locks), locks)
-    or every price: Price { ending(price, kept(start, all, locks)) == :price(price) }
+    or every price: Price { landing(price, kept(start, all, locks)) == :price(price) }
 
   if not all.is_empty() {
     what_brings_a_price_inside(start, all[1..], locks)
 
     spec stronger = kept(start, all[1..], locks)
     prove if not fits(start, stronger, locks) {
-      ending(start, [all[0]] + stronger) == ending(start, [all[0]])
+      landing(start, [all[0]] + stronger) == landing(start, [all[0]])
     }
   }
 }

@@ -21,7 +21,7 @@ test "an owner's discount doesn't cancel head office's" with scenarios {
   })
 }
 
-test "a step may lie outside a lock if the price ends inside" with scenarios {
+test "a step may lie outside a lock if the price lands inside" with scenarios {
   with_franchise(office: lunch_discount, ana: `item classic during lunch { adjust +2.00 }`, () => {
     expect run_command("explain f camden classic --at lunch") == printed("""
       Classic burger at Camden, strongest rules first
