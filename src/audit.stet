@@ -89,7 +89,7 @@ fn add_branch_problems(
   for _, branch in franchise.branches {
     positions = rulebook.positions_for(branch) else continue
     for item in franchise.items {
-      for line in outlook.problems(positions, branch, item) {
+      for line in outlook.problem_lines(positions, branch, item) {
         problems.add("{branch.name}: {line}")
       }
     }

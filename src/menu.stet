@@ -5,7 +5,8 @@ import ./cascade { Outcome }
 import ./day { Spell, settle_during }
 import ./franchise { Branch, Franchise, Item }
 import ./hours { Window, describe_hours }
-import ./pricing { Contest, Objection }
+import ./pricing { Contest }
+import ./problems { problem_lines }
 import ./rules { Rule }
 
 pub fn menu_lines(
@@ -15,7 +16,7 @@ pub fn menu_lines(
   date: Date?,
   hours: Window,
 ) -> List<Text> {
-  var rows = List<List<Text>>(), notes = List<Text>(), headings: List<Text>? = none
+  var rows = List<List<Text>>(), problems = List<Text>(), headings: List<Text>? = none
   for item in franchise.items {
     if headings != item.headings {
       rows.push([])
@@ -25,12 +26,15 @@ pub fn menu_lines(
 
     spells = settle_during(rules, branch, item, date else any_date, hours)
     rows.append(item_rows(item, spells))
-    notes.append(problems(item, spells))
+    problems.append(problem_lines(item, spells))
   }
 
   var lines: List<Text> = ["{branch.title}{date_suffix(date)}, {describe_hours([hours])}"]
   for line in unicode.format_table(rows, [:left, :right]).lines() { lines.push(line) }
-  if not notes.is_empty() { lines.append(["", "Notes"] + notes.map(note => "  {note}")) }
+  if not problems.is_empty() {
+    lines.append(["", "Notes"] + problems.map(line => "  {line}"))
+  }
+
   lines
 }
 
@@ -76,76 +80,4 @@ fn source_of(contest: Contest) -> Text {
 
   source = winner.author.text() + if winner.is_default { " (default)" } else { "" }
   if adjusters.is_empty() { source } else { "{source}, adjusted by {adjusters.join(", ")}" }
-}
-
-// A line for each rule that's rejected, and one if the item is offered without a price.
-pub fn problems(item: Item, spells: [Spell]) -> List<Text> {
-  hours_by_message(spells).map((message, windows) => problem_line(item, none, windows, message))
-}
-
-pub fn problem_line(item: Item, date: Date?, windows: [Window], message: Str) -> Text {
-  "{item.name}{date_suffix(date)}, {describe_hours(windows)}: {message}"
-}
-
-pub fn hours_by_message(spells: [Spell]) -> Map<Text, List<Window>> {
-  // A message is kept with the hours of each spell that it's about, and no others.
-  claim every spell in spells {
-    every message in messages_about(spell.outcome) {
-      result.get(message) is some(windows) and windows.has(spell.window)
-    }
-  }
-
-  claim every message, windows in result {
-    every window in windows {
-      any spell in spells {
-        spell.window == window and messages_about(spell.outcome).has(message)
-      }
-    }
-  }
-
-  claim every _, windows in result { not windows.is_empty() }
-
-  var found = Map<Text, List<Window>>()
-  for spell in spells {
-    for message in messages_about(spell.outcome) {
-      found.get_or_insert(message, []).push(spell.window)
-    }
-  }
-
-  found
-}
-
-const unpriced = "offered, but has no price"
-
-fn rejection(rule: Rule, objection: Objection) -> Text {
-  "{rule.location()} is rejected: {objection.text()}"
-}
-
-pub fn messages_about(outcome: Outcome) -> Set<Text> {
-  spec pricing = outcome.pricing
-
-  // Each rejection has its message, whether or not the item is offered.
-  claim every at, verdict in pricing.verdicts {
-    if verdict is :rejected(objection) { result.has(rejection(pricing.rules[at], objection)) }
-  }
-
-  claim if outcome.is_offered and outcome.price is none { result.has(unpriced) }
-
-  // There's no false alarm.
-  claim every message in result {
-    (message == unpriced and outcome.is_offered and outcome.price is none)
-      or any at, verdict in pricing.verdicts {
-        verdict is :rejected(objection) and message == rejection(pricing.rules[at], objection)
-      }
-  }
-
-  var messages = Set<Text>()
-  for at, verdict in outcome.pricing.verdicts {
-    if verdict is :rejected(objection) {
-      messages.add(rejection(outcome.pricing.rules[at], objection))
-    }
-  }
-
-  if outcome.is_offered and outcome.price is none { messages.add(unpriced) }
-  messages
 }

@@ -53,8 +53,8 @@ fn gather(
 }
 
 // Each of a dish's problems, at the first of these dates that has it.
-fn notes(drafts: [Draft], shop: Shop, dates: [Int?], hours: Stretch) -> List<Note> {
-  var found = List<Note>()
+fn first_problems(drafts: [Draft], shop: Shop, dates: [Int?], hours: Stretch) -> List<Problem> {
+  var found = List<Problem>()
   for dish in Dish.all {
     for date in dates {
       for (words, when) in gather(
@@ -63,10 +63,10 @@ fn notes(drafts: [Draft], shop: Shop, dates: [Int?], hours: Stretch) -> List<Not
         dish,
         date,
         hours,
-        said => complaints(drafts, said),
+        said => problems_of(drafts, said),
       ) {
-        if not found.any(note => note.dish == dish and note.words == words) {
-          found.push(Note { dish, date, when, words })
+        if not found.any(problem => problem.dish == dish and problem.words == words) {
+          found.push(Problem { dish, date, when, words })
         }
       }
     }
@@ -75,9 +75,9 @@ fn notes(drafts: [Draft], shop: Shop, dates: [Int?], hours: Stretch) -> List<Not
   found
 }
 
-data Note { dish: Dish, date: Int?, when: Text, words: Text }
+data Problem { dish: Dish, date: Int?, when: Text, words: Text }
 
-fn complaints(drafts: [Draft], found: Answer) -> List<Text> {
+fn problems_of(drafts: [Draft], found: Answer) -> List<Text> {
   var lines = found.prices.reversed()
     .filter(ruling => ruling.word == "rejected")
     .map(ruling => "{location(drafts, ruling.index)} is rejected: {ruling.reason else ""}")
@@ -117,9 +117,9 @@ pub fn expected_menu(drafts: [Draft], shop: Shop, date: Int?, hours: Stretch) ->
     }
   }
 
-  noted =
-    notes(drafts, shop, [date], hours).map(note => "{note.dish.name}, {note.when}: {note.words}")
-  if noted.is_empty() { lines } else { lines + ["", "Notes"] + noted }
+  listed = first_problems(drafts, shop, [date], hours)
+    .map(problem => "{problem.dish.name}, {problem.when}: {problem.words}")
+  if listed.is_empty() { lines } else { lines + ["", "Notes"] + listed }
 }
 
 pub fn expected_check(drafts: [Draft], from: Int?) -> List<Text> {
@@ -141,8 +141,10 @@ pub fn expected_check(drafts: [Draft], from: Int?) -> List<Text> {
   }
 
   for shop in Shop.all {
-    for note in notes(drafts, shop, dates, Stretch { start: 0, end: 1440 }) {
-      lines.push("{shop.name}: {note.dish.name}{date_label(note.date)}, {note.when}: {note.words}")
+    for problem in first_problems(drafts, shop, dates, Stretch { start: 0, end: 1440 }) {
+      lines.push(
+        "{shop.name}: {problem.dish.name}{date_label(problem.date)}, {problem.when}: {problem.words}"
+      )
     }
   }
 

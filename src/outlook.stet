@@ -6,7 +6,7 @@ import ./cascade { settle }
 import ./day { settle_during }
 import ./franchise { Branch, Item }
 import ./hours { Minute, Window, all_day }
-import ./menu { hours_by_message, messages_about, problem_line }
+import ./problems { hours_by_problem, problems_in, problem_line }
 import ./rules { Rule }
 
 // A whole franchise's rules, and the problems that have been found from a date on. Most items at
@@ -24,9 +24,14 @@ fn Outlook.start(self) -> Date { @from else any_date }
 
 // A line for each problem, in order of its first date, and with its hours on that date. The
 // positions are those of the branch's rules.
-pub fn Outlook.problems(edit self, positions: [Size], branch: Branch, item: Item) -> List<Text> {
-  @sightings(positions, branch, item).map((message, first) => {
-    problem_line(item, if @from is none { none } else { first.date }, first.hours, message)
+pub fn Outlook.problem_lines(
+  edit self,
+  positions: [Size],
+  branch: Branch,
+  item: Item,
+) -> List<Text> {
+  @sightings(positions, branch, item).map((problem, first) => {
+    problem_line(item, if @from is none { none } else { first.date }, first.hours, problem)
   })
 }
 
@@ -95,21 +100,21 @@ spec fn are_first_sightings(
   item: Item,
   start: Date,
 ) -> Bool {
-  // Each problem that a menu would note from the start on is found, and no later than that.
+  // Each problem that a menu would list from the start on is found, and no later than that.
   misses_none = every date: Date, minute: Minute {
-    if date >= start and messages_about(settle(rules, branch, item, date, minute)) returns noted {
-      every message in noted {
-        found.get(message) is some(first) and first.is_by(date, minute)
+    if date >= start and problems_in(settle(rules, branch, item, date, minute)) returns problems {
+      every problem in problems {
+        found.get(problem) is some(first) and first.is_by(date, minute)
       }
     }
   }
 
   // Each that's found is there on its date, all through the hours that are given.
-  misses_none and every message, first in found {
+  misses_none and every problem, first in found {
     first.date >= start and not first.hours.is_empty() and every minute: Minute {
       if first.hours.any(window => window.covers(minute))
-          and messages_about(settle(rules, branch, item, first.date, minute)) returns noted {
-        noted.has(message)
+          and problems_in(settle(rules, branch, item, first.date, minute)) returns problems {
+        problems.has(problem)
       }
     }
   }
@@ -149,16 +154,16 @@ fn sightings_among(
 
   claim every date in dates {
     every minute: Minute {
-      every message in messages_about(settle(rules, branch, item, date, minute)) {
-        result.get(message) is some(first) and first.is_by(date, minute)
+      every problem in problems_in(settle(rules, branch, item, date, minute)) {
+        result.get(problem) is some(first) and first.is_by(date, minute)
       }
     }
   }
 
-  claim every message, first in result {
+  claim every problem, first in result {
     dates.has(first.date) and not first.hours.is_empty() and every minute: Minute {
       if first.hours.any(window => window.covers(minute)) {
-        messages_about(settle(rules, branch, item, first.date, minute)).has(message)
+        problems_in(settle(rules, branch, item, first.date, minute)).has(problem)
       }
     }
   }
@@ -167,16 +172,16 @@ fn sightings_among(
   for at, date in dates {
     invariant every done in dates[..at] {
       every minute: Minute {
-        every message in messages_about(settle(rules, branch, item, done, minute)) {
-          found.get(message) is some(first) and first.is_by(done, minute)
+        every problem in problems_in(settle(rules, branch, item, done, minute)) {
+          found.get(problem) is some(first) and first.is_by(done, minute)
         }
       }
     }
 
-    invariant every message, first in found {
+    invariant every problem, first in found {
       dates[..at].has(first.date) and not first.hours.is_empty() and every minute: Minute {
         if first.hours.any(window => window.covers(minute)) {
-          messages_about(settle(rules, branch, item, first.date, minute)).has(message)
+          problems_in(settle(rules, branch, item, first.date, minute)).has(problem)
         }
       }
     }
@@ -188,28 +193,28 @@ fn sightings_among(
 }
 
 fn add_new(edit found: Map<Text, Sighting>, problems: Map<Text, List<Window>>, date: Date) {
-  claim every message: Text {
-    found.get(message)
-      == ((old found).get(message)
-        else problems.get(message).map(hours => Sighting { date, hours }))
+  claim every problem: Text {
+    found.get(problem)
+      == ((old found).get(problem)
+        else problems.get(problem).map(hours => Sighting { date, hours }))
   }
 
-  for message, hours in problems {
-    if not found.has(message) { found[message] = Sighting { date, hours } }
+  for problem, hours in problems {
+    if not found.has(problem) { found[problem] = Sighting { date, hours } }
   }
 }
 
 fn problems_on(rules: [Rule], branch: Branch, item: Item, date: Date) -> Map<Text, List<Window>> {
   claim every minute: Minute {
-    every message in messages_about(settle(rules, branch, item, date, minute)) {
-      result.get(message) is some(hours) and hours.any(window => window.covers(minute))
+    every problem in problems_in(settle(rules, branch, item, date, minute)) {
+      result.get(problem) is some(hours) and hours.any(window => window.covers(minute))
     }
   }
 
-  claim every message, hours in result {
+  claim every problem, hours in result {
     not hours.is_empty() and every minute: Minute {
       if hours.any(window => window.covers(minute)) {
-        messages_about(settle(rules, branch, item, date, minute)).has(message)
+        problems_in(settle(rules, branch, item, date, minute)).has(problem)
       }
     }
   }
@@ -221,7 +226,7 @@ fn problems_on(rules: [Rule], branch: Branch, item: Item, date: Date) -> Map<Tex
     }
   }
 
-  hours_by_message(spells)
+  hours_by_problem(spells)
 }
 
 // The first date of each kind from `start` on, in order. Dates of one kind have the same rules in

@@ -23,7 +23,7 @@ test "each problem is listed once, with its first date and its hours on that dat
     },
   ]
   var outlook = Outlook(rules, saturday)
-  expect outlook.problems([0, 1, 2, 3], camden, classic) == [
+  expect outlook.problem_lines([0, 1, 2, 3], camden, classic) == [
     "classic, Sun 2027-03-07, 11:00-14:00: owners/ana.rules:1 is rejected: 6.00 is outside lock cap (at most 5.00)",
     "classic, Tue 2027-03-16, 02:00-11:00, 14:00-24:00: offered, but has no price",
   ]
@@ -84,11 +84,11 @@ test "an answer is only used again for the same rules" {
 
   var outlook = Outlook(rules, saturday)
   all: [Size] = [0, 1, 2, 3]
-  expect outlook.problems(all, camden, classic)
+  expect outlook.problem_lines(all, camden, classic)
     == ["classic, Sat 2027-03-06, all day: owners/ana.{rejected}"]
-  expect outlook.problems(all, soho, classic)
+  expect outlook.problem_lines(all, soho, classic)
     == ["classic, Sat 2027-03-06, all day: owners/bob.{rejected}"]
-  expect outlook.problems(all, camden, cola)
+  expect outlook.problem_lines(all, camden, cola)
     == ["cola, Sat 2027-03-06, all day: owners/ana.{rejected}"]
   expect outlook.known.size == 2
 }

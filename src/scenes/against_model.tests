@@ -33,9 +33,9 @@ fn expect_menus_and_explanations(drafts: [Draft], date: Int?, at: Str, hours: St
 fn expect_whole_day(drafts: [Draft], date: Int? = none) {
   with_drafts(drafts, () => {
     expect_menus_and_explanations(drafts, date, "", Hours.always.stretch())
-    findings = expected_check(drafts, date)
-    exit_code: u8 = if findings == ["no problems"] { 0 } else { 1 }
-    expect_lines("check f{date_option("--from", date)}", findings, exit_code)
+    expected = expected_check(drafts, date)
+    exit_code: u8 = if expected == ["no problems"] { 0 } else { 1 }
+    expect_lines("check f{date_option("--from", date)}", expected, exit_code)
   })
 }
 

@@ -49,7 +49,7 @@ test "check needs no folders of local rules, and reports a price that's too larg
   })
 }
 
-test "a rejected price is noted while its item is withdrawn, up to the day's last minute"
+test "a rejected price is listed while its item is withdrawn, up to the day's last minute"
     with scenarios {
   with_example(() => {
     write_file(
@@ -57,9 +57,9 @@ test "a rejected price is noted while its item is withdrawn, up to the day's las
       `everything { default price 2; withdraw; lock cap at most 5 }`,
     )
     write_file("f/owners/ana.rules", `item cola branch leeds during 23:59-24:00 { price 6 }`)
-    note = "cola, 23:59: owners/ana.rules:1 is rejected: 6.00 is outside lock cap (at most 5.00)"
-    expect run_command("menu f leeds").stdout.ends_with("\nNotes\n  {note}\n")
-    expect run_command("check f") == printed("leeds: {note}", exit_code: 1)
+    problem = "cola, 23:59: owners/ana.rules:1 is rejected: 6.00 is outside lock cap (at most 5.00)"
+    expect run_command("menu f leeds").stdout.ends_with("\nNotes\n  {problem}\n")
+    expect run_command("check f") == printed("leeds: {problem}", exit_code: 1)
   })
 }
 

@@ -40,7 +40,7 @@ test "check lists each branch's problems in the same order, with a date or witho
   })
 }
 
-test "check dates a branch's problems, and not its findings about files" with scenarios {
+test "check dates a branch's problems, and not a file's" with scenarios {
   with_example(() => {
     write_file("f/owners/anna.rules", "")
     write_file("f/owners/bob.rules", `item coffee tag vegan { offer }`)

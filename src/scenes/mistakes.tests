@@ -102,7 +102,7 @@ test "a seller's rules for a branch that's gone are listed by check, and stop no
     """
   items = `item classic "Classic" item cola "Cola"`
   with_franchise(branches: branches, items: items, office: office, london: london, ana: ana, () => {
-    note = "classic, 11:00-14:00: owners/ana.rules:3 is rejected: "
+    problem = "classic, 11:00-14:00: owners/ana.rules:3 is rejected: "
       + "9.50 is outside lock cap (at most 9.00)"
     expect run_command("menu f camden") == printed("""
       Camden, all day
@@ -112,13 +112,13 @@ test "a seller's rules for a branch that's gone are listed by check, and stop no
         Cola (cola)        2.80  owner ana
 
       Notes
-        {note}
+        {problem}
       """)
     expect run_command("check f") == printed(
       """
         regions/london.rules:1: region london has no say over york
         owners/ana.rules:1: owner ana has no say over york
-        camden: {note}
+        camden: {problem}
         """,
       exit_code: 1,
     )
