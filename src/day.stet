@@ -7,15 +7,11 @@ import ./franchise { Branch, Item }
 import ./hours { Minute, Window, all_day, divides, is_cut_by, midnight }
 import ./rules { Rule }
 
-// A stretch of one day in which no rule for the item starts or ends.
+// A stretch of one day in which no rule starts or ends.
 pub data Spell { window: Window, outcome: Outcome }
 
-// The rules that are in force for this item at some time.
-pub fn rules_for(rules: [Rule], branch: Branch, item: Item) -> List<Rule> {
-  rules.filter(rule => rule.selects(item) and rule.counts_at(branch))
-}
-
-// The hours start on the date, and may run into the next.
+// The hours start on the date, and may run into the next. Rules that aren't for the item change no
+// outcome, but do cost time, so callers leave them out with `rules_for`.
 pub fn settle_during(
   rules: [Rule],
   branch: Branch,
@@ -35,9 +31,7 @@ pub fn settle_during(
     }
   }
 
-  relevant = rules.filter(
-    rule => rule.selects(item) and rule.counts_at(branch) and rule.selector.meets(date, hours)
-  )
+  relevant = rules.filter(rule => rule.selector.meets(date, hours))
   timed = relevant.map(rule => rule.selector.window).filter(window => window != all_day)
   changes = timed.map(window => window.start) + timed.map(window => window.end()) + [midnight]
   parts = hours.split_at(changes)

@@ -2,13 +2,13 @@
 import unicode
 import ./calendar { Date, any_date, date_suffix }
 import ./cascade { Outcome }
-import ./day { rules_for, settle_during }
+import ./day { settle_during }
 import ./franchise { Branch, Item }
 import ./hours { Window, describe_hours }
 import ./pricing { Contest }
 import ./ranking { deciding_ground }
 import ./rounding { Rounded }
-import ./rules { Rule }
+import ./rules { Rule, rules_for }
 
 // What happened to one rule, and why.
 data Entry { label: Text, rule: Rule, reason: Text? = none }

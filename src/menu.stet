@@ -7,7 +7,7 @@ import ./franchise { Branch, Franchise, Item }
 import ./hours { Window, describe_hours }
 import ./pricing { Contest }
 import ./problems { problem_lines }
-import ./rules { Rule }
+import ./rules { Rule, rules_for }
 
 pub fn menu_lines(
   franchise: Franchise,
@@ -24,7 +24,8 @@ pub fn menu_lines(
       headings = item.headings
     }
 
-    spells = settle_during(rules, branch, item, date else any_date, hours)
+    relevant = rules_for(rules, branch, item)
+    spells = settle_during(relevant, branch, item, date else any_date, hours)
     rows.append(item_rows(item, spells))
     problems.append(problem_lines(item, spells))
   }

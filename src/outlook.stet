@@ -6,7 +6,7 @@ import ./cascade { settle }
 import ./day { settle_during }
 import ./franchise { Branch, Item }
 import ./hours { Minute, Window, all_day }
-import ./problems { hours_by_problem, problems_in, problem_line }
+import ./problems { hours_by_problem, problem_line, problems_in }
 import ./rules { Rule }
 
 // A whole franchise's rules, and the problems that have been found from a date on. Most items at
@@ -45,7 +45,7 @@ fn Outlook.sightings(
   claim are_first_sightings(result, rules_at(@rules, positions), branch, item, @start())
   claim @rules == old @rules and @from == old @from
 
-  relevant = positions.filter(at => @rules[at].selects(item) and @rules[at].counts_at(branch))
+  relevant = positions.filter(at => @rules[at].is_for(branch, item))
   proof positions_filter_like_rules(@rules, positions, branch, item)
   found = @known.get(relevant) else @work_out(relevant, branch, item)
   proof same_rules_same_sightings(

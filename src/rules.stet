@@ -112,6 +112,15 @@ pub fn Rule.selects(self, item: Item) -> Bool {
   @selector.tags.all(tag => item.tags.has(tag))
 }
 
+// The rule is for this item at this branch, whatever its days and hours.
+pub fn Rule.is_for(self, branch: Branch, item: Item) -> Bool {
+  @selects(item) and @counts_at(branch)
+}
+
+pub fn rules_for(rules: [Rule], branch: Branch, item: Item) -> List<Rule> {
+  rules.filter(rule => rule.is_for(branch, item))
+}
+
 // The selector names `own_day`, and the minute is within the hours that start then.
 pub spec fn is_in_hours_of(own_day: Int, selector: Selector, day: Int, minute: Int) -> Bool {
   start = own_day * 1440 + selector.window.start
@@ -152,7 +161,7 @@ pub fn Rule.is_in_force(self, branch: Branch, item: Item, day: Day, minute: Minu
       and (every tag in @selector.tags { item.tags.has(tag) })
       and @selector.covers(day, minute))
 
-  @counts_at(branch) and @selects(item) and @selector.covers(day, minute)
+  @is_for(branch, item) and @selector.covers(day, minute)
 }
 
 pub fn Lock.permits(self, price: Price) -> Bool {

@@ -14,9 +14,7 @@ proof fn uncut_parts_never_change(
   date: Date,
   hours: Window,
 ) {
-  require relevant == rules.filter(
-    rule => rule.selects(item) and rule.counts_at(branch) and rule.selector.meets(date, hours)
-  )
+  require relevant == rules.filter(rule => rule.selector.meets(date, hours))
   require divides(parts, hours)
   require every part in parts {
     not is_cut_by(part, midnight) and not is_cut_by(part, hours.start)

@@ -87,7 +87,7 @@ proof fn only_relevant_rules_count(
   date: Date,
   minute: Minute,
 ) {
-  require relevant == rules.filter(rule => rule.selects(item) and rule.counts_at(branch))
+  require relevant == rules.filter(rule => rule.is_for(branch, item))
 
   claim relevant.filter(rule => rule.is_in_force(branch, item, date, minute))
     == rules.filter(rule => rule.is_in_force(branch, item, date, minute))
@@ -118,7 +118,7 @@ spec fn rules_at(rules: [Rule], positions: [Size]) -> [Rule] {
 }
 
 spec fn all_are_for(rules: [Rule], branch: Branch, item: Item) -> Bool {
-  every rule in rules { rule.selects(item) and rule.counts_at(branch) }
+  every rule in rules { rule.is_for(branch, item) }
 }
 
 spec fn is_right_wherever(found: Map<Text, Sighting>, rules: [Rule], start: Date) -> Bool {
@@ -139,8 +139,7 @@ proof fn same_rules_same_sightings(
 ) {
   require rules.size <= Size.max_items() and other_rules.size <= Size.max_items()
   require all_are_for(rules, branch, item)
-  require rules
-    == other_rules.filter(rule => rule.selects(other_item) and rule.counts_at(other_branch))
+  require rules == other_rules.filter(rule => rule.is_for(other_branch, other_item))
   require are_first_sightings(found, rules, branch, item, start)
 
   claim are_first_sightings(found, other_rules, other_branch, other_item, start)
@@ -193,8 +192,8 @@ proof fn right_here_is_right_wherever(
 proof fn positions_filter_like_rules(all: [Rule], positions: [Size], branch: Branch, item: Item) {
   require every at in positions { at < all.size }
 
-  claim rules_at(all, positions.filter(at => all[at].selects(item) and all[at].counts_at(branch)))
-    == rules_at(all, positions).filter(rule => rule.selects(item) and rule.counts_at(branch))
+  claim rules_at(all, positions.filter(at => all[at].is_for(branch, item)))
+    == rules_at(all, positions).filter(rule => rule.is_for(branch, item))
 
   if not positions.is_empty() {
     positions_filter_like_rules(all, positions[..positions.size - 1], branch, item)
