@@ -1,11 +1,12 @@
 // Finds an item's problems on a date and every later one, without visiting them all.
 part proofs/outlook
 
-import ./calendar { Date, any_date, first_date, is_among, last_date }
+import ./calendar { Date, any_date, first_date }
 import ./cascade { settle }
 import ./day { settle_during }
 import ./franchise { Branch, Item }
 import ./hours { Minute, Window, all_day }
+import ./key_dates { is_rising_from, key_dates, key_dates_show_everything }
 import ./problems { hours_by_problem, problem_line, problems_in }
 import ./rules { Rule }
 
@@ -123,24 +124,10 @@ spec fn are_first_sightings(
 fn first_sightings(rules: [Rule], branch: Branch, item: Item, start: Date) -> Map<Text, Sighting> {
   claim are_first_sightings(result, rules, branch, item, start)
 
-  dates = dates_to_try(rules, start)
+  dates = key_dates(rules, start)
   found = sightings_among(dates, rules, branch, item)
 
-  prove every date: Date, minute: Minute {
-    if date >= start {
-      any tried in dates {
-        tried <= date
-          and settle(rules, branch, item, tried, minute)
-            == settle(rules, branch, item, date, minute)
-      }
-    }
-  } by {
-    if date >= start {
-      spec tried = stand_in(date, dates, rules)
-      same_rules_are_in_force(rules, branch, item, tried, date, minute)
-    }
-  }
-
+  proof key_dates_show_everything(dates, rules, branch, item, start)
   found
 }
 
@@ -227,103 +214,4 @@ fn problems_on(rules: [Rule], branch: Branch, item: Item, date: Date) -> Map<Tex
   }
 
   hours_by_problem(spells)
-}
-
-// The first date of each kind from `start` on, in order. Dates of one kind have the same rules in
-// force at each minute, so no other date can show anything new.
-fn dates_to_try(rules: [Rule], start: Date) -> List<Date> {
-  claim is_rising_from(start, result) and stand_for_all(result, rules, start)
-
-  if not rules.any(rule => rule.selector.days.is_dated()) { return [start] }
-
-  var seen = Set<Kind>(), dates = List<Date>()
-  near = dates_near_changes(rules, start)
-  for at, date in near {
-    invariant is_rising_from(start, dates) and every tried in dates { near[..at].has(tried) }
-    invariant every kind in seen {
-      any tried in dates { kind_of(tried, rules) == kind }
-    }
-
-    invariant every done in near[..at] {
-      any tried in dates { tried <= done and are_alike(tried, done, rules) }
-    }
-
-    kind = kind_of(date, rules)
-    if not seen.has(kind) {
-      seen.add(kind)
-      dates.push(date)
-    }
-  }
-
-  proof dates_near_changes_are_enough(dates, near, rules, start)
-  dates
-}
-
-// For each rule, whether its hours start on a date, and whether they run on from the night before.
-type Kind = List<(Bool, Bool)>
-
-fn kind_of(date: Date, rules: [Rule]) -> Kind {
-  claim result.size == rules.size
-  claim every at, rule in rules {
-    result[at]
-      == (
-        is_among(date, rule.selector.days),
-        rule.selector.window.passes_midnight() and is_among(date - 1, rule.selector.days),
-      )
-  }
-
-  rules.map(
-    rule => (
-      rule.selector.days.has(date),
-      rule.selector.window.passes_midnight() and rule.selector.days.has(date - 1),
-    )
-  )
-}
-
-// Until a rule's dates start or end, each week repeats the last. So it's enough to take the day of
-// each change, when hours from before it may still be running, and the seven after that.
-fn dates_near_changes(rules: [Rule], start: Date) -> List<Date> {
-  claim is_rising_from(start, result)
-  claim every date: Date {
-    if date >= start and is_near_change(date, rules, start) { result.has(date) }
-  }
-
-  var changes: List<Int> = [start]
-  for at, rule in rules {
-    invariant changes.has(start)
-    invariant every done in rules[..at] {
-      (if done.selector.days.from is some(from) { changes.has(from) })
-        and (if done.selector.days.until is some(until) { changes.has(until + 1) })
-    }
-
-    if rule.selector.days.from is some(from) { changes.push(from) }
-    if rule.selector.days.until is some(until) { changes.push(until + 1) }
-  }
-
-  var dates = List<Date>()
-  for at, change in changes {
-    invariant every date in dates { date >= start }
-    invariant every done in changes[..at] {
-      every date: Date {
-        if date >= start and done <= date < done + 8 { dates.has(date) }
-      }
-    }
-
-    dates.append(dates_between(max(change, start), change + 8))
-  }
-
-  dates.sort()
-  dates.dedup()
-  dates
-}
-
-// The end isn't included.
-fn dates_between(start: Int, end: Int) -> List<Date> {
-  require start >= first_date
-
-  claim every date: Date { result.has(date) == (start <= date < end) }
-
-  var dates = List<Date>()
-  for day in start..min(end, last_date + 1) { dates.push(day) }
-  dates
 }

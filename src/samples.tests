@@ -2,6 +2,7 @@
 import ./calendar { Date }
 import ./franchise { Branch, Item, Node, NodeId }
 import ./hours { Window }
+import ./rules { Rule, Selector }
 
 pub const food = Node { id: NodeId(0), depth: 1 }
 pub const burgers = Node { id: NodeId(1), depth: 2 }
@@ -33,3 +34,7 @@ pub const franchise_text = """
   }
   category drinks "Drinks" \{ item cola "Cola" tag cold }
   """
+
+pub fn rule_for(selector: Selector) -> Rule {
+  Rule { author: :head_office, selector, effect: :price(1) }
+}
