@@ -58,7 +58,7 @@ spec fn stand_for_all(dates: [Date], rules: [Rule], start: Date) -> Bool {
 
 pub spec fn is_rising_from(start: Date, dates: [Date]) -> Bool {
   every later, date in dates {
-    start <= date and every earlier in 0..later { dates[earlier] <= date }
+    start <= date and every earlier in 0..later { dates[earlier] < date }
   }
 }
 

@@ -16,6 +16,48 @@ spec fn Sighting.is_by(self, date: Date, minute: Minute) -> Bool {
   @date < date or (@date == date and any window in @hours { window.covers(minute) })
 }
 
+// Each problem that a menu would list on this date is found, and no later than that.
+spec fn misses_none(
+  found: Map<Text, Sighting>,
+  rules: [Rule],
+  branch: Branch,
+  item: Item,
+  date: Date,
+) -> Bool {
+  every minute: Minute {
+    if problems_in(settle(rules, branch, item, date, minute)) returns problems {
+      every problem in problems {
+        found.get(problem) is some(first) and first.is_by(date, minute)
+      }
+    }
+  }
+}
+
+// The problem is there on the sighting's date, all through its hours.
+spec fn is_there(
+  problem: Text,
+  sighting: Sighting,
+  rules: [Rule],
+  branch: Branch,
+  item: Item,
+) -> Bool {
+  not sighting.hours.is_empty() and every minute: Minute {
+    if sighting.hours.any(window => window.covers(minute))
+        and problems_in(settle(rules, branch, item, sighting.date, minute)) returns problems {
+      problems.has(problem)
+    }
+  }
+}
+
+spec fn none_is_false(
+  found: Map<Text, Sighting>,
+  rules: [Rule],
+  branch: Branch,
+  item: Item,
+) -> Bool {
+  every problem, first in found { is_there(problem, first, rules, branch, item) }
+}
+
 pub spec fn are_first_sightings(
   found: Map<Text, Sighting>,
   rules: [Rule],
@@ -23,24 +65,11 @@ pub spec fn are_first_sightings(
   item: Item,
   start: Date,
 ) -> Bool {
-  // Each problem that a menu would list from the start on is found, and no later than that.
-  misses_none = every date: Date, minute: Minute {
-    if date >= start and problems_in(settle(rules, branch, item, date, minute)) returns problems {
-      every problem in problems {
-        found.get(problem) is some(first) and first.is_by(date, minute)
-      }
-    }
-  }
-
-  // Each that's found is there on its date, all through the hours that are given.
-  misses_none and every problem, first in found {
-    first.date >= start and not first.hours.is_empty() and every minute: Minute {
-      if first.hours.any(window => window.covers(minute))
-          and problems_in(settle(rules, branch, item, first.date, minute)) returns problems {
-        problems.has(problem)
-      }
-    }
-  }
+  (every date: Date {
+    if date >= start { misses_none(found, rules, branch, item, date) }
+  })
+    and none_is_false(found, rules, branch, item)
+    and every _, first in found { first.date >= start }
 }
 
 pub fn first_sightings(
@@ -66,44 +95,44 @@ fn sightings_among(
 ) -> Map<Text, Sighting> {
   proved require is_rising_from(first_date, dates)
 
-  claim every date in dates {
-    every minute: Minute {
-      every problem in problems_in(settle(rules, branch, item, date, minute)) {
-        result.get(problem) is some(first) and first.is_by(date, minute)
-      }
-    }
-  }
-
-  claim every problem, first in result {
-    dates.has(first.date) and not first.hours.is_empty() and every minute: Minute {
-      if first.hours.any(window => window.covers(minute)) {
-        problems_in(settle(rules, branch, item, first.date, minute)).has(problem)
-      }
-    }
-  }
+  claim every date in dates { misses_none(result, rules, branch, item, date) }
+  claim none_is_false(result, rules, branch, item)
+  claim every _, first in result { dates.has(first.date) }
 
   var found = Map<Text, Sighting>()
   for at, date in dates {
-    invariant every done in dates[..at] {
-      every minute: Minute {
-        every problem in problems_in(settle(rules, branch, item, done, minute)) {
-          found.get(problem) is some(first) and first.is_by(done, minute)
-        }
-      }
-    }
+    invariant every done in dates[..at] { misses_none(found, rules, branch, item, done) }
+    invariant none_is_false(found, rules, branch, item)
+    invariant every _, first in found { dates[..at].has(first.date) }
 
-    invariant every problem, first in found {
-      dates[..at].has(first.date) and not first.hours.is_empty() and every minute: Minute {
-        if first.hours.any(window => window.covers(minute)) {
-          problems_in(settle(rules, branch, item, first.date, minute)).has(problem)
-        }
-      }
-    }
-
-    add_new(edit found, problems_on(rules, branch, item, date), date)
+    look_at(edit found, rules, branch, item, date)
   }
 
   found
+}
+
+// Adds the problems that are new on this date.
+fn look_at(edit found: Map<Text, Sighting>, rules: [Rule], branch: Branch, item: Item, date: Date) {
+  proved require none_is_false(found, rules, branch, item)
+  proved require every _, first in found { first.date < date }
+
+  claim misses_none(found, rules, branch, item, date) and none_is_false(found, rules, branch, item)
+  claim every problem, first in old found { found.get(problem) == first }
+  claim every problem, first in found { (old found).get(problem) == first or first.date == date }
+
+  spells = settle_during(rules, branch, item, date, all_day)
+  prove every minute: Minute {
+    any spell in spells {
+      spell.window.covers(minute) and spell.outcome == settle(rules, branch, item, date, minute)
+    }
+  }
+
+  problems = hours_by_problem(spells)
+  prove every problem, hours in problems {
+    is_there(problem, Sighting { date, hours }, rules, branch, item)
+  }
+
+  add_new(edit found, problems, date)
 }
 
 fn add_new(edit found: Map<Text, Sighting>, problems: Map<Text, List<Window>>, date: Date) {
@@ -116,29 +145,4 @@ fn add_new(edit found: Map<Text, Sighting>, problems: Map<Text, List<Window>>, d
   for problem, hours in problems {
     if not found.has(problem) { found[problem] = Sighting { date, hours } }
   }
-}
-
-fn problems_on(rules: [Rule], branch: Branch, item: Item, date: Date) -> Map<Text, List<Window>> {
-  claim every minute: Minute {
-    every problem in problems_in(settle(rules, branch, item, date, minute)) {
-      result.get(problem) is some(hours) and hours.any(window => window.covers(minute))
-    }
-  }
-
-  claim every problem, hours in result {
-    not hours.is_empty() and every minute: Minute {
-      if hours.any(window => window.covers(minute)) {
-        problems_in(settle(rules, branch, item, date, minute)).has(problem)
-      }
-    }
-  }
-
-  spells = settle_during(rules, branch, item, date, all_day)
-  prove every minute: Minute {
-    any spell in spells {
-      spell.window.covers(minute) and spell.outcome == settle(rules, branch, item, date, minute)
-    }
-  }
-
-  hours_by_problem(spells)
 }
