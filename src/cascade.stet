@@ -10,22 +10,27 @@ import ./pricing {
   settle_price, strongest_all_apply, winning_price,
 }
 import ./ranking { outranks, weakest_first }
-import ./rounding { Rounded, distance, is_right_rounding, round_to }
+import ./rounding { Rounding, distance, is_right_rounding, round_to }
 import ./rules { Lock, Rule, first_dated, is_in_hours_of, is_permitted }
 
 pub data Outcome {
+  // The price on the menu, after any rounding.
   price: Price?,
-  pricing: Contest,
-  rounded: Rounded,
-  rounding: Contest,
+  rounding: Rounding,
   is_offered: Bool,
-  offering: Contest,
+  // How the rules in force fared, by their kind of statement. Adjustments compete with prices.
+  price_contest: Contest,
+  round_contest: Contest,
+  offer_contest: Contest,
   locks: List<Rule>,
 }
 
 pub fn settle(rules: [Rule], branch: Branch, item: Item, day: Day, minute: Minute) -> Outcome {
   spec in_force = rules.filter(rule => rule.is_in_force(branch, item, day, minute))
   spec locks = in_force.filter_map(rule => if rule.effect is :lock(lock) { lock } else { none })
+  spec prices = result.price_contest
+  spec rounds = result.round_contest
+  spec offers = result.offer_contest
 
   // The price is inside every lock that's in force, and those are the locks that are listed.
   claim if result.price is some(price) {
@@ -39,73 +44,67 @@ pub fn settle(rules: [Rule], branch: Branch, item: Item, day: Day, minute: Minut
   claim result.locks == in_force.filter(rule => rule.effect is :lock(_))
 
   // Each rule competes exactly once, in order of rank.
-  claim is_contest_of(
-    result.pricing,
-    in_force.filter(rule => rule.effect is :price(_) | :adjust(_)),
-  )
-  claim is_contest_of(result.rounding, in_force.filter(rule => rule.effect is :round(_)))
-  claim is_contest_of(result.offering, in_force.filter(rule => rule.effect is :offer(_)))
+  claim is_contest_of(prices, in_force.filter(rule => rule.effect is :price(_) | :adjust(_)))
+  claim is_contest_of(rounds, in_force.filter(rule => rule.effect is :round(_)))
+  claim is_contest_of(offers, in_force.filter(rule => rule.effect is :offer(_)))
 
   // The strongest eligible price wins, and then each adjustment that's kept applies once.
-  claim is_right_winner(result.pricing.winner, result.pricing.rules, locks)
-  claim (result.price is none) == (result.pricing.winner is none)
-  claim result.unrounded() == adjusted_price(result.pricing.rules, result.pricing.winner, locks)
+  claim is_right_winner(prices.winner, prices.rules, locks)
+  claim (result.price is none) == (prices.winner is none)
+  claim result.unrounded() == adjusted_price(prices.rules, prices.winner, locks)
 
   // Only its own author's timed or dated rule ever changes a price from below.
-  claim every at, rule in result.pricing.rules {
-    if result.pricing.verdicts[at] is :applied(_, _)
-        and result.pricing.winner is some(winner)
-        and outranks(result.pricing.rules[winner], rule) {
-      rule.author == result.pricing.rules[winner].author
+  claim every at, rule in prices.rules {
+    if prices.verdicts[at] is :applied(_, _)
+        and prices.winner is some(winner)
+        and outranks(prices.rules[winner], rule) {
+      rule.author == prices.rules[winner].author
         and (rule.selector.days.is_dated() or not rule.selector.window.is_all_day())
     }
   }
 
   // No weaker adjustment knocks out stronger ones that fit together.
-  claim strongest_all_apply(result.pricing, locks)
+  claim strongest_all_apply(prices, locks)
 
   // No price that the locks permit is passed over for a weaker one, or for none.
   claim every rule in in_force {
     if rule.effect is :price(entered) and is_permitted(entered, locks) {
-      result.pricing.winner is some(at) and not outranks(rule, result.pricing.rules[at])
+      prices.winner is some(at) and not outranks(rule, prices.rules[at])
     }
   }
 
   // Each verdict is true, and together they lead to the price.
-  claim every at, verdict in result.pricing.verdicts {
-    is_fair(verdict, result.pricing.rules, at, result.pricing.winner, locks)
+  claim every at, verdict in prices.verdicts {
+    is_fair(verdict, prices.rules, at, prices.winner, locks)
   }
 
-  claim result.unrounded() == price_as_explained(
-    winning_price(result.pricing.rules, result.pricing.winner),
-    result.pricing.verdicts,
-  )
+  claim result.unrounded()
+    == price_as_explained(winning_price(prices.rules, prices.winner), prices.verdicts)
 
   // The strongest `round` wins, and beats the rest.
-  claim if result.rounding.winner is some(at) {
-    in_force.has(result.rounding.rules[at]) and every rule in in_force {
-      if rule.effect is :round(_) { not outranks(rule, result.rounding.rules[at]) }
+  claim if rounds.winner is some(at) {
+    in_force.has(rounds.rules[at]) and every rule in in_force {
+      if rule.effect is :round(_) { not outranks(rule, rounds.rules[at]) }
     }
   } else {
     not in_force.any(rule => rule.effect is :round(_))
   }
 
-  claim every at, verdict in result.rounding.verdicts {
-    if result.rounding.winner == at { verdict is :won } else { verdict is :beaten }
+  claim every at, verdict in rounds.verdicts {
+    if rounds.winner == at { verdict is :won } else { verdict is :beaten }
   }
 
   // It rounds once, after every adjustment, and only if one applies.
-  claim if result.rounding.winner is some(at)
-      and result.pricing.verdicts.any(verdict => verdict is :applied(_, _)) {
-    winning_price(result.pricing.rules, result.pricing.winner) is some(written)
+  claim if rounds.winner is some(at) and prices.verdicts.any(verdict => verdict is :applied(_, _)) {
+    winning_price(prices.rules, prices.winner) is some(written)
       and result.unrounded() is some(adjusted)
-      and result.rounding.rules[at].effect is :round(endings)
-      and is_right_rounding(result.rounded, written, adjusted, endings, locks)
+      and rounds.rules[at].effect is :round(endings)
+      and is_right_rounding(result.rounding, written, adjusted, endings, locks)
   } else {
-    result.rounded is :unchanged
+    result.rounding is :unchanged
   }
 
-  claim if result.rounded is :moved(before, after) {
+  claim if result.rounding is :moved(before, after) {
     result.price == after and 0 < distance(before, after) < 100
   }
 
@@ -113,30 +112,30 @@ pub fn settle(rules: [Rule], branch: Branch, item: Item, day: Day, minute: Minut
   claim (result.price == 0) == (result.unrounded() == 0)
 
   // Nobody pays more for a discount, or less for a rise.
-  claim if winning_price(result.pricing.rules, result.pricing.winner) is some(written)
+  claim if winning_price(prices.rules, prices.winner) is some(written)
       and result.unrounded() is some(adjusted)
       and result.price is some(paid) {
     (if adjusted < written { paid <= written }) and (if adjusted > written { paid >= written })
   }
 
   // A price that no adjustment applies to stays as it was written.
-  claim if not result.pricing.verdicts.any(verdict => verdict is :applied(_, _)) {
-    result.price == winning_price(result.pricing.rules, result.pricing.winner)
+  claim if not prices.verdicts.any(verdict => verdict is :applied(_, _)) {
+    result.price == winning_price(prices.rules, prices.winner)
   }
 
   // The strongest rule about offering decides, and beats the rest. With none, the item is offered.
-  claim if result.offering.winner is some(at) {
-    in_force.has(result.offering.rules[at])
-      and result.offering.rules[at].effect == :offer(result.is_offered)
+  claim if offers.winner is some(at) {
+    in_force.has(offers.rules[at])
+      and offers.rules[at].effect == :offer(result.is_offered)
       and every rule in in_force {
-        if rule.effect is :offer(_) { not outranks(rule, result.offering.rules[at]) }
+        if rule.effect is :offer(_) { not outranks(rule, offers.rules[at]) }
       }
   } else {
     result.is_offered and not in_force.any(rule => rule.effect is :offer(_))
   }
 
-  claim every at, verdict in result.offering.verdicts {
-    if result.offering.winner == at { verdict is :won } else { verdict is :beaten }
+  claim every at, verdict in offers.verdicts {
+    if offers.winner == at { verdict is :won } else { verdict is :beaten }
   }
 
   prove identical(locks, in_force.filter_map(rule => rule.lock()))
@@ -144,7 +143,7 @@ pub fn settle(rules: [Rule], branch: Branch, item: Item, day: Day, minute: Minut
 }
 
 spec fn Outcome.unrounded(self) -> Price? {
-  if @rounded is :moved(before, _) { before } else { @price }
+  if @rounding is :moved(before, _) { before } else { @price }
 }
 
 // The contest has just these rules, from the weakest to the strongest, and a verdict for each.
@@ -243,10 +242,10 @@ pub proof fn rounding_changes_no_verdict(
   require at < rules.size and without == rules[..at] + rules[at + 1..]
   require rules[at].effect is :round(_)
 
-  claim settle(rules, branch, item, day, minute).pricing
-    == settle(without, branch, item, day, minute).pricing
-  claim settle(rules, branch, item, day, minute).offering
-    == settle(without, branch, item, day, minute).offering
+  claim settle(rules, branch, item, day, minute).price_contest
+    == settle(without, branch, item, day, minute).price_contest
+  claim settle(rules, branch, item, day, minute).offer_contest
+    == settle(without, branch, item, day, minute).offer_contest
 
   spec all = rules.filter(rule => rule.is_in_force(branch, item, day, minute))
   spec rest = without.filter(rule => rule.is_in_force(branch, item, day, minute))
@@ -263,23 +262,23 @@ pub proof fn rounding_changes_no_verdict(
 
 fn resolve(in_force: [Rule]) -> Outcome {
   locks = in_force.filter_map(rule => rule.lock())
-  priced = settle_price(weakest_first(in_force.filter(rule => rule.is_about_price())), locks)
-  rounding = strongest_wins(weakest_first(in_force.filter(rule => rule.effect is :round(_))))
-  rounded = round_if_adjusted(priced, rounding, locks)
-  offering = strongest_wins(weakest_first(in_force.filter(rule => rule.is_about_offer())))
+  pricing = settle_price(weakest_first(in_force.filter(rule => rule.is_about_price())), locks)
+  round_contest = strongest_wins(weakest_first(in_force.filter(rule => rule.effect is :round(_))))
+  offer_contest = strongest_wins(weakest_first(in_force.filter(rule => rule.is_about_offer())))
+  rounding = round_if_adjusted(pricing, round_contest, locks)
   Outcome {
-    price: if rounded is :moved(_, after) { after } else { priced.price },
-    pricing: priced.contest,
-    rounded,
+    price: if rounding is :moved(_, after) { after } else { pricing.price },
     rounding,
-    is_offered: offering.rules.last()?.effect != :offer(false),
-    offering,
+    is_offered: offer_contest.rules.last()?.effect != :offer(false),
+    price_contest: pricing.contest,
+    round_contest,
+    offer_contest,
     locks: in_force.filter(rule => rule.effect is :lock(_)),
   }
 }
 
-fn round_if_adjusted(priced: Pricing, rounding: Contest, locks: [Lock]) -> Rounded {
-  claim if rounding.rules.last() is some(strongest)
+fn round_if_adjusted(priced: Pricing, round_contest: Contest, locks: [Lock]) -> Rounding {
+  claim if round_contest.rules.last() is some(strongest)
       and priced.contest.verdicts.any(verdict => verdict is :applied(_, _)) {
     winning_price(priced.contest.rules, priced.contest.winner) is some(written)
       and priced.price is some(adjusted)
@@ -289,7 +288,7 @@ fn round_if_adjusted(priced: Pricing, rounding: Contest, locks: [Lock]) -> Round
     result is :unchanged
   }
 
-  winner = rounding.rules.last() else return :unchanged
+  winner = round_contest.rules.last() else return :unchanged
   if not priced.contest.verdicts.any(verdict => verdict is :applied(_, _)) { return :unchanged }
   :round(endings) = winner.effect else panic("only a `round` competes to round")
   (some(at), some(adjusted)) =

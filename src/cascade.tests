@@ -34,7 +34,7 @@ test "an item is offered unless the strongest rule withdraws it" {
 
   outcome = settle([required, withdrawn], camden, classic, saturday, noon)
   expect outcome.is_offered
-  expect outcome.offering
+  expect outcome.offer_contest
     == Contest { rules: [withdrawn, required], verdicts: [:beaten, :won], winner: 1 }
 }
 
@@ -100,7 +100,7 @@ test "a timed adjustment below the winner is set aside before one above it" {
   floor = Rule { author: :head_office, effect: :lock(Lock { name: "floor", low: 6 }) }
   hers = Rule { author: :owner("ana"), effect: :adjust(:amount(-1.50)) }
   outcome = settle([item_price, lunch_discount, floor, hers], camden, classic, saturday, noon)
-  expect outcome.pricing.verdicts is [:rejected(:outside(_, 5.50)), :won, :applied(8, 6.50)]
+  expect outcome.price_contest.verdicts is [:rejected(:outside(_, 5.50)), :won, :applied(8, 6.50)]
 }
 
 // Whether an adjustment on these days reaches its author's more specific price on those.

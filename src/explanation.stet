@@ -7,7 +7,7 @@ import ./franchise { Branch, Item }
 import ./hours { Window, describe_hours }
 import ./pricing { Contest }
 import ./ranking { deciding_ground }
-import ./rounding { Rounded }
+import ./rounding { Rounding }
 import ./rules { Rule, rules_for }
 
 // What happened to one rule, and why.
@@ -39,16 +39,16 @@ pub fn explanation_lines(
 }
 
 fn account(outcome: Outcome) -> List<Text> {
-  var lines = section(price_heading(outcome), contest_entries(outcome.pricing))
-  if outcome.rounding.winner is not none {
-    lines.append(section("Rounding", rounding_entries(outcome.rounding, outcome.rounded)))
+  var lines = section(price_heading(outcome), contest_entries(outcome.price_contest))
+  if outcome.round_contest.winner is not none {
+    lines.append(section("Rounding", rounding_entries(outcome.round_contest, outcome.rounding)))
   }
 
   if not outcome.locks.is_empty() {
     lines.append(section("Locks", outcome.locks.map(rule => Entry { label: "in force", rule })))
   }
 
-  lines.append(section(offer_heading(outcome), contest_entries(outcome.offering)))
+  lines.append(section(offer_heading(outcome), contest_entries(outcome.offer_contest)))
   lines
 }
 
@@ -68,7 +68,7 @@ fn why_idle(rule: Rule, hours: Window) -> Text {
 
 fn price_heading(outcome: Outcome) -> Text {
   if outcome.price is some(price) { return "Price: {price}" }
-  if outcome.pricing.rules.any(rule => rule.effect is :price(_)) {
+  if outcome.price_contest.rules.any(rule => rule.effect is :price(_)) {
     "Price: none, as every price is rejected"
   } else {
     "Price: none, as no rule sets one"
@@ -76,7 +76,7 @@ fn price_heading(outcome: Outcome) -> Text {
 }
 
 fn offer_heading(outcome: Outcome) -> Text {
-  if outcome.offering.winner is none { return "Offered: yes, as no rule withdraws it" }
+  if outcome.offer_contest.winner is none { return "Offered: yes, as no rule withdraws it" }
   if outcome.is_offered { "Offered: yes" } else { "Offered: no" }
 }
 
@@ -85,9 +85,9 @@ fn contest_entries(contest: Contest) -> List<Entry> {
 }
 
 // The winner is the strongest, so it comes first.
-fn rounding_entries(contest: Contest, rounded: Rounded) -> List<Entry> {
+fn rounding_entries(contest: Contest, rounding: Rounding) -> List<Entry> {
   var entries = contest_entries(contest)
-  entries[0].reason = match rounded {
+  entries[0].reason = match rounding {
     :unchanged => none
     :moved(before, after) => "{before} becomes {after}"
     :blocked(objection) => "not rounded, as {objection.text()}"

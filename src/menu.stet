@@ -60,11 +60,11 @@ fn item_rows(item: Item, spells: [Spell]) -> List<List<Text>> {
 }
 
 fn value_and_source(outcome: Outcome) -> (Text, Text) {
-  if not outcome.is_offered { return ("not offered", source_of(outcome.offering)) }
+  if not outcome.is_offered { return ("not offered", source_of(outcome.offer_contest)) }
   price = outcome.price else return ("no price", "see the notes")
-  source = source_of(outcome.pricing)
-  if outcome.rounded is not :moved(_, _) { return ("{price}", source) }
-  ("{price}", "{source}, rounded by {winner_of(outcome.rounding).author.text()}")
+  source = source_of(outcome.price_contest)
+  if outcome.rounding is not :moved(_, _) { return ("{price}", source) }
+  ("{price}", "{source}, rounded by {winner_of(outcome.round_contest).author.text()}")
 }
 
 fn winner_of(contest: Contest) -> read Rule {

@@ -51,11 +51,11 @@ fn rejection(rule: Rule, objection: Objection) -> Text {
 }
 
 pub fn problems_in(outcome: Outcome) -> Set<Text> {
-  spec pricing = outcome.pricing
+  spec prices = outcome.price_contest
 
   // Each rejection is a problem, whether or not the item is offered.
-  claim every at, verdict in pricing.verdicts {
-    if verdict is :rejected(objection) { result.has(rejection(pricing.rules[at], objection)) }
+  claim every at, verdict in prices.verdicts {
+    if verdict is :rejected(objection) { result.has(rejection(prices.rules[at], objection)) }
   }
 
   claim if outcome.is_offered and outcome.price is none { result.has(unpriced) }
@@ -63,15 +63,15 @@ pub fn problems_in(outcome: Outcome) -> Set<Text> {
   // There's no false alarm.
   claim every problem in result {
     (problem == unpriced and outcome.is_offered and outcome.price is none)
-      or any at, verdict in pricing.verdicts {
-        verdict is :rejected(objection) and problem == rejection(pricing.rules[at], objection)
+      or any at, verdict in prices.verdicts {
+        verdict is :rejected(objection) and problem == rejection(prices.rules[at], objection)
       }
   }
 
   var problems = Set<Text>()
-  for at, verdict in outcome.pricing.verdicts {
+  for at, verdict in outcome.price_contest.verdicts {
     if verdict is :rejected(objection) {
-      problems.add(rejection(outcome.pricing.rules[at], objection))
+      problems.add(rejection(outcome.price_contest.rules[at], objection))
     }
   }
 

@@ -4,7 +4,7 @@ import ./pricing { Objection, names_broken_locks, objection }
 import ./rules { Lock, is_permitted }
 
 // What rounding did, or why the price stays though another is the nearest with an ending.
-pub type Rounded =
+pub type Rounding =
   | unchanged
   | moved(before: Price, after: Price)
   | blocked(Objection)  // The nearest price is outside a lock.
@@ -60,14 +60,17 @@ spec fn are_on_opposite_sides(price: Price, other: Price, winning: Price) -> Boo
 }
 
 pub spec fn is_right_rounding(
-  rounded: Rounded,
+  rounding: Rounding,
   winning: Price,
   start: Price,
   endings: [Cents],
   locks: [Lock],
 ) -> Bool {
-  if start == 0 or endings.is_empty() or has_ending(start, endings) { return rounded is :unchanged }
-  match rounded {
+  if start == 0 or endings.is_empty() or has_ending(start, endings) {
+    return rounding is :unchanged
+  }
+
+  match rounding {
     :unchanged => false
     :moved(before, after) => before == start
       and is_nearest(after, start, endings)
@@ -87,7 +90,7 @@ pub spec fn is_right_rounding(
 }
 
 // The adjustments took the winning price to `start`.
-pub fn round_to(winning: Price, start: Price, endings: [Cents], locks: [Lock]) -> Rounded {
+pub fn round_to(winning: Price, start: Price, endings: [Cents], locks: [Lock]) -> Rounding {
   claim never panics
   claim is_right_rounding(result, winning, start, endings, locks)
   claim if result is :moved(_, after) { 0 < distance(start, after) < 100 }
