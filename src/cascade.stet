@@ -6,7 +6,7 @@ import ./franchise { Branch, Item }
 import ./hours { Minute }
 import ./money { Price }
 import ./pricing {
-  Contest, Pricing, Verdict, adjusted_price, is_fair, is_right_winner, price_as_explained,
+  Contest, Priced, Verdict, adjusted_price, is_fair, is_right_winner, price_as_explained,
   settle_price, strongest_all_apply, winning_price,
 }
 import ./ranking { outranks, weakest_first }
@@ -265,9 +265,9 @@ fn resolve(in_force: [Rule]) -> Outcome {
   pricing = settle_price(weakest_first(in_force.filter(rule => rule.is_about_price())), locks)
   round_contest = strongest_wins(weakest_first(in_force.filter(rule => rule.effect is :round(_))))
   offer_contest = strongest_wins(weakest_first(in_force.filter(rule => rule.is_about_offer())))
-  rounding = round_if_adjusted(pricing, round_contest, locks)
+  rounding = round_if_adjusted(pricing.priced, round_contest, locks)
   Outcome {
-    price: if rounding is :moved(_, after) { after } else { pricing.price },
+    price: if rounding is :moved(_, after) { after } else { pricing.price() },
     rounding,
     is_offered: offer_contest.rules.last()?.effect != :offer(false),
     price_contest: pricing.contest,
@@ -277,24 +277,10 @@ fn resolve(in_force: [Rule]) -> Outcome {
   }
 }
 
-fn round_if_adjusted(priced: Pricing, round_contest: Contest, locks: [Lock]) -> Rounding {
-  claim if round_contest.rules.last() is some(strongest)
-      and priced.contest.verdicts.any(verdict => verdict is :applied(_, _)) {
-    winning_price(priced.contest.rules, priced.contest.winner) is some(written)
-      and priced.price is some(adjusted)
-      and strongest.effect is :round(endings)
-      and is_right_rounding(result, written, adjusted, endings, locks)
-  } else {
-    result is :unchanged
-  }
-
-  winner = round_contest.rules.last() else return :unchanged
-  if not priced.contest.verdicts.any(verdict => verdict is :applied(_, _)) { return :unchanged }
-  :round(endings) = winner.effect else panic("only a `round` competes to round")
-  (some(at), some(adjusted)) =
-    (priced.contest.winner, priced.price) else panic("an adjustment only applies to a price")
-  :price(winning) = priced.contest.rules[at].effect else panic("only a price can win")
-  round_to(winning, adjusted, endings, locks)
+fn round_if_adjusted(priced: Priced, round_contest: Contest, locks: [Lock]) -> Rounding {
+  :adjusted(winning, landed) = priced else return :unchanged
+  some(:round(endings)) = round_contest.rules.last()?.effect else return :unchanged
+  round_to(winning, landed, endings, locks)
 }
 
 fn strongest_wins(take rules: List<Rule>) -> Contest {

@@ -34,7 +34,17 @@ pub type Verdict =
 pub data Contest { rules: List<Rule>, verdicts: List<Verdict>, winner: Size? }
   where verdicts.size == rules.size
 
-pub data Pricing { price: Price?, contest: Contest }
+// The winning price, and where it landed if any adjustment applies.
+pub type Priced = unpriced | as_written(Price) | adjusted(winning: Price, landed: Price)
+
+pub data Pricing { priced: Priced, contest: Contest }
+
+pub fn Pricing.price(self) -> Price? {
+  match @priced {
+    :unpriced => none
+    :as_written(price) | :adjusted(_, price) => price
+  }
+}
 
 pub fn objection(price: Price, locks: [Lock]) -> Objection? {
   claim (result is none) == is_permitted(price, locks)
@@ -283,12 +293,12 @@ pub fn settle_price(take rules: List<Rule>, locks: [Lock]) -> Pricing {
   claim result.contest.rules == old rules and result.contest.verdicts.size == (old rules).size
 
   // No price that breaks a lock ever comes out.
-  claim if result.price is some(price) { is_permitted(price, locks) }
+  claim if result.price() is some(price) { is_permitted(price, locks) }
 
   claim is_right_winner(result.contest.winner, old rules, locks)
 
-  claim (result.price is none) == (result.contest.winner is none)
-  claim result.price == adjusted_price(old rules, result.contest.winner, locks)
+  claim (result.price() is none) == (result.contest.winner is none)
+  claim result.price() == adjusted_price(old rules, result.contest.winner, locks)
 
   claim every at, verdict in result.contest.verdicts {
     is_fair(verdict, old rules, at, result.contest.winner, locks)
@@ -298,12 +308,19 @@ pub fn settle_price(take rules: List<Rule>, locks: [Lock]) -> Pricing {
   claim strongest_all_apply(result.contest, locks)
 
   // The verdicts lead to the price.
-  claim result.price
+  claim result.price()
     == price_as_explained(winning_price(old rules, result.contest.winner), result.contest.verdicts)
+
+  // It's adjusted just if an adjustment applies, and then from the winner's price.
+  claim (result.priced is :adjusted(_, _))
+    == result.contest.verdicts.any(verdict => verdict is :applied(_, _))
+  claim if result.priced is :adjusted(winning, _) {
+    winning == winning_price(old rules, result.contest.winner)
+  }
 
   winner = find_winner(rules, locks) else {
     verdicts = rules.map(rule => judge_stronger(rule, locks))
-    return Pricing { price: none, contest: Contest { rules, verdicts, winner: none } }
+    return Pricing { priced: :unpriced, contest: Contest { rules, verdicts, winner: none } }
   }
 
   :price(entered) = rules[winner].effect else panic("only a price can win")
@@ -337,5 +354,7 @@ pub fn settle_price(take rules: List<Rule>, locks: [Lock]) -> Pricing {
     strongest_are_kept(entered, all, weakest, locks)
   }
 
-  Pricing { price, contest: Contest { rules, verdicts, winner } }
+  is_adjusted = verdicts.any(verdict => verdict is :applied(_, _))
+  priced: Priced = if is_adjusted { :adjusted(entered, price) } else { :as_written(price) }
+  Pricing { priced, contest: Contest { rules, verdicts, winner } }
 }

@@ -8,7 +8,7 @@ fn owner(effect: Effect) -> Rule { Rule { author: :owner("ana"), effect } }
 
 fn expect_settled(rules: [Rule], locks: [Lock], price: Price?, verdicts: [Verdict]) {
   pricing = settle_price(rules, locks)
-  expect pricing.price == price
+  expect pricing.price() == price
   expect pricing.contest.verdicts == verdicts
 }
 
@@ -21,6 +21,16 @@ test "the strongest price wins, and only stronger adjustments apply to it" {
     office(:adjust(:percent(-50))),
   ]
   expect_settled(rules, [], 6, [:beaten, :beaten, :won, :applied(10, 12), :applied(12, 6)])
+}
+
+fn priced(change: Money, locks: [Lock]) -> Priced {
+  settle_price([office(:price(8)), office(:adjust(:amount(change)))], locks).priced
+}
+
+test "a price is adjusted if any adjustment applies, even one that changes nothing" {
+  expect priced(0, []) == :adjusted(8, 8)
+  expect priced(2, []) == :adjusted(8, 10)
+  expect priced(2, [range]) == :as_written(8)
 }
 
 test "a local price outside a lock is rejected, and the next one wins" {

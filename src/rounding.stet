@@ -96,10 +96,10 @@ pub fn round_to(winning: Price, start: Price, endings: [Cents], locks: [Lock]) -
   claim if result is :moved(_, after) { 0 < distance(start, after) < 100 }
 
   if start == 0 or endings.is_empty() { return :unchanged }
-  end = nearest(start, endings)
-  if end == start { return :unchanged }
-  if objection(end, locks) is some(reason) { return :blocked(reason) }
-  if end == 0 { return :would_be_free }
-  if start < winning < end or end < winning < start { return :would_reverse(end, winning) }
-  :moved(start, end)
+  target = nearest(start, endings)
+  if target == start { return :unchanged }
+  if objection(target, locks) is some(reason) { return :blocked(reason) }
+  if target == 0 { return :would_be_free }
+  if start < winning < target or target < winning < start { return :would_reverse(target, winning) }
+  :moved(start, target)
 }
