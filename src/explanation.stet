@@ -41,7 +41,8 @@ pub fn explanation_lines(
 fn account(outcome: Outcome) -> List<Text> {
   var lines = section(price_heading(outcome), contest_entries(outcome.price_contest))
   if outcome.round_contest.winner is not none {
-    lines.append(section("Rounding", rounding_entries(outcome.round_contest, outcome.rounding)))
+    entries = contest_entries(outcome.round_contest, rounding_text(outcome.rounding))
+    lines.append(section("Rounding", entries))
   }
 
   if not outcome.locks.is_empty() {
@@ -80,14 +81,13 @@ fn offer_heading(outcome: Outcome) -> Text {
   if outcome.is_offered { "Offered: yes" } else { "Offered: no" }
 }
 
-fn contest_entries(contest: Contest) -> List<Entry> {
-  List.filled_by(contest.rules.size, at => entry(contest, at)).reversed()
+// The strongest comes first.
+fn contest_entries(contest: Contest, what_winner_did: Text? = none) -> List<Entry> {
+  List.filled_by(contest.rules.size, at => entry(contest, at, what_winner_did)).reversed()
 }
 
-// The winner is the strongest, so it comes first.
-fn rounding_entries(contest: Contest, rounding: Rounding) -> List<Entry> {
-  var entries = contest_entries(contest)
-  entries[0].reason = match rounding {
+fn rounding_text(rounding: Rounding) -> Text? {
+  match rounding {
     :unchanged => none
     :moved(before, after) => "{before} becomes {after}"
     :blocked(objection) => "not rounded, as {objection.text()}"
@@ -95,14 +95,12 @@ fn rounding_entries(contest: Contest, rounding: Rounding) -> List<Entry> {
     :would_reverse(nearest, winning) =>
       "not rounded, as {nearest} is {if nearest > winning { "above" } else { "below" }} {winning}"
   }
-
-  entries
 }
 
-fn entry(contest: Contest, at: Int) -> Entry {
+fn entry(contest: Contest, at: Int, what_winner_did: Text?) -> Entry {
   rule = contest.rules[at]
   match contest.verdicts[at] {
-    :won => Entry { label: "won", rule }
+    :won => Entry { label: "won", rule, reason: what_winner_did }
     :beaten => {
       winner = contest.rules[contest.winner else panic("a rule is only beaten by a winner")]
       Entry { label: "beaten", rule, reason: why_beaten(rule, winner) }
