@@ -359,7 +359,34 @@ pub fn answer(drafts: [Draft], shop: Shop, dish: Dish, date: Int, minute: Int) -
   rounds = ranked(drafts, active.filter(index => drafts[index].statement is :round(_)))
   prices = ranked(drafts, active.filter(index => not (locks + offers + rounds).has(index)))
 
-  var cents: Int? = none, winner: Int? = none, rulings = Map<Int, Ruling>()
+  priced = price_answer(drafts, prices, locks)
+  rounded = round_answer(drafts, rounds, priced, locks)
+  Answer {
+    cents: rounded.cents else priced.cents,
+    is_offered: offers.is_empty() or drafts[offers[0]].statement == :offer(true),
+    prices: priced.rulings,
+    rounds: first_wins(drafts, rounds, rounded.reason),
+    rounder: if rounded.cents is none { none } else { drafts[rounds[0]].writer },
+    offers: first_wins(drafts, offers, none),
+    locks,
+  }
+}
+
+fn first_wins(drafts: [Draft], indexes: [Int], reason: Text?) -> List<Ruling> {
+  indexes.map(index => if index == indexes[0] {
+    Ruling { index, word: "won", reason }
+  } else {
+    beaten(drafts, index, indexes[0])
+  })
+}
+
+// The price as its winner wrote it, and after its adjustments.
+data PriceAnswer { written_cents: Int?, cents: Int?, rulings: List<Ruling> }
+
+// `prices` has the indexes of the prices and adjustments, strongest first.
+fn price_answer(drafts: [Draft], prices: [Int], locks: [Int]) -> PriceAnswer {
+  var written_cents: Int? = none, cents: Int? = none, winner: Int? = none
+  var rulings = Map<Int, Ruling>()
   for at, index in prices {
     draft = drafts[index]
     if rulings.has(index) { continue }  // It reached the winner from below.
@@ -383,6 +410,7 @@ pub fn answer(drafts: [Draft], shop: Shop, dish: Dish, date: Int, minute: Int) -
       )
       final = adjust(dollars * 100, reaching, drafts, locks, edit trial)
       if complaint(final, drafts, locks) is none {
+        written_cents = dollars * 100
         cents = final
         winner = index
         rulings = trial
@@ -391,46 +419,48 @@ pub fn answer(drafts: [Draft], shop: Shop, dish: Dish, date: Int, minute: Int) -
     }
   }
 
-  var rounder: Writer? = none, rounding: Text? = none
-  if rounds.first() is some(index)
-      and drafts[index].statement is :round(endings)
-      and rulings.values().any(ruling => ruling.word == "applied")
-      and cents is some(adjusted)
-      and tidied(adjusted, endings) != adjusted {
-    tidy = tidied(adjusted, endings)
-    some(:price(dollars)) = winner.map(won => drafts[won].statement) else panic("a price won")
-    written_cents = dollars * 100
-    if complaint(tidy, drafts, locks) is some(reason) {
-      rounding = "not rounded, as {reason}"
-    } else if tidy == 0 {
-      rounding = "not rounded, as it would be free"
-    } else if adjusted < written_cents and tidy > written_cents {
-      rounding = "not rounded, as {money(tidy)} is above {money(written_cents)}"
-    } else if adjusted > written_cents and tidy < written_cents {
-      rounding = "not rounded, as {money(tidy)} is below {money(written_cents)}"
-    } else {
-      rounding = "{money(adjusted)} becomes {money(tidy)}"
-      rounder = drafts[index].writer
-      cents = tidy
-    }
+  PriceAnswer { written_cents, cents, rulings: prices.map(index => rulings[index]) }
+}
+
+// The new price if rounding moves it, and what an explanation says of that.
+data RoundAnswer { cents: Int? = none, reason: Text? = none }
+
+// `rounds` is strongest first.
+fn round_answer(drafts: [Draft], rounds: [Int], priced: PriceAnswer, locks: [Int]) -> RoundAnswer {
+  if rounds.is_empty() or priced.rulings.all(ruling => ruling.word != "applied") {
+    return RoundAnswer {}
   }
 
-  Answer {
-    cents,
-    is_offered: offers.is_empty() or drafts[offers[0]].statement == :offer(true),
-    prices: prices.map(index => rulings[index]),
-    rounds: rounds.map(index => if index == rounds[0] {
-      Ruling { index, word: "won", reason: rounding }
-    } else {
-      beaten(drafts, index, rounds[0])
-    }),
-    rounder,
-    offers: offers.map(index => if index == offers[0] {
-      Ruling { index, word: "won" }
-    } else {
-      beaten(drafts, index, offers[0])
-    }),
-    locks,
+  :round(endings) = drafts[rounds[0]].statement else panic("not a round")
+  (some(written_cents), some(adjusted)) =
+    (priced.written_cents, priced.cents) else panic("a price won")
+  tidy = tidied(adjusted, endings)
+  if tidy == adjusted {
+    RoundAnswer {}
+  } else if why_unrounded(written_cents, adjusted, tidy, drafts, locks) is some(reason) {
+    RoundAnswer { reason: "not rounded, as {reason}" }
+  } else {
+    RoundAnswer { cents: tidy, reason: "{money(adjusted)} becomes {money(tidy)}" }
+  }
+}
+
+fn why_unrounded(
+  written_cents: Int,
+  adjusted: Int,
+  tidy: Int,
+  drafts: [Draft],
+  locks: [Int],
+) -> Text? {
+  if complaint(tidy, drafts, locks) is some(reason) {
+    reason
+  } else if tidy == 0 {
+    "it would be free"
+  } else if adjusted < written_cents and tidy > written_cents {
+    "{money(tidy)} is above {money(written_cents)}"
+  } else if adjusted > written_cents and tidy < written_cents {
+    "{money(tidy)} is below {money(written_cents)}"
+  } else {
+    none
   }
 }
 
