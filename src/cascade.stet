@@ -260,11 +260,15 @@ pub proof fn rounding_changes_no_verdict(
   same_entrants_same_verdicts(all, rest)
 }
 
-fn resolve(in_force: [Rule]) -> Outcome {
+fn resolve(take in_force: List<Rule>) -> Outcome {
   locks = in_force.filter_map(rule => rule.lock())
-  pricing = settle_price(weakest_first(in_force.filter(rule => rule.is_about_price())), locks)
+  lock_rules = in_force.filter(rule => rule.effect is :lock(_))
   round_contest = strongest_wins(weakest_first(in_force.filter(rule => rule.effect is :round(_))))
   offer_contest = strongest_wins(weakest_first(in_force.filter(rule => rule.is_about_offer())))
+
+  // Most rules are about the price, so those are moved and not copied.
+  in_force.retain(rule => rule.is_about_price())
+  pricing = settle_price(weakest_first(in_force), locks)
   rounding = round_if_adjusted(pricing.priced, round_contest, locks)
   Outcome {
     price: if rounding is :moved(_, after) { after } else { pricing.price() },
@@ -273,7 +277,7 @@ fn resolve(in_force: [Rule]) -> Outcome {
     price_contest: pricing.contest,
     round_contest,
     offer_contest,
-    locks: in_force.filter(rule => rule.effect is :lock(_)),
+    locks: lock_rules,
   }
 }
 
