@@ -8,7 +8,7 @@ import ./hours { Window, describe_hours }
 import ./pricing { Contest }
 import ./ranking { deciding_ground }
 import ./rounding { Rounding }
-import ./rules { Rule, rules_for }
+import ./rules { Rule }
 
 // What happened to one rule, and why.
 data Entry { label: Text, rule: Rule, reason: Text? = none }
@@ -20,7 +20,7 @@ pub fn explanation_lines(
   date: Date?,
   hours: Window,
 ) -> List<Text> {
-  relevant = rules_for(rules, branch, item)
+  relevant = rules.filter(rule => rule.is_for(branch, item))
   day = date else any_date
   idle = idle_section(relevant, day, hours)
   var accounts = Map<List<Text>, List<Window>>()

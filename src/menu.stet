@@ -7,7 +7,7 @@ import ./franchise { Branch, Franchise, Item }
 import ./hours { Window, describe_hours }
 import ./pricing { Contest }
 import ./problems { problem_lines }
-import ./rules { Rule, rules_for }
+import ./rules { Rule }
 
 pub fn menu_lines(
   franchise: Franchise,
@@ -24,8 +24,7 @@ pub fn menu_lines(
       headings = item.headings
     }
 
-    relevant = rules_for(rules, branch, item)
-    spells = settle_during(relevant, branch, item, date else any_date, hours)
+    spells = settle_during(rules, branch, item, date else any_date, hours)
     rows.append(item_rows(item, spells))
     problems.append(problem_lines(item, spells))
   }

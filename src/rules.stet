@@ -117,10 +117,6 @@ pub fn Rule.is_for(self, branch: Branch, item: Item) -> Bool {
   @selects(item) and @counts_at(branch)
 }
 
-pub fn rules_for(rules: [Rule], branch: Branch, item: Item) -> List<Rule> {
-  rules.filter(rule => rule.is_for(branch, item))
-}
-
 // The selector names `own_day`, and the minute is within the hours that start then.
 pub spec fn is_in_hours_of(own_day: Int, selector: Selector, day: Int, minute: Int) -> Bool {
   start = own_day * 1440 + selector.window.start

@@ -1,9 +1,9 @@
 // Finds when an item first has each of its problems, from a date on, without visiting every date.
 import ./calendar { Date, first_date }
 import ./cascade { settle }
-import ./day { settle_during }
+import ./day { settle_all_day }
 import ./franchise { Branch, Item }
-import ./hours { Minute, Window, all_day }
+import ./hours { Minute, Window }
 import ./key_dates { is_rising_from, key_dates, key_dates_show_everything }
 import ./problems { hours_by_problem, problems_in }
 import ./rules { Rule }
@@ -120,7 +120,7 @@ fn look_at(edit found: Map<Text, Sighting>, rules: [Rule], branch: Branch, item:
   claim every problem, first in old found { found.get(problem) == first }
   claim every problem, first in found { (old found).get(problem) == first or first.date == date }
 
-  spells = settle_during(rules, branch, item, date, all_day)
+  spells = settle_all_day(rules, branch, item, date)
   prove every minute: Minute {
     any spell in spells {
       spell.window.covers(minute) and spell.outcome == settle(rules, branch, item, date, minute)
