@@ -47,6 +47,11 @@ pub fn settle_during(
 pub fn settle_all_day(rules: [Rule], branch: Branch, item: Item, date: Date) -> List<Spell> {
   claim are_right_spells(result, rules, branch, item, date, all_day)
 
+  // Filtering copies the rules, which is wasted if none is left out.
+  if rules.all(rule => rule.selector.meets(date, all_day)) {
+    return spells_of(rules, branch, item, date, all_day)
+  }
+
   relevant = rules.filter(rule => rule.selector.meets(date, all_day))
   proof no_rule_in_force_is_left_out(rules, relevant, branch, item, date, all_day)
   spells_of(relevant, branch, item, date, all_day)

@@ -42,3 +42,10 @@ test "hours that pass midnight run into the next date" {
   expect spells.map(spell => spell.window.text()) == ["22:00-24:00", "00:00-02:00"]
   expect spells[0].outcome.price == 1 and spells[1].outcome.price is none
 }
+
+test "a whole day is only cut by the rules for its date" {
+  selector = Selector { window: lunch, days: Days { until: saturday } }
+  rules = [Rule { author: :head_office, selector, effect: :price(1) }]
+  expect settle_all_day(rules, camden, classic, saturday).size == 3
+  expect settle_all_day(rules, camden, classic, saturday + 1).size == 1
+}

@@ -89,7 +89,8 @@ pub fn Window.split_at(self, cuts: [Minute]) -> List<Window> {
     not is_cut_by(part, @start) and every cut in cuts { not is_cut_by(part, cut) }
   }
 
-  var offsets = cuts.map(cut => Int(@minutes_until(cut))).filter(offset => offset < @length)
+  var offsets = cuts.map(cut => Int(@minutes_until(cut)))
+  offsets.retain(offset => offset < @length)
   offsets.extend([0, @length])
   offsets.sort()
   offsets.dedup()
@@ -114,6 +115,9 @@ spec fn is_between(part: Window, whole: Window, from: Int, to: Int) -> Bool {
 
 // Lists windows that are in order, joining those that touch.
 pub fn describe_hours(windows: [Window]) -> Text {
+  // Most problems have just one window, and `check` may list a great many.
+  if windows is [only] { return describe_window(only) }
+
   var joined = List<Window>()
   for window in windows {
     if edit joined.last() is some(last) and last.end() == window.start {
@@ -123,11 +127,13 @@ pub fn describe_hours(windows: [Window]) -> Text {
     }
   }
 
-  joined
-    .map(window => match window.length {
-      hours.minutes_in_day => "all day"
-      1 => clock_text(window.start)
-      else => window.text()
-    })
-    .join(", ")
+  joined.map(describe_window).join(", ")
+}
+
+fn describe_window(window: Window) -> Text {
+  match window.length {
+    hours.minutes_in_day => "all day"
+    1 => clock_text(window.start)
+    else => window.text()
+  }
 }
