@@ -18,7 +18,7 @@ test "nothing moves if it's free, has an ending already, or there are no endings
   expect round_to(8, 7.56, [], []) is :unchanged
 }
 
-test "rounding may reach a lock's limit, but not pass it" {
+test "rounding may go to a lock's limit, but not pass it" {
   range = Lock { name: "range", low: 6, high: 8.90 }
   floor = Lock { name: "floor", low: 5 }
   expect round_to(8, 6.10, [0], [range]) == :moved(6.10, 6)
@@ -37,7 +37,7 @@ test "a lock is the reason, if the nearest price is both free and outside it" {
   expect round_to(1, 0.40, [0], [floor]) == :blocked(:outside([floor], 0))
 }
 
-test "rounding may reach the winning price or leave it, but not cross it" {
+test "rounding may go to the winning price or leave it, but not cross it" {
   expect round_to(2.98, 2.90, [99], []) == :would_reverse(2.99, 2.98)
   expect round_to(2.99, 2.90, [99], []) == :moved(2.90, 2.99)
   expect round_to(3.00, 3.10, [99], []) == :would_reverse(2.99, 3.00)
