@@ -65,8 +65,6 @@
   winning `round` is stopped, no weaker one is tried.
 
 ### Problems
-- An item that no rule can price has no price. `menu` lists that and each rejected rule under
-  "Notes", and still exits with 0.
 - A rejection joins its broken locks with " and ". Rules on one line that are rejected in the same
   words are one problem, and `check` never prints the same line twice.
 - `check` lists a rule that selects no item, or that's for someone else's branch, at its statement's

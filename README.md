@@ -1,17 +1,21 @@
 # cascade
 
-Settles each franchise branch's prices and offerings from the rules that head office, regions and
-owners write, and shows which rule won and why. Build it with `stet build`, which writes tmp/main.
-Below, that program is called `cascade`.
+In a franchise, head office, the regions and the owners all write rules about what's on the menu and
+what it costs. `cascade` is a command that works out each branch's menu from those rules. If an
+owner's price isn't the one that she entered, it shows her which rule won, and why.
 
-    cascade menu example camden                       # her menu, through the whole day
-    cascade menu example camden --at 12:30            # or at a time, for hours or for a period
-    cascade explain example camden classic --at lunch
-    cascade check example                             # problems in every file and at every branch
-    cascade menu example camden --on 2027-03-06       # on a date, and explain takes one too
-    cascade check example --from 2027-03-06           # on that date and every later one
+## Running it
+The folder [example/](example) holds a small franchise. From the top of this project, build the
+program, which is written to tmp/main, and print the Camden branch's menu:
 
-Ana entered 9.50 for the classic burger. The third command tells her why it's 8.40 at lunch:
+    stet build
+    tmp/main menu example camden
+
+Camden's owner, Ana, entered 9.50 for the classic burger, but it costs 8.40 at lunch. Ask why:
+
+    tmp/main explain example camden classic --at lunch
+
+The answer is that her price breaks a lock, which is a range that head office has set:
 
     Classic burger at Camden High Street, strongest rules first
 
@@ -26,8 +30,21 @@ Ana entered 9.50 for the classic burger. The third command tells her why it's 8.
         in force  head-office.rules:9  category burgers during lunch { lock lunch-range 6.00 to 9.00 }
       Offered: yes, as no rule withdraws it
 
-It exits with 1 for a mistake in a file or a problem that `check` finds, with 2 for a wrong command
-line or a file that can't be read, and with 3 if output was lost.
+`menu` and `explain` cover the whole day, unless `--at` gives a time, some hours such as
+`11:00-14:00`, or a named period such as `lunch`. `--on` gives the date.
+
+    tmp/main menu example camden --at 12:30 --on 2027-03-06
+
+A rule that's rejected is a *problem*, and so is an item that's offered though no rule can price it.
+`menu` lists a branch's problems under "Notes", and still exits with 0. After an edit, run `check`,
+which lists the problems at every branch, and anything that's wrong with the files. With `--from`,
+it covers that date and every later one. Both of these find Ana's price:
+
+    tmp/main check example
+    tmp/main check example --from 2027-03-06
+
+The program exits with 1 for a mistake in a file or a problem that `check` finds, with 2 for a wrong
+command line or a file that can't be read, and with 3 if output was lost.
 
 ## The files
 A franchise is a folder, like [example/](example). Where a file is kept says whose rules it holds,
@@ -86,7 +103,10 @@ Saturday, and not 01:00 on Friday.
 `menu` and `explain` cover the date that `--on` gives, or the part of it that `--at` gives, which
 may run into the next date. `explain` lists a rule that's never in force in that time as idle.
 
-`check --from` lists each problem once, with the first date that has it and its hours on that date.
+`check --from` lists each problem once, with the first date that has it and its hours on that date:
+
+    camden: classic, Sat 2027-03-06, 11:00-14:00: offered, but has no price
+
 It settles an item once for each different set of rules that a date can have, so its time grows with
 the number of those, and not with how far off they are. Items that have the very same rules, at any
 branches, are settled together. So 300 branches with 500 items and a year of weekly offers take
@@ -94,22 +114,22 @@ about four seconds if each item has its own price and each owner prices ten hers
 minutes if no two are alike, as when each item has its own price and each owner has a rule for
 `everything`.
 
-    camden: classic, Sat 2027-03-06, 11:00-14:00: offered, but has no price
-
 The clock is never read. So `menu` and `explain` ask for `--on` if any rule for the branch is dated,
 and `check` asks for `--from` if any rule that counts is dated. They then exit with 2.
 
 ## Which rule wins
-1. **Authority:** head office, then the region, then the owner, then the region's defaults, then
-   head office's defaults.
-2. **Specificity:** an item, then a deeper category, then a shallower one, then none. If that's a
-   tie, more tags, then a named branch, and then the first of five steps about time that differs:
+Rules that compete are ranked by the first of these three grounds on which they differ.
+1. **Authority.** Head office is strongest. Then come the region, the owner, the region's defaults,
+   and last head office's defaults.
+2. **Specificity.** A rule for an item is strongest, then one for a deeper category, for a shallower
+   one, and for neither. A tie goes to more tags, then to a named branch, and then to the rule
+   that's ahead on the first of these five steps about time that differs:
    1. a shorter span between `from` and `until` (endless if either is missing)
    2. fewer weekdays (seven without `on`)
    3. shorter hours
    4. a later `from` (none is earliest)
    5. an earlier `until` (none is latest)
-3. **Order:** the later rule.
+3. **Order.** The later rule is stronger.
 
 The strongest `offer` or `withdraw` wins, and with neither the item is offered.
 
@@ -126,12 +146,12 @@ not an item's price that starts on that date or later. An adjustment keeps its r
 may list it below the winner.
 
 Those that reach the winner add up, from the weakest to the strongest, and locks only judge where
-the price ends. A group of them *fits* if no step is below zero or too large, and the result is
+the price lands. A group of them *fits* if no step is below zero or too large, and the result is
 inside every lock.
 1. If they all fit together, they all apply.
 2. Otherwise the weakest is set aside, then the next weakest, until the rest fit or none is left.
 3. Each that was set aside is tried again, strongest first. It's kept if it fits together with those
-   kept so far, and otherwise rejected with the price at which that try ended.
+   kept so far, and otherwise rejected with the price at which that try landed.
 
 ## Rounding
     everything { default round .49,.99 }
@@ -150,7 +170,7 @@ The adjusted price stays as it is, and no other ending is tried, if that nearest
 3. on the other side of the winning price, so 2.60 with -3% stays 2.52 under `round .99`. If either
    it or the adjusted price equals the winning price, it's rounded.
 
-That's no note on the menu, and no problem for `check`. `menu` says who rounded a price that moved.
+Neither `menu` nor `check` counts that as a problem. `menu` says who rounded a price that moved.
 `explain` lists each `round` in force under "Rounding", with what the winner did, or the first of
 those reasons that stopped it.
 
