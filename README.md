@@ -49,8 +49,7 @@ command line or a file that can't be read, and with 3 if output was lost.
 ## The files
 A franchise is a folder, like [example/](example). Where a file is kept says whose rules it holds,
 so let each author write only their own. In all of them, `#` starts a comment, and line breaks and
-`;` separate words. Nothing marks a file's end, so one that's cut short between blocks can't be
-noticed, even if head office's locks went with the rest.
+`;` separate words.
 
 | File | Holds |
 |-|-|
@@ -106,13 +105,6 @@ may run into the next date. `explain` lists a rule that's never in force in that
 `check --from` lists each problem once, with the first date that has it and its hours on that date:
 
     camden: classic, Sat 2027-03-06, 11:00-14:00: offered, but has no price
-
-It settles an item once for each different set of rules that a date can have, so its time grows with
-the number of those, and not with how far off they are. Items that have the very same rules, at any
-branches, are settled together. So 300 branches with 500 items and a year of weekly offers take
-about four seconds if each item has its own price and each owner prices ten herself. They still take
-minutes if no two are alike, as when each item has its own price and each owner has a rule for
-`everything`.
 
 The clock is never read. So `menu` and `explain` ask for `--on` if any rule for the branch is dated,
 and `check` asks for `--from` if any rule that counts is dated. They then exit with 2.
@@ -177,8 +169,19 @@ those reasons that stopped it.
 ## Limits
 - A misspelled region, owner or tag in franchise.menu can go unnoticed. Those names aren't declared,
   so any spelling is a new one, and the branch or item misses the rules for the right one.
+- Half a line that's commented out can still join its neighbor, and nothing warns of it. In a block,
+  `default # price 8` leaves a `default`, which makes the next line's statement a default. In
+  franchise.menu, a `tag` on its own line below an item that's commented out goes to the item above.
+- Nothing marks a file's end, so one that's cut short between blocks can't be noticed, even if head
+  office's locks went with the rest.
 - In `{ adjust -10%; price 8.00 }` the price comes later and beats the adjustment, so it's 8.00.
   Only `explain` says so. Write the price first to get 7.20.
+- `check --from` is slow on a large franchise that has many dated rules, if few of its items have
+  the very same rules. Those that do are worked out together, at any branches, once for each
+  different set of rules that a date can have, however far off that date is. Take 300 branches, 500
+  items that each have their own price, and a discount for each week of a year. That takes about
+  three seconds if each owner prices ten items herself. It takes about two minutes if each owner
+  prices every item, or has a rule for `everything`.
 
 ## What's proved, and what's tested
 The proofs start once the files have been read as rules, and stop before anything is worded or
