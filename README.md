@@ -187,7 +187,8 @@ those reasons that stopped it.
 The proofs start once the files have been read as rules, and stop before anything is worded or
 printed. To *settle* an item is to work out its price, and whether it's offered.
 
-**Proved, of how an item is settled,** for any rules, branch, item, date and hours:
+### Proved about settling an item
+Each of these holds for any rules, branch, item, date and hours.
 
 *Which rules count*
 - Each minute that's asked about is settled once, from just the rules in force then. A rule is in
@@ -219,7 +220,7 @@ printed. To *settle* an item is to work out its price, and whether it's offered.
   same author, and is for certain hours or dates.
 - If the strongest adjustments that reach the winner fit together, they all apply, whatever the
   weaker ones say.
-- Each adjustment that applies changes the price once. A percentage is rounded to the nearest cent,
+- Each adjustment that applies changes the price once. A percentage goes to the nearest cent,
   with half a cent going up.
 - The steps, such as "8.00 becomes 8.40", are right, and lead from the winning price to the price
   before rounding.
@@ -237,39 +238,47 @@ printed. To *settle* an item is to work out its price, and whether it's offered.
 - A `round` changes neither which price wins, nor which adjustments apply, nor what's offered.
 - A price that no adjustment applies to stays as it was written.
 
-**Proved, before and after that:**
+### Proved about the commands
 - `menu` and `explain` take their rules from the files of head office and of the branch's region and
   owner, each once, and read no other file of rules. They only skip a file that's missing and isn't
   head office's. Each rule belongs to its file's author, and no two authors share a file.
-- An item's notes give each rejection, even while the item is withdrawn, and each time that it's
-  offered with no price. Each note has its hours, and there are no others.
+- An item's problems are each rejection, even while the item is withdrawn, and each time that it's
+  offered with no price. Each problem has its hours, and there are no others.
 - `menu` and `explain` only go on without a date if no rule for the branch is dated, and then every
   date would settle alike. Another owner's rule is never why they ask for one.
 - The problems that `check --from` finds for an item are just those that it has on that date or a
   later one. Each has the first such date, and just its hours on that date. That holds even if
   the answer was first worked out for another item or branch.
 
-**Kept by types,** which are checked at run time wherever the compiler can't prove them: no price is
-below zero, and only head office has locks.
+### Kept by types
+No price is below zero, and only head office has locks. These two rules are checked at run time
+wherever the compiler can't prove them.
 
-**Only tested:**
-- reading the files. That includes each branch's region and owner, each item's categories and tags,
-  and how deep each is in the tree. It also includes that every rule is read, in the order written,
-  with the right days, dates, amounts and endings. No proof protects a lock that's misread.
-- which file's name belongs to which author
-- reading `--at`, `--on` and `--from`, and that each command settles and prints every item, stretch
-  of the day and note
-- the rest of `check`'s work: loading every file, asking for a date, visiting every branch with
-  its authors' rules, the order of its problems, and its other findings
-- all wording, including that a rejection's text shows each lock's name, how a date is shown, which
-  rules `explain` lists as idle, and the exit codes
+### Only tested
+- Reading the files is only tested. That includes each branch's region and owner, each item's
+  categories and tags, and how deep each is in the tree. It also includes that every rule is read,
+  in the order written, with the right days, dates, amounts and endings, and which file's name
+  belongs to which author. No proof protects a lock that's misread.
+- Only tests show that `--at`, `--on` and `--from` are read correctly, and that each command settles
+  and prints every item, stretch of the day and problem.
+- The rest of `check`'s work is only tested: loading every file, asking for a date, visiting every
+  branch with its authors' rules, putting the problems in order, and finding those of the files.
+- All wording is only tested, including that a rejection's text shows each lock's name, and how a
+  date is shown. So are the exit codes, and which rules `explain` lists as idle.
+
+### The tests
+`stet prove` checks the proofs, and `stet test --scripts` runs all the tests. A module's own tests
+are beside it in src/. Those that run a whole command are in src/scenes/, with a file for each
+subject, and the scripts in test/ run the built program.
 
 A separate, plain model says what `menu`, `explain` and `check` should print, apart from how columns
-line up. They're compared with it on generated rules, for three branches and three items: all day,
-for some hours and at one minute, each with and without dates, and all day with files of about 80
-rules each, and with many `round`s. The model's `check` walks through every date of a month. Menu
-trees of any shape are generated too, as are numbers, files with every kind of line break, and rules
-with a comment or a line break at each place.
-`check` is tried with misplaced files, and with files and folders that can't be read. A script runs
-the built program on 300 branches with 500 items, with 5,000 adjustments or `round`s from one owner,
-and with dates centuries away. Another allows `check --from` ten seconds on a year of weekly offers.
+line up. They're compared with it on generated rules, for three branches and three items. That's
+done all day, for some hours and at one minute, each with and without dates. It's also done all day
+with about 80 rules in each file, and with many `round`s. The model's `check` walks through every
+date of a month.
+
+Menu trees of any shape are generated too, as are numbers, files with every kind of line break, and
+rules with a comment or a line break at each place. `check` is tried with misplaced files, and with
+files and folders that can't be read. One script runs 300 branches with 500 items, with 5,000
+adjustments or `round`s from one owner, and with dates centuries away. Another allows `check --from`
+ten seconds on a year of weekly discounts.
