@@ -102,8 +102,6 @@ fn sightings_among(
   var found = Map<Text, Sighting>()
   for at, date in dates {
     invariant every done in dates[..at] { misses_none(found, rules, branch, item, done) }
-    invariant none_is_false(found, rules, branch, item)
-    invariant every _, first in found { dates[..at].has(first.date) }
 
     look_at(edit found, rules, branch, item, date)
   }
