@@ -282,6 +282,14 @@ fn resolve(take in_force: List<Rule>) -> Outcome {
 }
 
 fn round_if_adjusted(priced: Priced, round_contest: Contest, locks: [Lock]) -> Rounding {
+  claim if priced is :adjusted(written, adjusted)
+      and round_contest.rules.last() is some(strongest)
+      and strongest.effect is :round(its_endings) {
+    is_right_rounding(result, written, adjusted, its_endings, locks)
+  } else {
+    result is :unchanged
+  }
+
   :adjusted(winning, landed) = priced else return :unchanged
   some(:round(endings)) = round_contest.rules.last()?.effect else return :unchanged
   round_to(winning, landed, endings, locks)
